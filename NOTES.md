@@ -1,0 +1,13 @@
+# Notes
+
+## Open questions
+- **Which checksums do the jobs exchange?** SPEC.md names none. The package has CRC-32C, which is the default, and CRC-32.
+- **May a piece be used as soon as it passes its own check?** It isn't safe to. If a bit has already flipped on the side that a split scans, that side passes and the other one fails. That follows from SPEC.md's design, so the examples verify all the pieces before they use any.
+
+## Rules that must always hold
+1. If my data is undamaged, every checksum that I'm given equals one computed from scratch.
+2. One flipped bit fails a check, however I split, join and reblock afterward, as long as I verify all the pieces.
+3. Dropping a header or a trailer never hides damage.
+4. When a check fails, the input that was damaged is among the suspects.
+5. No byte is lost, repeated or moved out of order.
+6. A split reads only its smaller side, and a join reads no data.
