@@ -3,7 +3,85 @@
 
 pub module
 
-import ./checksum
+import ./checksum as checksums
+import ./segment { Segment }
 
-pub type Algorithm = checksum.Algorithm
-pub type Checksum = checksum.Checksum
+pub type Algorithm = checksums.Algorithm
+pub type Checksum = checksums.Checksum
+
+// Bytes, and the checksum that they should have. It can't be copied: copies would share memory, so
+// one flipped bit could show up several times in a join and cancel itself out.
+pub unique type Guarded { segments: Deque<Segment>, pub readonly checksum: Checksum }
+
+// A check failed. The suspects are the ids of the inputs to fetch again, in ascending order.
+pub data Damage { suspects: List<Int> }
+
+Damage is Shown {
+  fn text(self) -> Text {
+    "checksum mismatch, with these inputs under suspicion: {@suspects}"
+  }
+}
+
+// Guards bytes that came with a CRC. They aren't read, so a mismatch shows at the next check.
+// `input_id` is what a Damage will call them.
+pub fn Guarded.adopt(
+  input_id: Int,
+  take bytes: List<u8>,
+  crc: u32,
+  algorithm: Algorithm = :crc32c,
+) -> Guarded {
+  checksum = Checksum { value: crc, size: bytes.size, algorithm }
+  whole = Segment { input_id, storage: Frozen.of(bytes), start: 0, checksum }
+  Guarded { segments: Deque.of([whole]), checksum }
+}
+
+// Guards new bytes, such as a header, which are trusted as they are now. If they already have a
+// CRC, use `adopt`.
+pub fn Guarded.seal(
+  input_id: Int,
+  take bytes: List<u8>,
+  algorithm: Algorithm = :crc32c,
+) -> Guarded {
+  crc = Checksum.of(bytes, algorithm).value
+  Guarded.adopt(input_id, bytes, crc, algorithm)
+}
+
+pub fn Guarded.size(self) -> Size { @checksum.size }
+
+// Reads all the bytes, and fails unless they match the checksum. If this is one piece of a split,
+// its bytes can only be trusted once the other pieces have passed too.
+pub fn Guarded.verify(self) fails Damage {
+  if not @is_intact() { fail Damage.of(@suspects()) }
+}
+
+// Copies the bytes out, and verifies the copy, so that the copying is guarded too.
+pub fn Guarded.to_bytes(self) -> List<u8> fails Damage {
+  var bytes = List<u8>()
+  bytes.reserve_exact(@size())
+  for segment in @segments { bytes.extend(segment.bytes()) }
+  if Checksum.of(bytes, @checksum.algorithm) != @checksum { fail Damage.of(@suspects()) }
+  bytes
+}
+
+fn Guarded.is_intact(self) -> Bool {
+  var scanned = Checksum.empty(@checksum.algorithm)
+  for segment in @segments { scanned = scanned.extended(segment.bytes()) }
+  scanned == @checksum
+}
+
+// The inputs to blame for a failed check. If each segment is sound, the fault was in this buffer's
+// own checksum or in a copy, and no input is singled out.
+fn Guarded.suspects(self) -> List<Int> {
+  var damaged = List<Int>()
+  for segment in @segments {
+    if not segment.is_intact() { damaged.push(segment.input_id) }
+  }
+
+  if damaged.is_empty() { @segments.map(segment => segment.input_id) } else { damaged }
+}
+
+fn Damage.of(take suspects: List<Int>) -> Damage {
+  suspects.sort()
+  suspects.dedup()
+  Damage { suspects }
+}
