@@ -46,12 +46,65 @@ pub fn Guarded.seal(
   Guarded.adopt(input_id, bytes, crc, algorithm)
 }
 
+pub fn Guarded.empty(algorithm: Algorithm = :crc32c) -> Guarded {
+  Guarded { segments: Deque(), checksum: Checksum.empty(algorithm) }
+}
+
 pub fn Guarded.size(self) -> Size { @checksum.size }
+
+// Adds a buffer at the end. No data is read or copied.
+pub fn Guarded.append(edit self, take back: Guarded) {
+  require back.checksum.algorithm == @checksum.algorithm
+
+  self = joined(replace(edit self, Guarded.empty()), back)
+}
+
+// Adds a buffer, such as a header, at the start. No data is read or copied.
+pub fn Guarded.prepend(edit self, take front: Guarded) {
+  require front.checksum.algorithm == @checksum.algorithm
+
+  self = joined(front, replace(edit self, Guarded.empty()))
+}
+
+// Joins pieces end to end. No data is read or copied.
+pub fn join(take pieces: List<Guarded>, algorithm: Algorithm = :crc32c) -> Guarded {
+  require every piece in pieces { piece.checksum.algorithm == algorithm }
+
+  var whole = Guarded.empty(algorithm)
+  for piece in take pieces { whole.append(piece) }
+  whole
+}
+
+// The side with fewer segments moves, so a buffer can grow at either end in linear time.
+fn joined(take front: Guarded, take back: Guarded) -> Guarded {
+  require front.checksum.algorithm == back.checksum.algorithm
+
+  checksum = front.checksum.followed_by(back.checksum)
+  if front.segments.size < back.segments.size {
+    while front.segments.pop_back() is some(segment) { back.segments.push_front(segment) }
+    Guarded { segments: take back.segments, checksum }
+  } else {
+    while back.segments.pop_front() is some(segment) { front.segments.push_back(segment) }
+    Guarded { segments: take front.segments, checksum }
+  }
+}
 
 // Reads all the bytes, and fails unless they match the checksum. If this is one piece of a split,
 // its bytes can only be trusted once the other pieces have passed too.
 pub fn Guarded.verify(self) fails Damage {
   if not @is_intact() { fail Damage.of(@suspects()) }
+}
+
+// Verifies every piece, and fails with the suspects of all that are damaged.
+pub fn verify_all(pieces: [Guarded]) fails Damage {
+  var suspects = List<Int>(), all_intact = true
+  for piece in pieces {
+    if piece.is_intact() { continue }
+    all_intact = false
+    suspects.append(piece.suspects())
+  }
+
+  if not all_intact { fail Damage.of(suspects) }
 }
 
 // Copies the bytes out, and verifies the copy, so that the copying is guarded too.

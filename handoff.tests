@@ -27,3 +27,41 @@ test "a flipped bit fails both kinds of check" {
 }
 
 expect "{Damage.of([9, 2, 9])}" == "checksum mismatch, with these inputs under suspicion: [2, 9]"
+
+test "a join has the checksum of all its bytes" (inputs: List<List<u8>>, algorithm: Algorithm) {
+  pieces = inputs.map(bytes => Guarded.seal(1, bytes, algorithm))
+  expect_holds(join(pieces, algorithm), inputs.flat_map(bytes => bytes), algorithm)
+}
+
+test "a header and a trailer go around the body" {
+  var buffer = join([sealed(1, "one,"), sealed(2, "two")])
+  buffer.prepend(sealed(0, "<"))
+  buffer.append(sealed(0, ">"))
+  expect_holds(buffer, "<one,two>")
+}
+
+test "only the damaged input of a join is suspected" {
+  var buffer = join([sealed(1, "one"), sealed(2, "two"), sealed(3, "six")])
+  offset = each(0..9)
+  flip_bit(edit buffer, offset, 0)
+  expect buffer.verify() fails Damage { suspects: [id] } and id == 1 + offset / 3
+}
+
+test "an input that lost all its bytes still fails after a join" {
+  buffer = join([sealed(1, "one"), Guarded.adopt(2, [], 0xe306_9283), sealed(3, "six")])
+  expect buffer.verify() fails Damage { suspects: [2] }
+}
+
+test "a bit that flips in the buffer's own checksum puts all its inputs under suspicion" {
+  var buffer = join([sealed(2, "two"), sealed(1, "one")])
+  buffer.checksum.value ^= u32(1) << each(0..32)
+  expect buffer.verify() fails Damage { suspects: [1, 2] }
+}
+
+test "verify_all reports every damaged piece" {
+  var pieces: List<Guarded> = [sealed(3, "six"), sealed(2, "two"), sealed(1, "one")]
+  expect verify_all(pieces) succeeds
+  flip_bit(edit pieces[0], 1, 1)
+  flip_bit(edit pieces[2], 1, 1)
+  expect verify_all(pieces) fails Damage { suspects: [1, 3] }
+}
