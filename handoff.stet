@@ -22,6 +22,14 @@ Damage is Shown {
   }
 }
 
+// A buffer was asked for a number of bytes that it doesn't have. It's left as it was. This isn't a
+// panic, since the number may have been read from damaged data, which the caller can then verify.
+pub data OutOfRange { wanted: Int, available: Size }
+
+OutOfRange is Shown {
+  fn text(self) -> Text { "can't take {@wanted} bytes from a buffer of {@available}" }
+}
+
 // Guards bytes that came with a CRC. They aren't read, so a mismatch shows at the next check.
 // `input_id` is what a Damage will call them.
 pub fn Guarded.adopt(
@@ -87,6 +95,79 @@ fn joined(take front: Guarded, take back: Guarded) -> Guarded {
     while back.segments.pop_front() is some(segment) { front.segments.push_back(segment) }
     Guarded { segments: take front.segments, checksum }
   }
+}
+
+// Removes and returns the first `size` bytes. Verify both pieces, since damage on one side of the
+// cut may only show on the other.
+pub fn Guarded.split_front(edit self, size: Int) -> Guarded fails OutOfRange {
+  front_size = @checked_size(size)
+  back_size = @size() - front_size
+  if front_size <= back_size { return @detach_front(front_size) }
+  back = @detach_back(back_size)
+  replace(edit self, back)
+}
+
+// Removes and returns the last `size` bytes, and is otherwise like `split_front`.
+pub fn Guarded.split_back(edit self, size: Int) -> Guarded fails OutOfRange {
+  front = @split_front(@size() - @checked_size(size))
+  replace(edit self, front)
+}
+
+// Discards the first `size` bytes. They're verified as they go, since they may hold the only
+// evidence of damage to the bytes that stay. They're gone even if that check fails.
+pub fn Guarded.drop_front(edit self, size: Int) fails OutOfRange | Damage {
+  @split_front(size).verify()
+}
+
+// Discards the last `size` bytes, and is otherwise like `drop_front`.
+pub fn Guarded.drop_back(edit self, size: Int) fails OutOfRange | Damage {
+  @split_back(size).verify()
+}
+
+fn Guarded.checked_size(self, wanted: Int) -> Size fails OutOfRange {
+  if wanted < 0 or wanted > @size() { fail OutOfRange { wanted, available: @size() } }
+  wanted
+}
+
+// Whole segments bring their checksums with them, so only one that the cut falls in is scanned.
+fn Guarded.detach_front(edit self, size: Size) -> Guarded {
+  require size <= @size()
+
+  var segments = Deque<Segment>(), checksum = Checksum.empty(@checksum.algorithm)
+  while checksum.size < size {
+    var segment = @segments.pop_front() else panic("a buffer's segments add up to its size")
+    if segment.size() > size - checksum.size {
+      (front, back) = segment.split(size - checksum.size)
+      @segments.push_front(back)
+      segment = front
+    }
+
+    checksum = checksum.followed_by(segment.checksum)
+    segments.push_back(segment)
+  }
+
+  @checksum = @checksum.without_prefix(checksum)
+  Guarded { segments, checksum }
+}
+
+fn Guarded.detach_back(edit self, size: Size) -> Guarded {
+  require size <= @size()
+
+  var segments = Deque<Segment>(), checksum = Checksum.empty(@checksum.algorithm)
+  while checksum.size < size {
+    var segment = @segments.pop_back() else panic("a buffer's segments add up to its size")
+    if segment.size() > size - checksum.size {
+      (front, back) = segment.split(segment.size() - (size - checksum.size))
+      @segments.push_back(front)
+      segment = back
+    }
+
+    checksum = segment.checksum.followed_by(checksum)
+    segments.push_front(segment)
+  }
+
+  @checksum = @checksum.without_suffix(checksum)
+  Guarded { segments, checksum }
 }
 
 // Reads all the bytes, and fails unless they match the checksum. If this is one piece of a split,

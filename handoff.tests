@@ -65,3 +65,62 @@ test "verify_all reports every damaged piece" {
   flip_bit(edit pieces[2], 1, 1)
   expect verify_all(pieces) fails Damage { suspects: [1, 3] }
 }
+
+const sentence = "one,three,eleven"
+
+fn three_inputs() -> Guarded {
+  join([sealed(1, "one,"), sealed(2, "three,"), sealed(3, "eleven")])
+}
+
+test "a split anywhere, from either end, gives two sound pieces" {
+  at = each(0..=sentence.size)
+  var back = three_inputs(), front = three_inputs()
+  expect_holds(back.split_front(at), sentence[..at])
+  expect_holds(back, sentence[at..])
+  expect_holds(front.split_back(sentence.size - at), sentence[at..])
+  expect_holds(front, sentence[..at])
+}
+
+test "a size that's out of range is refused, and changes nothing" {
+  wanted = each(Int.min_value(), -1, sentence.size + 1, Int.max_value())
+  var buffer = three_inputs()
+  expect buffer.split_front(wanted) fails OutOfRange { available: 16, .. }
+  expect buffer.split_back(wanted) fails OutOfRange { available: 16, .. }
+  expect buffer.drop_front(wanted) fails OutOfRange { available: 16, .. }
+  expect buffer.drop_back(wanted) fails OutOfRange { available: 16, .. }
+  expect_holds(buffer, sentence)
+}
+
+test "the smaller side is scanned, so the larger one answers for earlier damage" {
+  var back = sealed(1, "policy 42")
+  flip_bit(edit back, each(0..9), 3)
+  front = back.split_front(each(0..=9))
+  expect front.is_intact() == (front.size() < back.size())
+  expect back.is_intact() == (back.size() < front.size())
+}
+
+test "a split between inputs scans nothing, so damage stays on its own side" {
+  var back = three_inputs()
+  offset = each(0..sentence.size)
+  flip_bit(edit back, offset, 3)
+  front = back.split_front(4)
+  expect front.is_intact() == (offset >= 4) and back.is_intact() == (offset < 4)
+}
+
+test "a header and a trailer can be dropped" {
+  var buffer = three_inputs()
+  buffer.drop_front(5)
+  buffer.drop_back(7)
+  expect_holds(buffer, "hree")
+}
+
+test "dropping bytes never hides damage" {
+  var buffer = sealed(1, "policy 42")
+  flip_bit(edit buffer, each(0..9), 3)
+  expect drop_and_verify(edit buffer, each(0..=9), each(true, false)) fails Damage { suspects: [1] }
+}
+
+fn drop_and_verify(edit buffer: Guarded, size: Int, from_front: Bool) {
+  if from_front { buffer.drop_front(size) } else { buffer.drop_back(size) }
+  buffer.verify()
+}

@@ -15,3 +15,19 @@ pub fn Segment.size(self) -> Size { @checksum.size }
 pub fn Segment.bytes(self) -> [u8] { @storage.value[@start..@start + @size()] }
 
 pub fn Segment.is_intact(self) -> Bool { Checksum.of(@bytes(), @checksum.algorithm) == @checksum }
+
+// Cuts the segment in two. It scans the smaller side, and deduces the other's checksum from the old
+// one, so damage on either side leaves the deduced side failing.
+pub fn Segment.split(self, at: Size) -> (Segment, Segment) {
+  require at <= @size()
+
+  (front, back) = if at <= @size() - at {
+    scanned = Checksum.of(@bytes()[..at], @checksum.algorithm)
+    (scanned, @checksum.without_prefix(scanned))
+  } else {
+    scanned = Checksum.of(@bytes()[at..], @checksum.algorithm)
+    (@checksum.without_suffix(scanned), scanned)
+  }
+
+  (Segment { ..self, checksum: front }, Segment { ..self, start: @start + at, checksum: back })
+}
