@@ -100,16 +100,12 @@ fn joined(take front: Guarded, take back: Guarded) -> Guarded {
 // Removes and returns the first `size` bytes. Verify both pieces, since damage on one side of the
 // cut may only show on the other.
 pub fn Guarded.split_front(edit self, size: Int) -> Guarded fails OutOfRange {
-  front_size = @checked_size(size)
-  back_size = @size() - front_size
-  if front_size <= back_size { return @detach_front(front_size) }
-  back = @detach_back(back_size)
-  replace(edit self, back)
+  @cut(@checked_size(size))
 }
 
 // Removes and returns the last `size` bytes, and is otherwise like `split_front`.
 pub fn Guarded.split_back(edit self, size: Int) -> Guarded fails OutOfRange {
-  front = @split_front(@size() - @checked_size(size))
+  front = @cut(@size() - @checked_size(size))
   replace(edit self, front)
 }
 
@@ -127,6 +123,15 @@ pub fn Guarded.drop_back(edit self, size: Int) fails OutOfRange | Damage {
 fn Guarded.checked_size(self, wanted: Int) -> Size fails OutOfRange {
   if wanted < 0 or wanted > @size() { fail OutOfRange { wanted, available: @size() } }
   wanted
+}
+
+// Removes and returns the bytes before `at`. Only the smaller side's segments are visited.
+fn Guarded.cut(edit self, at: Size) -> Guarded {
+  require at <= @size()
+
+  if at <= @size() - at { return @detach_front(at) }
+  back = @detach_back(@size() - at)
+  replace(edit self, back)
 }
 
 // Whole segments bring their checksums with them, so only one that the cut falls in is scanned.
@@ -168,6 +173,26 @@ fn Guarded.detach_back(edit self, size: Size) -> Guarded {
 
   @checksum = @checksum.without_suffix(checksum)
   Guarded { segments, checksum }
+}
+
+// Recuts the pieces' bytes into blocks of `block_size`, of which the last may be shorter. No byte
+// is read twice. Pieces that are all empty give one empty block, since they too have to be
+// verified.
+pub fn reblock(take pieces: List<Guarded>, block_size: Size) -> List<Guarded> {
+  require block_size >= 1
+  require every piece in pieces { piece.checksum.algorithm == pieces[0].checksum.algorithm }
+
+  if pieces.is_empty() { return [] }
+  algorithm = pieces[0].checksum.algorithm
+
+  var blocks = List<Guarded>(), pending = Guarded.empty(algorithm)
+  for piece in take pieces {
+    pending.append(piece)
+    while pending.size() > block_size { blocks.push(pending.cut(block_size)) }
+  }
+
+  blocks.push(pending)
+  blocks
 }
 
 // Reads all the bytes, and fails unless they match the checksum. If this is one piece of a split,

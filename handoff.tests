@@ -124,3 +124,21 @@ fn drop_and_verify(edit buffer: Guarded, size: Int, from_front: Bool) {
   if from_front { buffer.drop_front(size) } else { buffer.drop_back(size) }
   buffer.verify()
 }
+
+test "reblocking gives full blocks, and then what's left" {
+  block_size = each(1..=sentence.size + 1)
+  pieces: List<Guarded> = [sealed(0, ""), three_inputs(), sealed(4, "")]
+  blocks = reblock(pieces, block_size)
+  expect blocks.size == sentence.size.ceil_div(block_size)
+  for index, block in blocks {
+    expect_holds(block, sentence.bytes[index * block_size..].first_items(block_size))
+  }
+}
+
+expect reblock([], 8).is_empty()
+
+test "reblocking keeps the evidence against an input that lost all its bytes" {
+  var pieces = List.filled_by(each(0..3), _ => sealed(1, "full"))
+  pieces.push(Guarded.adopt(2, [], 0xe306_9283))
+  expect verify_all(reblock(pieces, 4)) fails Damage { suspects: [2] }
+}
