@@ -222,6 +222,47 @@ pub fn Guarded.to_bytes(self) -> List<u8> fails Damage {
   bytes
 }
 
+// The bytes in order, as slices that aren't copied or checked. Use it to find where to split, or to
+// write a buffer out before verifying it. No slice is empty.
+pub fn Guarded.unverified_chunks(self) -> Chunks { Chunks { segments: @segments, next_index: 0 } }
+
+pub type Chunks { segments: read Deque<Segment>, next_index: Size }
+
+pub Chunks is Iterator {
+  fn next(edit self) -> [u8]? {
+    loop {
+      segment = try @segments.get(@next_index)
+      @next_index += 1
+      if segment.size() > 0 { return segment.bytes() }
+    }
+  }
+}
+
+// Copies the first `size` bytes without checking them, as for reading a header.
+pub fn Guarded.unverified_front(self, size: Int) -> List<u8> fails OutOfRange {
+  wanted = @checked_size(size)
+  var bytes = List<u8>()
+  for segment in @segments {
+    if bytes.size == wanted { break }
+    bytes.extend(segment.bytes().first_items(wanted - bytes.size))
+  }
+
+  bytes
+}
+
+// Copies the last `size` bytes without checking them, as for reading a trailer.
+pub fn Guarded.unverified_back(self, size: Int) -> List<u8> fails OutOfRange {
+  var missing = @checked_size(size), bytes = List.filled(missing, u8(0))
+  for index in reverse 0..@segments.size {
+    if missing == 0 { break }
+    part = @segments[index].bytes().last_items(missing)
+    bytes[missing - part.size..missing].copy_from(part)
+    missing -= part.size
+  }
+
+  bytes
+}
+
 fn Guarded.is_intact(self) -> Bool {
   var scanned = Checksum.empty(@checksum.algorithm)
   for segment in @segments { scanned = scanned.extended(segment.bytes()) }

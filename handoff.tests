@@ -142,3 +142,20 @@ test "reblocking keeps the evidence against an input that lost all its bytes" {
   pieces.push(Guarded.adopt(2, [], 0xe306_9283))
   expect verify_all(reblock(pieces, 4)) fails Damage { suspects: [2] }
 }
+
+test "either end can be read without a check" {
+  size = each(0..=sentence.size)
+  buffer = three_inputs()
+  expect buffer.unverified_front(size) == sentence.bytes.first_items(size)
+  expect buffer.unverified_back(size) == sentence.bytes.last_items(size)
+}
+
+expect three_inputs().unverified_front(17) fails OutOfRange { wanted: 17, available: 16 }
+expect three_inputs().unverified_back(-1) fails OutOfRange { wanted: -1, available: 16 }
+
+test "the chunks are the bytes in order, and none is empty" {
+  var buffer = join([three_inputs(), sealed(4, ""), sealed(5, "!")]), seen = ""
+  buffer.drop_front(2)
+  for chunk in buffer.unverified_chunks() { seen.add("[{chunk.utf8_lossy()}]") }
+  expect seen == "[e,][three,][eleven][!]"
+}
