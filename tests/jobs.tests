@@ -1,0 +1,172 @@
+// Runs generated jobs through the package's public calls, beside a model made of plain lists.
+import handoff { Algorithm, Damage, Guarded, flip_bit }
+import random
+import ../plain { from_scratch }
+
+// A step's numbers are reduced to fit the pieces that there are.
+type Step =
+  | add(List<u8>)
+  | split_front(u8, u8)
+  | split_back(u8, u8)
+  | drop_front(u8, u8)
+  | drop_back(u8, u8)
+  | append(u8, u8)
+  | prepend(u8, u8)
+  | reblock(u8)
+
+data TracedByte { value: u8, input_id: Int }
+
+// There's always at least one piece, and `model` has the bytes that each should hold.
+data Job {
+  algorithm: Algorithm,
+  pieces: List<Guarded> = [],
+  model: List<List<TracedByte>> = [],
+  input_count: Int = 0,
+  failures: List<Damage> = [],
+}
+
+fn Job.new(first_input: [u8], algorithm: Algorithm) -> Job {
+  var job = Job { algorithm }
+  job.add(first_input)
+  job
+}
+
+fn Job.add(edit self, bytes: [u8]) {
+  @input_count += 1
+  crc = from_scratch(bytes, @algorithm).value
+  @pieces.push(Guarded.adopt(@input_count, bytes, crc, @algorithm))
+  @model.push(bytes.map(value => TracedByte { value, input_id: @input_count }))
+}
+
+// Picks a piece, and a position in it.
+fn Job.position(self, piece: u8, offset: u8) -> (Int, Int) {
+  index = Int(piece) % @model.size
+  (index, Int(offset) % (@model[index].size + 1))
+}
+
+fn Job.run(edit self, step: Step) {
+  match step {
+    :add(bytes) => @add(bytes)
+    :split_front(piece, offset) | :drop_front(piece, offset) => {
+      (index, at) = @position(piece, offset)
+      if step is :split_front(_, _) {
+        @pieces.push(@pieces[index].split_front(at))
+        @model.push(copy @model[index][..at])
+      } else {
+        @pieces[index].drop_front(at) catch Damage(damage) { @failures.push(damage) }
+      }
+
+      @model[index].remove_range(0, at)
+    }
+    :split_back(piece, offset) | :drop_back(piece, offset) => {
+      (index, at) = @position(piece, offset)
+      back = @model[index].split_off(at)
+      if step is :split_back(_, _) {
+        @pieces.push(@pieces[index].split_back(back.size))
+        @model.push(back)
+      } else {
+        @pieces[index].drop_back(back.size) catch Damage(damage) { @failures.push(damage) }
+      }
+    }
+    :append(moved, target) | :prepend(moved, target) => if @model.size >= 2 {
+      source = Int(moved) % @model.size
+      piece = @pieces.remove(source)
+      bytes = @model.remove(source)
+      index = Int(target) % @model.size
+      if step is :append(_, _) {
+        @pieces[index].append(piece)
+        @model[index] += bytes
+      } else {
+        @pieces[index].prepend(piece)
+        @model[index] = bytes + @model[index]
+      }
+    }
+    :reblock(size) => {
+      block_size = 1 + Int(size) % 40
+      @pieces = handoff.reblock(@pieces.take(), block_size)
+      bytes = @model.flat_map(piece => piece)
+      @model = if bytes.is_empty() {
+        [[]]
+      } else {
+        bytes.chunks(block_size).map(block => copy block)
+      }
+    }
+  }
+}
+
+fn expect_exact_checksums(first_input: [u8], steps: [Step], algorithm: Algorithm) {
+  var job = Job(first_input, algorithm)
+  for step in steps {
+    job.run(step)
+    expect job.pieces.size == job.model.size and job.failures.is_empty()
+    expect handoff.verify_all(job.pieces) succeeds
+    for index, piece in job.pieces {
+      bytes = job.model[index].map(byte => byte.value)
+      expect piece.checksum == from_scratch(bytes, algorithm)
+      expect piece.to_bytes() == bytes
+    }
+  }
+}
+
+// Flips one bit between the two lists of steps. Exactly one check has to fail, and name just the
+// input that the bit came from.
+fn expect_flip_is_caught(before: [Step], bit: u16, after: [Step], algorithm: Algorithm) {
+  var job = Job("policy 1047, claim 88, paid 1250.00", algorithm)
+  for step in before { job.run(step) }
+  job.add("so that there's a byte to damage")
+
+  var index = 0, offset = Int(bit) / 8 % job.model.sum(piece => piece.size)
+  while offset >= job.model[index].size {
+    offset -= job.model[index].size
+    index += 1
+  }
+
+  flip_bit(edit job.pieces[index], offset, bit % 8)
+  culprit = job.model[index][offset].input_id
+
+  for step in after { job.run(step) }
+  for piece in job.pieces {
+    piece.verify() catch damage { job.failures.push(damage) }
+  }
+
+  expect job.failures == [Damage { suspects: [culprit] }]
+}
+
+test "every derived checksum equals one from scratch" (
+  first_input: List<u8>,
+  steps: List<Step>,
+  algorithm: Algorithm,
+) {
+  expect_exact_checksums(first_input, steps, algorithm)
+}
+
+test "one flipped bit is caught and traced" (
+  before: List<Step>,
+  bit: u16,
+  after: List<Step>,
+  algorithm: Algorithm,
+) {
+  expect_flip_is_caught(before, bit, after, algorithm)
+}
+
+// Generated lists are short, and their numbers lean toward 0, so these jobs are drawn evenly.
+test "both rules hold in long jobs" (seed: u32, algorithm: Algorithm) {
+  var rng = random.new(seed)
+  steps = List.filled_by(60, _ => random_step(edit rng))
+  expect_exact_checksums("first", steps, algorithm)
+  expect_flip_is_caught(steps[..20], u16(rng.below(1 << 16)), steps[20..], algorithm)
+}
+
+fn random_step(edit rng: random.Rng) -> Step {
+  (first, second) = (u8(rng.below(256)), u8(rng.below(256)))
+  match rng.below(9) {
+    0 => :split_front(first, second)
+    1 => :split_back(first, second)
+    2 => :drop_front(first, second)
+    3 => :drop_back(first, second)
+    4 => :append(first, second)
+    5 => :prepend(first, second)
+    6 => :reblock(first)
+    else => :add(List.filled_by(first % 64, _ => u8(rng.below(256))))
+  }
+}
