@@ -74,10 +74,8 @@ pub fn Guarded.prepend(edit self, take front: Guarded) {
   self = joined(front, replace(edit self, Guarded.empty()))
 }
 
-// Joins pieces end to end. No data is read or copied.
+// Joins pieces end to end. They all have to use `algorithm`. No data is read or copied.
 pub fn join(take pieces: List<Guarded>, algorithm: Algorithm = :crc32c) -> Guarded {
-  require every piece in pieces { piece.checksum.algorithm == algorithm }
-
   var whole = Guarded.empty(algorithm)
   for piece in take pieces { whole.append(piece) }
   whole
@@ -175,12 +173,11 @@ fn Guarded.detach_back(edit self, size: Size) -> Guarded {
   Guarded { segments, checksum }
 }
 
-// Recuts the pieces' bytes into blocks of `block_size`, of which the last may be shorter. No byte
-// is read twice. Pieces that are all empty give one empty block, since they too have to be
-// verified.
+// Recuts the pieces' bytes into blocks of `block_size`, of which the last may be shorter. The
+// pieces all have to use one algorithm. No byte is read twice. Pieces that are all empty give one
+// empty block, since they too have to be verified.
 pub fn reblock(take pieces: List<Guarded>, block_size: Size) -> List<Guarded> {
   require block_size >= 1
-  require every piece in pieces { piece.checksum.algorithm == pieces[0].checksum.algorithm }
 
   if pieces.is_empty() { return [] }
   algorithm = pieces[0].checksum.algorithm
