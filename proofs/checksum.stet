@@ -1,0 +1,92 @@
+// Why the identity that derives checksums holds for real data.
+
+part of checksum
+
+// If two of the three checksums are right, so is the other. So a derived checksum is right for
+// sound data, and one that's wrong can't be made right by joining or splitting.
+pub proof fn two_imply_the_third(
+  prefix: Checksum,
+  suffix: Checksum,
+  whole: Checksum,
+  front: [u8],
+  back: [u8],
+) {
+  require are_joined(prefix, suffix, whole)
+
+  claim if prefix.describes(front) { suffix.describes(back) == whole.describes(front + back) }
+  claim if suffix.describes(back) { prefix.describes(front) == whole.describes(front + back) }
+
+  algorithm = whole.algorithm
+  earlier = algorithm.scan(0, front)
+  scan_continues(front, back, algorithm)
+  scan_is_linear(earlier, back, algorithm)
+  shift_loses_nothing(earlier, prefix.value, algorithm.modulus(), 8 * back.size)
+  xor_cancels(
+    after_zeros(prefix.value, back.size, algorithm.modulus()),
+    suffix.value,
+    after_zeros(earlier, back.size, algorithm.modulus()),
+    algorithm.scan(0, back),
+  )
+}
+
+proof fn xor_cancels(a: u32, b: u32, c: u32, d: u32) {
+  claim if (a ^ b) == (c ^ d) { (a == c) == (b == d) } by bits
+}
+
+// Changing one byte, and so flipping one bit, always breaks a checksum.
+pub proof fn a_change_shows(checksum: Checksum, bytes: [u8], at: Int, byte: u8) {
+  require checksum.describes(bytes), 0 <= at < bytes.size, byte != bytes[at]
+
+  claim not checksum.describes(bytes.with_item_at(at, byte))
+
+  crc.crc32c_shows_change(0, bytes, at, byte)
+  crc.crc32_shows_change(0, bytes, at, byte)
+}
+
+proof fn scan_continues(front: [u8], back: [u8], algorithm: Algorithm) {
+  claim algorithm.scan(algorithm.scan(0, front), back) == algorithm.scan(0, front + back)
+
+  whole = front + back
+  prove whole[..front.size] == front and whole[front.size..] == back
+  crc.register_after_split(0xffff_ffff, algorithm.modulus(), whole, front.size, back.size)
+  crc.register_after_prefix(0xffff_ffff, algorithm.modulus(), whole, front.size, front.size)
+}
+
+proof fn scan_is_linear(earlier: u32, bytes: [u8], algorithm: Algorithm) {
+  claim algorithm.scan(earlier, bytes)
+    == after_zeros(earlier, bytes.size, algorithm.modulus()) ^ algorithm.scan(0, bytes)
+
+  register_is_linear(earlier, bytes, algorithm.modulus(), bytes.size)
+}
+
+proof fn register_is_linear(earlier: u32, bytes: [u8], modulus: u32, size: Int) {
+  require 0 <= size <= bytes.size
+  decreases size
+
+  claim Crc.register_after(~earlier, modulus, bytes, size)
+    == after_zeros(earlier, size, modulus) ^ Crc.register_after(0xffff_ffff, modulus, bytes, size)
+
+  if size == 0 { return }
+  register_is_linear(earlier, bytes, modulus, size - 1)
+  shifted = after_zeros(earlier, size - 1, modulus)
+  fed = Crc.register_after(0xffff_ffff, modulus, bytes, size - 1) ^ u32(bytes[size - 1])
+  prove Crc.register_after(~earlier, modulus, bytes, size - 1) ^ u32(bytes[size - 1])
+    == shifted ^ fed
+  crc.shift_bits_xor(shifted, fed, modulus, 8)
+  crc.shift_bits_add(earlier, modulus, 8 * (size - 1), 8)
+}
+
+proof fn shift_loses_nothing(first: u32, second: u32, modulus: Modulus, bits: Int) {
+  decreases bits
+
+  claim if Crc.shift_bits(first, modulus, bits) == Crc.shift_bits(second, modulus, bits) {
+    first == second
+  }
+
+  if bits <= 0 { return }
+  shift_loses_nothing(first, second, modulus, bits - 1)
+  left = Crc.shift_bits(first, modulus, bits - 1)
+  right = Crc.shift_bits(second, modulus, bits - 1)
+  prove left == right
+    or Crc.shift_one_bit(left, modulus) != Crc.shift_one_bit(right, modulus) by bits
+}
