@@ -1,7 +1,13 @@
 // A run of bytes from one input, with a checksum of its own. A guarded buffer is a row of these, so
 // rearranging buffers copies no data, and damage can be traced to the input that it's in.
 
-import ./checksum { Checksum }
+part proofs/segment
+
+import crc
+import ./checksum {
+  Algorithm, Checksum, a_change_shows, are_joined, two_imply_the_third, values_cancel,
+}
+import ./polynomial { after_zeros }
 
 pub data Segment {
   input_id: Int,
@@ -14,12 +20,22 @@ pub fn Segment.size(self) -> Size { @checksum.size }
 
 pub fn Segment.bytes(self) -> [u8] { @storage.value[@start..@start + @size()] }
 
-pub fn Segment.is_intact(self) -> Bool { Checksum.of(@bytes(), @checksum.algorithm) == @checksum }
+pub fn Segment.is_intact(self) -> Bool {
+  claim result == @checksum.describes(@bytes())
+
+  Checksum.of(@bytes(), @checksum.algorithm) == @checksum
+}
 
 // Cuts the segment in two. It scans the smaller side, and deduces the other's checksum from the old
 // one, so damage on either side leaves the deduced side failing.
 pub fn Segment.split(self, at: Size) -> (Segment, Segment) {
   require at <= @size()
+
+  claim result.0.size() == at and result.0.bytes() + result.1.bytes() == @bytes()
+  claim are_joined(result.0.checksum, result.1.checksum, @checksum)
+
+  // A cut doesn't add a fault, lose one, or move it to another input.
+  claim result.0.faults() + result.1.faults() == @faults()
 
   (front, back) = if at <= @size() - at {
     scanned = Checksum.of(@bytes()[..at], @checksum.algorithm)
@@ -29,5 +45,36 @@ pub fn Segment.split(self, at: Size) -> (Segment, Segment) {
     (@checksum.without_suffix(scanned), scanned)
   }
 
+  prove @bytes()[..at] + @bytes()[at..] == @bytes()
+  proof two_imply_the_third(front, back, @checksum, @bytes()[..at], @bytes()[at..])
   (Segment { ..self, checksum: front }, Segment { ..self, start: @start + at, checksum: back })
+}
+
+// The segment's input if its bytes don't match its checksum, and otherwise nothing.
+pub spec fn Segment.faults(self) -> [Int] {
+  if @checksum.describes(@bytes()) { [] } else { [@input_id] }
+}
+
+// The input of each damaged segment, in order.
+pub spec fn faults_of(segments: [Segment]) -> [Int] {
+  last = segments.last() else return []
+  faults_of(segments[..segments.size - 1]) + last.faults()
+}
+
+pub spec fn bytes_of(segments: [Segment]) -> [u8] {
+  last = segments.last() else return []
+  bytes_of(segments[..segments.size - 1]) + last.bytes()
+}
+
+// Whether joining the segments' checksums gives this one.
+pub spec fn add_up_to(segments: [Segment], checksum: Checksum) -> Bool {
+  checksum.size == bytes_of(segments).size
+    and checksum.value == joined_value(segments, checksum.algorithm)
+    and every segment in segments { segment.checksum.algorithm == checksum.algorithm }
+}
+
+spec fn joined_value(segments: [Segment], algorithm: Algorithm) -> u32 {
+  last = segments.last() else return 0
+  earlier = joined_value(segments[..segments.size - 1], algorithm)
+  after_zeros(earlier, last.size(), algorithm.modulus()) ^ last.checksum.value
 }

@@ -20,13 +20,21 @@ pub proof fn two_imply_the_third(
   earlier = algorithm.scan(0, front)
   scan_continues(front, back, algorithm)
   scan_is_linear(earlier, back, algorithm)
-  shift_loses_nothing(earlier, prefix.value, algorithm.modulus(), 8 * back.size)
-  xor_cancels(
-    after_zeros(prefix.value, back.size, algorithm.modulus()),
-    suffix.value,
-    after_zeros(earlier, back.size, algorithm.modulus()),
-    algorithm.scan(0, back),
-  )
+  values_cancel(prefix, suffix, earlier, algorithm.scan(0, back))
+}
+
+// If two pairs of values join to give the same one, and agree on one side, they agree on the other.
+pub proof fn values_cancel(prefix: Checksum, suffix: Checksum, front: u32, back: u32) {
+  spec modulus = prefix.algorithm.modulus()
+  spec shifted_prefix = after_zeros(prefix.value, suffix.size, modulus)
+  spec shifted_front = after_zeros(front, suffix.size, modulus)
+
+  claim if (shifted_prefix ^ suffix.value) == (shifted_front ^ back) {
+    (prefix.value == front) == (suffix.value == back)
+  }
+
+  shift_loses_nothing(prefix.value, front, modulus, 8 * suffix.size)
+  xor_cancels(shifted_prefix, suffix.value, shifted_front, back)
 }
 
 proof fn xor_cancels(a: u32, b: u32, c: u32, d: u32) {

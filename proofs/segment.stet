@@ -1,0 +1,123 @@
+// How the bytes, faults and checksum of a row of segments follow from those of its parts.
+
+part of segment
+
+pub proof fn rows_join(front: [Segment], back: [Segment]) {
+  decreases back.size
+
+  claim bytes_of(front + back) == bytes_of(front) + bytes_of(back)
+  claim faults_of(front + back) == faults_of(front) + faults_of(back)
+
+  if back.size == 0 { return }
+  rows_join(front, back[..back.size - 1])
+  prove identical((front + back)[..front.size + back.size - 1], front + back[..back.size - 1])
+}
+
+pub proof fn row_of_one(segment: Segment) {
+  claim bytes_of([segment]) == segment.bytes() and faults_of([segment]) == segment.faults()
+  claim add_up_to([segment], segment.checksum)
+
+  crc.shift_bits_zero(segment.checksum.algorithm.modulus(), 8 * segment.size())
+}
+
+proof fn values_join(front: [Segment], back: [Segment], algorithm: Algorithm) {
+  decreases back.size
+
+  claim joined_value(front + back, algorithm)
+    == after_zeros(joined_value(front, algorithm), bytes_of(back).size, algorithm.modulus())
+      ^ joined_value(back, algorithm)
+
+  if back.size == 0 { return }
+  middle = back[..back.size - 1]
+  last = back[back.size - 1]
+  values_join(front, middle, algorithm)
+  prove identical((front + back)[..front.size + back.size - 1], front + middle)
+  joins_regroup(
+    joined_value(front, algorithm),
+    joined_value(middle, algorithm),
+    bytes_of(middle).size,
+    last.checksum,
+    algorithm.modulus(),
+  )
+}
+
+proof fn joins_regroup(first: u32, middle: u32, middle_size: Int, last: Checksum, modulus: u32) {
+  require middle_size >= 0
+
+  claim after_zeros(after_zeros(first, middle_size, modulus) ^ middle, last.size, modulus)
+      ^ last.value
+    == after_zeros(first, middle_size + last.size, modulus)
+      ^ (after_zeros(middle, last.size, modulus) ^ last.value)
+
+  crc.shift_bits_xor(after_zeros(first, middle_size, modulus), middle, modulus, 8 * last.size)
+  crc.shift_bits_add(first, modulus, 8 * middle_size, 8 * last.size)
+}
+
+// If two of three joined checksums are those of their rows, so is the other.
+pub proof fn sums_join(
+  front: [Segment],
+  back: [Segment],
+  prefix: Checksum,
+  suffix: Checksum,
+  whole: Checksum,
+) {
+  require are_joined(prefix, suffix, whole)
+
+  claim if add_up_to(front, prefix) { add_up_to(back, suffix) == add_up_to(front + back, whole) }
+  claim if add_up_to(back, suffix) { add_up_to(front, prefix) == add_up_to(front + back, whole) }
+
+  algorithm = whole.algorithm
+  rows_join(front, back)
+  values_join(front, back, algorithm)
+  values_cancel(prefix, suffix, joined_value(front, algorithm), joined_value(back, algorithm))
+}
+
+// A row with no fault matches its checksum, and a row with one doesn't.
+pub proof fn faults_decide(segments: [Segment], checksum: Checksum) {
+  require add_up_to(segments, checksum)
+  decreases segments.size
+
+  claim if faults_of(segments).size == 0 { checksum.describes(bytes_of(segments)) }
+  claim if faults_of(segments).size == 1 { not checksum.describes(bytes_of(segments)) }
+
+  if segments.size == 0 { return }
+  earlier = segments[..segments.size - 1]
+  last = segments[segments.size - 1]
+  prefix = Checksum {
+    ..checksum,
+    value: joined_value(earlier, checksum.algorithm),
+    size: bytes_of(earlier).size,
+  }
+
+  faults_decide(earlier, prefix)
+  two_imply_the_third(prefix, last.checksum, checksum, bytes_of(earlier), last.bytes())
+}
+
+// Changing one byte of a sound row, as a flipped bit does, gives it exactly one fault.
+pub proof fn a_change_is_one_fault(
+  front: [Segment],
+  sound: Segment,
+  changed: Segment,
+  back: [Segment],
+  at: Int,
+  byte: u8,
+) {
+  require faults_of(front + [sound] + back).size == 0
+  require changed.input_id == sound.input_id, changed.checksum == sound.checksum
+  require 0 <= at < sound.size(), byte != sound.bytes()[at]
+  require changed.bytes() == sound.bytes().with_item_at(at, byte)
+
+  claim faults_of(front + [changed] + back) == [sound.input_id]
+
+  faults_around(front, sound, back)
+  faults_around(front, changed, back)
+  a_change_shows(sound.checksum, sound.bytes(), at, byte)
+}
+
+proof fn faults_around(front: [Segment], segment: Segment, back: [Segment]) {
+  claim faults_of(front + [segment] + back) == faults_of(front) + segment.faults() + faults_of(back)
+
+  row_of_one(segment)
+  rows_join(front, [segment])
+  rows_join(front + [segment], back)
+}
