@@ -4,7 +4,10 @@
 pub module
 
 import ./checksum as checksums
-import ./segment { Segment }
+import ./segment {
+  Segment, add_up_to, bytes_of, cutting_recuts, faults_decide, faults_of, is_recut, row_of_one,
+  rows_join, sums_join,
+}
 
 pub type Algorithm = checksums.Algorithm
 pub type Checksum = checksums.Checksum
@@ -12,6 +15,7 @@ pub type Checksum = checksums.Checksum
 // Bytes, and the checksum that they should have. It can't be copied: copies would share memory, so
 // one flipped bit could show up several times in a join and cancel itself out.
 pub unique type Guarded { segments: Deque<Segment>, pub readonly checksum: Checksum }
+  claim add_up_to(@segments.items(), @checksum)
 
 // A check failed. The suspects are the ids of the inputs to fetch again, in ascending order.
 pub data Damage { suspects: List<Int> }
@@ -38,8 +42,13 @@ pub fn Guarded.adopt(
   crc: u32,
   algorithm: Algorithm = :crc32c,
 ) -> Guarded {
+  claim result.contents() == old bytes
+  claim result.checksum.value == crc and result.checksum.algorithm == algorithm
+  claim result.faults() == if result.checksum.describes(old bytes) { [] } else { [input_id] }
+
   checksum = Checksum { value: crc, size: bytes.size, algorithm }
   whole = Segment { input_id, storage: Frozen.of(bytes), start: 0, checksum }
+  proof row_of_one(whole)
   Guarded { segments: Deque.of([whole]), checksum }
 }
 
@@ -50,11 +59,17 @@ pub fn Guarded.seal(
   take bytes: List<u8>,
   algorithm: Algorithm = :crc32c,
 ) -> Guarded {
+  claim result.contents() == old bytes and result.faults() == []
+  claim result.checksum.algorithm == algorithm
+
   crc = Checksum.of(bytes, algorithm).value
   Guarded.adopt(input_id, bytes, crc, algorithm)
 }
 
 pub fn Guarded.empty(algorithm: Algorithm = :crc32c) -> Guarded {
+  claim result.contents() == [] and result.faults() == []
+  claim result.checksum.algorithm == algorithm
+
   Guarded { segments: Deque(), checksum: Checksum.empty(algorithm) }
 }
 
@@ -64,6 +79,8 @@ pub fn Guarded.size(self) -> Size { @checksum.size }
 pub fn Guarded.append(edit self, take back: Guarded) {
   require back.checksum.algorithm == @checksum.algorithm
 
+  claim @is_made_of(old self, old back)
+
   self = joined(replace(edit self, Guarded.empty()), back)
 }
 
@@ -71,38 +88,90 @@ pub fn Guarded.append(edit self, take back: Guarded) {
 pub fn Guarded.prepend(edit self, take front: Guarded) {
   require front.checksum.algorithm == @checksum.algorithm
 
+  claim @is_made_of(old front, old self)
+
   self = joined(front, replace(edit self, Guarded.empty()))
 }
 
 // Joins pieces end to end. They all have to use `algorithm`. No data is read or copied.
 pub fn join(take pieces: List<Guarded>, algorithm: Algorithm = :crc32c) -> Guarded {
+  claim result.contents() == all_contents(old pieces) and result.faults() == all_faults(old pieces)
+
   var whole = Guarded.empty(algorithm)
-  for piece in take pieces { whole.append(piece) }
+  for index, piece in take pieces {
+    invariant whole.contents() == all_contents((old pieces)[..index])
+    invariant whole.faults() == all_faults((old pieces)[..index])
+
+    whole.append(piece)
+  }
+
   whole
 }
 
-// The side with fewer segments moves, so a buffer can grow at either end in linear time.
 fn joined(take front: Guarded, take back: Guarded) -> Guarded {
   require front.checksum.algorithm == back.checksum.algorithm
 
+  claim result.is_made_of(old front, old back)
+
   checksum = front.checksum.followed_by(back.checksum)
-  if front.segments.size < back.segments.size {
-    while front.segments.pop_back() is some(segment) { back.segments.push_front(segment) }
-    Guarded { segments: take back.segments, checksum }
+  proof rows_join(front.segments.items(), back.segments.items())
+  proof sums_join(
+    front.segments.items(),
+    back.segments.items(),
+    front.checksum,
+    back.checksum,
+    checksum,
+  )
+  Guarded { segments: concatenated(take front.segments, take back.segments), checksum }
+}
+
+// The side with fewer segments moves, so a buffer can grow at either end in linear time.
+fn concatenated(take front: Deque<Segment>, take back: Deque<Segment>) -> Deque<Segment> {
+  spec all = old front.items() + old back.items()
+
+  claim identical(result.items(), all)
+
+  if front.size < back.size {
+    while front.pop_back() is some(segment) {
+      invariant identical(front.items() + back.items(), all)
+
+      back.push_front(segment)
+    }
+
+    back
   } else {
-    while back.segments.pop_front() is some(segment) { front.segments.push_back(segment) }
-    Guarded { segments: take front.segments, checksum }
+    while back.pop_front() is some(segment) {
+      invariant identical(front.items() + back.items(), all)
+
+      front.push_back(segment)
+    }
+
+    front
   }
 }
 
 // Removes and returns the first `size` bytes. Verify both pieces, since damage on one side of the
 // cut may only show on the other.
 pub fn Guarded.split_front(edit self, size: Int) -> Guarded fails OutOfRange {
+  claim succeeds == (0 <= size <= old @size())
+  claim if succeeds {
+    result.size() == size and (old self).is_made_of(result, self)
+  } else {
+    identical(self, old self)
+  }
+
   @cut(@checked_size(size))
 }
 
 // Removes and returns the last `size` bytes, and is otherwise like `split_front`.
 pub fn Guarded.split_back(edit self, size: Int) -> Guarded fails OutOfRange {
+  claim succeeds == (0 <= size <= old @size())
+  claim if succeeds {
+    result.size() == size and (old self).is_made_of(self, result)
+  } else {
+    identical(self, old self)
+  }
+
   front = @cut(@size() - @checked_size(size))
   replace(edit self, front)
 }
@@ -110,11 +179,19 @@ pub fn Guarded.split_back(edit self, size: Int) -> Guarded fails OutOfRange {
 // Discards the first `size` bytes. They're verified as they go, since they may hold the only
 // evidence of damage to the bytes that stay. They're gone even if that check fails.
 pub fn Guarded.drop_front(edit self, size: Int) fails OutOfRange | Damage {
+  claim if succeeds { @contents() == (old self).contents()[size..] }
+  claim if succeeds and (old self).faults().size <= 1 { @faults() == (old self).faults() }
+  claim if (old self).faults() == [] { succeeds == (0 <= size <= old @size()) }
+
   @split_front(size).verify()
 }
 
 // Discards the last `size` bytes, and is otherwise like `drop_front`.
 pub fn Guarded.drop_back(edit self, size: Int) fails OutOfRange | Damage {
+  claim if succeeds { @contents() == (old self).contents()[..old @size() - size] }
+  claim if succeeds and (old self).faults().size <= 1 { @faults() == (old self).faults() }
+  claim if (old self).faults() == [] { succeeds == (0 <= size <= old @size()) }
+
   @split_back(size).verify()
 }
 
@@ -127,6 +204,8 @@ fn Guarded.checked_size(self, wanted: Int) -> Size fails OutOfRange {
 fn Guarded.cut(edit self, at: Size) -> Guarded {
   require at <= @size()
 
+  claim result.size() == at and (old self).is_made_of(result, self)
+
   if at <= @size() - at { return @detach_front(at) }
   back = @detach_back(@size() - at)
   replace(edit self, back)
@@ -136,40 +215,78 @@ fn Guarded.cut(edit self, at: Size) -> Guarded {
 fn Guarded.detach_front(edit self, size: Size) -> Guarded {
   require size <= @size()
 
+  claim result.size() == size and (old self).is_made_of(result, self)
+
   var segments = Deque<Segment>(), checksum = Checksum.empty(@checksum.algorithm)
   while checksum.size < size {
+    invariant checksum.size <= size and checksum.algorithm == @checksum.algorithm
+    invariant add_up_to(segments.items(), checksum)
+    invariant is_recut(segments.items() + @segments.items(), old @segments.items(), @checksum)
+
+    spec waiting = @segments.items()
     var segment = @segments.pop_front() else panic("a buffer's segments add up to its size")
     if segment.size() > size - checksum.size {
       (front, back) = segment.split(size - checksum.size)
+      prove identical(segments.items() + waiting, segments.items() + [segment] + @segments.items())
+      proof cutting_recuts(segments.items(), segment, front, back, @segments.items(), @checksum)
+      spec recut = segments.items() + [front, back] + @segments.items()
       @segments.push_front(back)
       segment = front
+      prove identical(segments.items() + [segment] + @segments.items(), recut)
     }
 
+    spec before = checksum
     checksum = checksum.followed_by(segment.checksum)
+    proof {
+      row_of_one(segment)
+      sums_join(segments.items(), [segment], before, segment.checksum, checksum)
+    }
+
     segments.push_back(segment)
   }
 
   @checksum = @checksum.without_prefix(checksum)
+  proof rows_join(segments.items(), @segments.items())
+  proof sums_join(segments.items(), @segments.items(), checksum, @checksum, old @checksum)
   Guarded { segments, checksum }
 }
 
 fn Guarded.detach_back(edit self, size: Size) -> Guarded {
   require size <= @size()
 
+  claim result.size() == size and (old self).is_made_of(self, result)
+
   var segments = Deque<Segment>(), checksum = Checksum.empty(@checksum.algorithm)
   while checksum.size < size {
+    invariant checksum.size <= size and checksum.algorithm == @checksum.algorithm
+    invariant add_up_to(segments.items(), checksum)
+    invariant is_recut(@segments.items() + segments.items(), old @segments.items(), @checksum)
+
+    spec waiting = @segments.items()
     var segment = @segments.pop_back() else panic("a buffer's segments add up to its size")
     if segment.size() > size - checksum.size {
       (front, back) = segment.split(segment.size() - (size - checksum.size))
+      prove identical(waiting + segments.items(), @segments.items() + [segment] + segments.items())
+      proof cutting_recuts(@segments.items(), segment, front, back, segments.items(), @checksum)
+      spec recut = @segments.items() + [front, back] + segments.items()
       @segments.push_back(front)
       segment = back
+      prove identical(@segments.items() + ([segment] + segments.items()), recut)
     }
 
+    spec before = checksum
     checksum = segment.checksum.followed_by(checksum)
+    proof {
+      row_of_one(segment)
+      sums_join([segment], segments.items(), segment.checksum, before, checksum)
+    }
+
     segments.push_front(segment)
   }
 
   @checksum = @checksum.without_suffix(checksum)
+  proof rows_join(@segments.items(), segments.items())
+  proof sums_join(@segments.items(), segments.items(), @checksum, checksum, old @checksum)
   Guarded { segments, checksum }
 }
 
@@ -179,13 +296,29 @@ fn Guarded.detach_back(edit self, size: Size) -> Guarded {
 pub fn reblock(take pieces: List<Guarded>, block_size: Size) -> List<Guarded> {
   require block_size >= 1
 
+  claim all_contents(result) == all_contents(old pieces)
+  claim all_faults(result) == all_faults(old pieces)
+  claim every index, block in result {
+    block.size() == block_size or (index == result.size - 1 and block.size() < block_size)
+  }
+
   if pieces.is_empty() { return [] }
   algorithm = pieces[0].checksum.algorithm
 
   var blocks = List<Guarded>(), pending = Guarded.empty(algorithm)
-  for piece in take pieces {
+  for index, piece in take pieces {
+    invariant all_contents(blocks) + pending.contents() == all_contents((old pieces)[..index])
+    invariant all_faults(blocks) + pending.faults() == all_faults((old pieces)[..index])
+    invariant every block in blocks { block.size() == block_size }
+
     pending.append(piece)
-    while pending.size() > block_size { blocks.push(pending.cut(block_size)) }
+    while pending.size() > block_size {
+      invariant all_contents(blocks) + pending.contents() == all_contents((old pieces)[..index + 1])
+      invariant all_faults(blocks) + pending.faults() == all_faults((old pieces)[..index + 1])
+      invariant every block in blocks { block.size() == block_size }
+
+      blocks.push(pending.cut(block_size))
+    }
   }
 
   blocks.push(pending)
@@ -195,13 +328,31 @@ pub fn reblock(take pieces: List<Guarded>, block_size: Size) -> List<Guarded> {
 // Reads all the bytes, and fails unless they match the checksum. If this is one piece of a split,
 // its bytes can only be trusted once the other pieces have passed too.
 pub fn Guarded.verify(self) fails Damage {
+  claim succeeds == @checksum.describes(@contents())
+  claim if @faults().size <= 1 { succeeds == (@faults() == []) }
+  claim if fails Damage(damage) { damage.names(@faults()) }
+
+  proof faults_decide(@segments.items(), @checksum)
   if not @is_intact() { fail Damage.of(@suspects()) }
 }
 
 // Verifies every piece, and fails with the suspects of all that are damaged.
 pub fn verify_all(pieces: [Guarded]) fails Damage {
+  claim succeeds == every piece in pieces { piece.checksum.describes(piece.contents()) }
+  claim if all_faults(pieces).size <= 1 { succeeds == (all_faults(pieces) == []) }
+  claim if fails Damage(damage) and all_faults(pieces).size == 1 {
+    damage.names(all_faults(pieces))
+  }
+
   var suspects = List<Int>(), all_intact = true
-  for piece in pieces {
+  for index, piece in pieces {
+    spec faults = all_faults(pieces[..index])
+
+    invariant all_intact
+      == every done in pieces[..index] { done.checksum.describes(done.contents()) }
+    invariant if faults.size <= 1 { suspects == faults and all_intact == (faults == []) }
+
+    proof faults_decide(piece.segments.items(), piece.checksum)
     if piece.is_intact() { continue }
     all_intact = false
     suspects.append(piece.suspects())
@@ -212,9 +363,18 @@ pub fn verify_all(pieces: [Guarded]) fails Damage {
 
 // Copies the bytes out, and verifies the copy, so that the copying is guarded too.
 pub fn Guarded.to_bytes(self) -> List<u8> fails Damage {
+  claim succeeds == @checksum.describes(@contents())
+  claim if succeeds { result == @contents() }
+  claim if fails Damage(damage) { damage.names(@faults()) }
+
   var bytes = List<u8>()
   bytes.reserve_exact(@size())
-  for segment in @segments { bytes.extend(segment.bytes()) }
+  for index, segment in @segments {
+    invariant bytes == bytes_of(@segments.items()[..index])
+
+    bytes.extend(segment.bytes())
+  }
+
   if Checksum.of(bytes, @checksum.algorithm) != @checksum { fail Damage.of(@suspects()) }
   bytes
 }
@@ -261,16 +421,28 @@ pub fn Guarded.unverified_back(self, size: Int) -> List<u8> fails OutOfRange {
 }
 
 fn Guarded.is_intact(self) -> Bool {
+  claim result == @checksum.describes(@contents())
+
   var scanned = Checksum.empty(@checksum.algorithm)
-  for segment in @segments { scanned = scanned.extended(segment.bytes()) }
+  for index, segment in @segments {
+    invariant scanned.algorithm == @checksum.algorithm
+    invariant scanned.describes(bytes_of(@segments.items()[..index]))
+
+    scanned = scanned.extended(segment.bytes())
+  }
+
   scanned == @checksum
 }
 
 // The inputs to blame for a failed check. If each segment is sound, the fault was in this buffer's
 // own checksum or in a copy, and no input is singled out.
 fn Guarded.suspects(self) -> List<Int> {
+  claim if @faults() != [] { result == @faults() }
+
   var damaged = List<Int>()
-  for segment in @segments {
+  for index, segment in @segments {
+    invariant damaged == faults_of(@segments.items()[..index])
+
     if not segment.is_intact() { damaged.push(segment.input_id) }
   }
 
@@ -278,7 +450,34 @@ fn Guarded.suspects(self) -> List<Int> {
 }
 
 fn Damage.of(take suspects: List<Int>) -> Damage {
+  claim result.names(old suspects)
+
   suspects.sort()
   suspects.dedup()
   Damage { suspects }
 }
+
+// The claims above are written in these terms, which are never compiled.
+
+// The bytes as they are in memory, damaged or not.
+pub spec fn Guarded.contents(self) -> [u8] { bytes_of(@segments.items()) }
+
+// The input of each segment that doesn't match its checksum. One flipped bit makes one fault.
+pub spec fn Guarded.faults(self) -> [Int] { faults_of(@segments.items()) }
+
+// Whether this buffer has exactly the bytes and the faults of the other two.
+pub spec fn Guarded.is_made_of(self, front: Guarded, back: Guarded) -> Bool {
+  @contents() == front.contents() + back.contents()
+    and @faults() == front.faults() + back.faults()
+    and checksums.are_joined(front.checksum, back.checksum, @checksum)
+}
+
+// Whether the suspects are exactly the inputs that have faults, if any do.
+pub spec fn Damage.names(self, faults: [Int]) -> Bool {
+  faults == []
+    or ((every id in faults { @suspects.has(id) }) and every id in @suspects { faults.has(id) })
+}
+
+pub spec fn all_contents(pieces: [Guarded]) -> [u8] { pieces.flat_map(piece => piece.contents()) }
+
+pub spec fn all_faults(pieces: [Guarded]) -> [Int] { pieces.flat_map(piece => piece.faults()) }

@@ -72,6 +72,37 @@ pub proof fn sums_join(
   values_cancel(prefix, suffix, joined_value(front, algorithm), joined_value(back, algorithm))
 }
 
+// Whether a row has the bytes, the faults and the checksum of the original.
+pub spec fn is_recut(row: [Segment], original: [Segment], checksum: Checksum) -> Bool {
+  bytes_of(row) == bytes_of(original)
+    and faults_of(row) == faults_of(original)
+    and add_up_to(row, checksum)
+}
+
+pub proof fn cutting_recuts(
+  before: [Segment],
+  whole: Segment,
+  front: Segment,
+  back: Segment,
+  after: [Segment],
+  checksum: Checksum,
+) {
+  require add_up_to(before + [whole] + after, checksum)
+  require are_joined(front.checksum, back.checksum, whole.checksum)
+  require front.bytes() + back.bytes() == whole.bytes()
+  require front.faults() + back.faults() == whole.faults()
+
+  claim is_recut(before + [front, back] + after, before + [whole] + after, checksum)
+
+  row_of_one(whole)
+  row_of_one(front)
+  prove identical([front, back][..1], [front])
+  prove is_recut([front, back], [whole], whole.checksum)
+  three_rows_join(before, [whole], after, checksum.algorithm)
+  three_rows_join(before, [front, back], after, checksum.algorithm)
+  prove identical((before + [whole] + after)[before.size], whole)
+}
+
 // A row with no fault matches its checksum, and a row with one doesn't.
 pub proof fn faults_decide(segments: [Segment], checksum: Checksum) {
   require add_up_to(segments, checksum)
@@ -109,15 +140,28 @@ pub proof fn a_change_is_one_fault(
 
   claim faults_of(front + [changed] + back) == [sound.input_id]
 
-  faults_around(front, sound, back)
-  faults_around(front, changed, back)
+  three_rows_join(front, [sound], back, sound.checksum.algorithm)
+  three_rows_join(front, [changed], back, sound.checksum.algorithm)
   a_change_shows(sound.checksum, sound.bytes(), at, byte)
 }
 
-proof fn faults_around(front: [Segment], segment: Segment, back: [Segment]) {
-  claim faults_of(front + [segment] + back) == faults_of(front) + segment.faults() + faults_of(back)
+proof fn three_rows_join(
+  front: [Segment],
+  middle: [Segment],
+  back: [Segment],
+  algorithm: Algorithm,
+) {
+  spec modulus = algorithm.modulus()
+  spec first_two = after_zeros(joined_value(front, algorithm), bytes_of(middle).size, modulus)
+    ^ joined_value(middle, algorithm)
 
-  row_of_one(segment)
-  rows_join(front, [segment])
-  rows_join(front + [segment], back)
+  claim bytes_of(front + middle + back) == bytes_of(front) + bytes_of(middle) + bytes_of(back)
+  claim faults_of(front + middle + back) == faults_of(front) + faults_of(middle) + faults_of(back)
+  claim joined_value(front + middle + back, algorithm)
+    == after_zeros(first_two, bytes_of(back).size, modulus) ^ joined_value(back, algorithm)
+
+  rows_join(front, middle)
+  rows_join(front + middle, back)
+  values_join(front, middle, algorithm)
+  values_join(front + middle, back, algorithm)
 }
