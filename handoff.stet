@@ -219,6 +219,7 @@ fn Guarded.detach_front(edit self, size: Size) -> Guarded {
 
   var segments = Deque<Segment>(), checksum = Checksum.empty(@checksum.algorithm)
   while checksum.size < size {
+    decreases size - checksum.size + @segments.size
     invariant checksum.size <= size and checksum.algorithm == @checksum.algorithm
     invariant add_up_to(segments.items(), checksum)
     invariant is_recut(segments.items() + @segments.items(), old @segments.items(), @checksum)
@@ -258,6 +259,7 @@ fn Guarded.detach_back(edit self, size: Size) -> Guarded {
 
   var segments = Deque<Segment>(), checksum = Checksum.empty(@checksum.algorithm)
   while checksum.size < size {
+    decreases size - checksum.size + @segments.size
     invariant checksum.size <= size and checksum.algorithm == @checksum.algorithm
     invariant add_up_to(segments.items(), checksum)
     invariant is_recut(@segments.items() + segments.items(), old @segments.items(), @checksum)
@@ -313,6 +315,7 @@ pub fn reblock(take pieces: List<Guarded>, block_size: Size) -> List<Guarded> {
 
     pending.append(piece)
     while pending.size() > block_size {
+      decreases pending.size()
       invariant all_contents(blocks) + pending.contents() == all_contents((old pieces)[..index + 1])
       invariant all_faults(blocks) + pending.faults() == all_faults((old pieces)[..index + 1])
       invariant every block in blocks { block.size() == block_size }
@@ -481,3 +484,9 @@ pub spec fn Damage.names(self, faults: [Int]) -> Bool {
 pub spec fn all_contents(pieces: [Guarded]) -> [u8] { pieces.flat_map(piece => piece.contents()) }
 
 pub spec fn all_faults(pieces: [Guarded]) -> [Int] { pieces.flat_map(piece => piece.faults()) }
+
+pub proof fn no_fault_means_sound(buffer: Guarded) {
+  claim if buffer.faults() == [] { buffer.checksum.describes(buffer.contents()) }
+
+  faults_decide(buffer.segments.items(), buffer.checksum)
+}
