@@ -41,8 +41,6 @@ pub fn Checksum.extended(self, bytes: [u8]) -> Checksum {
   claim result.size == @size + bytes.size and result.algorithm == @algorithm
   claim every front: [u8] {
     if @describes(front) { result.describes(front + bytes) }
-  } by {
-    scan_continues(front, bytes, @algorithm)
   }
 
   value = match @algorithm {

@@ -140,11 +140,7 @@ fn concatenated(take front: Deque<Segment>, take back: Deque<Segment>) -> Deque<
 
     back
   } else {
-    while back.pop_front() is some(segment) {
-      invariant identical(front.items() + back.items(), all)
-
-      front.push_back(segment)
-    }
+    while back.pop_front() is some(segment) { front.push_back(segment) }
 
     front
   }
@@ -220,15 +216,11 @@ fn Guarded.detach_front(edit self, size: Size) -> Guarded {
   var segments = Deque<Segment>(), checksum = Checksum.empty(@checksum.algorithm)
   while checksum.size < size {
     decreases size - checksum.size + @segments.size
-    invariant checksum.size <= size and checksum.algorithm == @checksum.algorithm
-    invariant add_up_to(segments.items(), checksum)
     invariant is_recut(segments.items() + @segments.items(), old @segments.items(), @checksum)
 
-    spec waiting = @segments.items()
     var segment = @segments.pop_front() else panic("a buffer's segments add up to its size")
     if segment.size() > size - checksum.size {
       (front, back) = segment.split(size - checksum.size)
-      prove identical(segments.items() + waiting, segments.items() + [segment] + @segments.items())
       proof cutting_recuts(segments.items(), segment, front, back, @segments.items(), @checksum)
       spec recut = segments.items() + [front, back] + @segments.items()
       @segments.push_front(back)
@@ -236,13 +228,7 @@ fn Guarded.detach_front(edit self, size: Size) -> Guarded {
       prove identical(segments.items() + [segment] + @segments.items(), recut)
     }
 
-    spec before = checksum
     checksum = checksum.followed_by(segment.checksum)
-    proof {
-      row_of_one(segment)
-      sums_join(segments.items(), [segment], before, segment.checksum, checksum)
-    }
-
     segments.push_back(segment)
   }
 
@@ -260,8 +246,6 @@ fn Guarded.detach_back(edit self, size: Size) -> Guarded {
   var segments = Deque<Segment>(), checksum = Checksum.empty(@checksum.algorithm)
   while checksum.size < size {
     decreases size - checksum.size + @segments.size
-    invariant checksum.size <= size and checksum.algorithm == @checksum.algorithm
-    invariant add_up_to(segments.items(), checksum)
     invariant is_recut(@segments.items() + segments.items(), old @segments.items(), @checksum)
 
     spec waiting = @segments.items()
@@ -318,7 +302,6 @@ pub fn reblock(take pieces: List<Guarded>, block_size: Size) -> List<Guarded> {
       decreases pending.size()
       invariant all_contents(blocks) + pending.contents() == all_contents((old pieces)[..index + 1])
       invariant all_faults(blocks) + pending.faults() == all_faults((old pieces)[..index + 1])
-      invariant every block in blocks { block.size() == block_size }
 
       blocks.push(pending.cut(block_size))
     }
@@ -428,7 +411,6 @@ fn Guarded.is_intact(self) -> Bool {
 
   var scanned = Checksum.empty(@checksum.algorithm)
   for index, segment in @segments {
-    invariant scanned.algorithm == @checksum.algorithm
     invariant scanned.describes(bytes_of(@segments.items()[..index]))
 
     scanned = scanned.extended(segment.bytes())

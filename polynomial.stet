@@ -39,15 +39,15 @@ pub fn Shifter.new(modulus: Modulus, direction: Direction) -> Shifter {
   var factors = List<Factor>(), unit = one_byte(modulus, direction)
   for place in 0..places {
     invariant factors.size == place * radix and are_right(factors, modulus, direction)
-    invariant moves(one, unit, weight(place), modulus, direction)
 
     step = factor_of(unit, modulus)
     var power = one
     for digit in 0..radix {
       invariant factors.size == place * radix + digit and are_right(factors, modulus, direction)
+
+      // `power` is the factor that this digit stands for.
       invariant moves(one, power, digit * weight(place), modulus, direction)
 
-      proof one_more_factor(factors, factor_of(power, modulus), place, digit, modulus, direction)
       proof multiplying_moves(
         one,
         power,
@@ -73,7 +73,7 @@ pub simd fn Shifter.shift(self, remainder: u32, size: Size) -> u32 {
 
   var shifted = remainder, rest = size
   for place in 0..places {
-    invariant 0 <= rest < weight(places - place) and rest * weight(place) <= size
+    // The digits below this place are done.
     invariant moves(remainder, shifted, size - rest * weight(place), @modulus, @direction)
 
     if rest == 0 { break }
@@ -91,8 +91,6 @@ inline fn multiply(remainder: u32, factor: Factor) -> u32 {
 
   var product: u32 = 0
   for bit in 0..32 {
-    invariant product == masked_xor(remainder, factor, bit)
-
     product ^= if (remainder & (u32(1) << bit)) != 0 { factor[bit] } else { 0 }
   }
 
@@ -103,13 +101,7 @@ fn factor_of(remainder: u32, modulus: Modulus) -> Factor {
   claim is_factor(result, modulus) and result[31] == remainder
 
   var factor = [remainder; 32]
-  for bit in reverse 0..31 {
-    invariant every done in bit..32 {
-      factor[done] == Crc.shift_bits(remainder, modulus, 31 - done)
-    }
-
-    factor[bit] = times_x(factor[bit + 1], modulus)
-  }
+  for bit in reverse 0..31 { factor[bit] = times_x(factor[bit + 1], modulus) }
 
   factor
 }

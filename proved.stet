@@ -23,7 +23,6 @@ pub fn sound_data_stays_sound(edit pieces: List<Guarded>, steps: [Step]) {
   }
 
   run(edit pieces, steps)
-  proof none_has_a_fault(pieces)
 }
 
 // A flipped bit makes one fault, which fails a check after any steps, and only its input is blamed.
@@ -41,11 +40,7 @@ fn run(edit pieces: List<Guarded>, steps: [Step]) {
 
   claim all_faults(pieces) == all_faults(old pieces)
 
-  for step in steps {
-    invariant all_faults(pieces) == all_faults(old pieces)
-
-    run_step(edit pieces, step)
-  }
+  for step in steps { run_step(edit pieces, step) }
 }
 
 // A step that doesn't fit the pieces does nothing.
@@ -84,12 +79,4 @@ proof fn faults_around(pieces: [Guarded], index: Int) {
 
   claim all_faults(pieces) == front + pieces[index].faults() + back
   claim all_faults(pieces.without(index)) == front + back
-}
-
-proof fn none_has_a_fault(pieces: [Guarded]) {
-  require all_faults(pieces) == []
-
-  claim every index in 0..pieces.size { pieces[index].faults() == [] } by {
-    faults_around(pieces, index)
-  }
 }

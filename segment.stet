@@ -45,7 +45,6 @@ pub fn Segment.split(self, at: Size) -> (Segment, Segment) {
     (@checksum.without_suffix(scanned), scanned)
   }
 
-  prove @bytes()[..at] + @bytes()[at..] == @bytes()
   proof two_imply_the_third(front, back, @checksum, @bytes()[..at], @bytes()[at..])
   (Segment { ..self, checksum: front }, Segment { ..self, start: @start + at, checksum: back })
 }

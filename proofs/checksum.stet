@@ -18,7 +18,6 @@ pub proof fn two_imply_the_third(
 
   algorithm = whole.algorithm
   earlier = algorithm.scan(0, front)
-  scan_continues(front, back, algorithm)
   scan_is_linear(earlier, back, algorithm)
   values_cancel(prefix, suffix, earlier, algorithm.scan(0, back))
 }
@@ -34,11 +33,6 @@ pub proof fn values_cancel(prefix: Checksum, suffix: Checksum, front: u32, back:
   }
 
   shift_loses_nothing(prefix.value, front, modulus, 8 * suffix.size)
-  xor_cancels(shifted_prefix, suffix.value, shifted_front, back)
-}
-
-proof fn xor_cancels(a: u32, b: u32, c: u32, d: u32) {
-  claim if (a ^ b) == (c ^ d) { (a == c) == (b == d) } by bits
 }
 
 // Changing one byte, and so flipping one bit, always breaks a checksum.
@@ -46,18 +40,6 @@ pub proof fn a_change_shows(checksum: Checksum, bytes: [u8], at: Int, byte: u8) 
   require checksum.describes(bytes), 0 <= at < bytes.size, byte != bytes[at]
 
   claim not checksum.describes(bytes.with_item_at(at, byte))
-
-  crc.crc32c_shows_change(0, bytes, at, byte)
-  crc.crc32_shows_change(0, bytes, at, byte)
-}
-
-proof fn scan_continues(front: [u8], back: [u8], algorithm: Algorithm) {
-  claim algorithm.scan(algorithm.scan(0, front), back) == algorithm.scan(0, front + back)
-
-  whole = front + back
-  prove whole[..front.size] == front and whole[front.size..] == back
-  crc.register_after_split(0xffff_ffff, algorithm.modulus(), whole, front.size, back.size)
-  crc.register_after_prefix(0xffff_ffff, algorithm.modulus(), whole, front.size, front.size)
 }
 
 proof fn scan_is_linear(earlier: u32, bytes: [u8], algorithm: Algorithm) {

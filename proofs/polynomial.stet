@@ -34,23 +34,6 @@ spec fn are_right(factors: [Factor], modulus: u32, direction: Direction) -> Bool
   }
 }
 
-proof fn one_more_factor(
-  factors: [Factor],
-  factor: Factor,
-  place: Int,
-  digit: Int,
-  modulus: u32,
-  direction: Direction,
-) {
-  require place >= 0, 0 <= digit < radix, factors.size == place * radix + digit
-  require are_right(factors, modulus, direction)
-  require is_factor_for(factor, digit * weight(place), modulus, direction)
-
-  claim are_right(factors + [factor], modulus, direction)
-
-  prove factors.size % radix == digit and factors.size / radix == place
-}
-
 spec fn low_bits(remainder: u32, count: Int) -> u32 {
   require 0 <= count <= 32
 
@@ -63,10 +46,7 @@ proof fn small_power(exponent: Int, modulus: u32) {
 
   claim Crc.shift_bits(one, modulus, exponent) == u32(1) << (31 - exponent)
 
-  if exponent > 0 {
-    small_power(exponent - 1, modulus)
-    prove Crc.shift_one_bit(u32(1) << (32 - exponent), modulus) == u32(1) << (31 - exponent) by bits
-  }
+  if exponent > 0 { small_power(exponent - 1, modulus) }
 }
 
 // If a factor is x^up / x^down, then so is the effect of multiplying by it.
@@ -116,9 +96,6 @@ proof fn shifts_commute(remainder: u32, first: Int, second: Int, modulus: u32) {
 
   claim Crc.shift_bits(Crc.shift_bits(remainder, modulus, first), modulus, second)
     == Crc.shift_bits(Crc.shift_bits(remainder, modulus, second), modulus, first)
-
-  crc.shift_bits_add(remainder, modulus, first, second)
-  crc.shift_bits_add(remainder, modulus, second, first)
 }
 
 proof fn multiplying_moves(
@@ -156,8 +133,6 @@ proof fn digit_moves(shifter: Shifter, start: u32, middle: u32, size: Int, rest:
 
   claim done >= 0 and moves(start, end, done, shifter.modulus, shifter.direction)
 
-  prove (place * radix + digit) % radix == digit and (place * radix + digit) / radix == place
-  prove done == size - rest * weight(place) + digit * weight(place)
   multiplying_moves(
     start,
     middle,

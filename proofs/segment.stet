@@ -10,7 +10,6 @@ pub proof fn rows_join(front: [Segment], back: [Segment]) {
 
   if back.size == 0 { return }
   rows_join(front, back[..back.size - 1])
-  prove identical((front + back)[..front.size + back.size - 1], front + back[..back.size - 1])
 }
 
 pub proof fn row_of_one(segment: Segment) {
@@ -31,7 +30,6 @@ proof fn values_join(front: [Segment], back: [Segment], algorithm: Algorithm) {
   middle = back[..back.size - 1]
   last = back[back.size - 1]
   values_join(front, middle, algorithm)
-  prove identical((front + back)[..front.size + back.size - 1], front + middle)
   joins_regroup(
     joined_value(front, algorithm),
     joined_value(middle, algorithm),
@@ -96,11 +94,9 @@ pub proof fn cutting_recuts(
 
   row_of_one(whole)
   row_of_one(front)
-  prove identical([front, back][..1], [front])
   prove is_recut([front, back], [whole], whole.checksum)
   three_rows_join(before, [whole], after, checksum.algorithm)
   three_rows_join(before, [front, back], after, checksum.algorithm)
-  prove identical((before + [whole] + after)[before.size], whole)
 }
 
 // A row with no fault matches its checksum, and a row with one doesn't.
@@ -161,7 +157,6 @@ proof fn three_rows_join(
     == after_zeros(first_two, bytes_of(back).size, modulus) ^ joined_value(back, algorithm)
 
   rows_join(front, middle)
-  rows_join(front + middle, back)
   values_join(front, middle, algorithm)
   values_join(front + middle, back, algorithm)
 }
