@@ -353,6 +353,9 @@ pub fn Guarded.to_bytes(self) -> List<u8> fails Damage {
   claim if succeeds { result == @contents() }
   claim if fails Damage(damage) { damage.names(@faults()) }
 
+  // A proof can't tell a copy from its original, so this says which of them is checked.
+  claim if succeeds { Guarded.checked_copy returned result }
+
   var bytes = List<u8>()
   bytes.reserve_exact(@size())
   for index, segment in @segments {
@@ -360,6 +363,15 @@ pub fn Guarded.to_bytes(self) -> List<u8> fails Damage {
 
     bytes.extend(segment.bytes())
   }
+
+  @checked_copy(bytes)
+}
+
+// Returns a copy of this buffer's bytes, unless the copy doesn't match the checksum.
+fn Guarded.checked_copy(self, take bytes: List<u8>) -> List<u8> fails Damage {
+  claim succeeds == @checksum.describes(old bytes)
+  claim if succeeds { result == old bytes }
+  claim if fails Damage(damage) { damage.names(@faults()) }
 
   if Checksum.of(bytes, @checksum.algorithm) != @checksum { fail Damage.of(@suspects()) }
   bytes

@@ -58,6 +58,14 @@ test "a bit that flips in the buffer's own checksum puts all its inputs under su
   expect buffer.verify() fails Damage { suspects: [1, 2] }
 }
 
+test "a bit that flips in the outgoing copy is caught, though the buffer is sound" {
+  buffer = join([sealed(2, "two"), sealed(1, "one")])
+  var outgoing = buffer.to_bytes()
+  outgoing[each(0..6)] ^= u8(1) << each(0..8)
+  expect buffer.checked_copy(outgoing) fails Damage { suspects: [1, 2] }
+  expect buffer.verify() succeeds
+}
+
 test "verify_all reports every damaged piece" {
   var pieces: List<Guarded> = [sealed(3, "six"), sealed(2, "two"), sealed(1, "one")]
   expect verify_all(pieces) succeeds
