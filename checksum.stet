@@ -24,6 +24,8 @@ pub data Checksum { value: u32, size: Size, algorithm: Algorithm = :crc32c }
 
 // Computes a checksum from scratch.
 pub fn Checksum.of(bytes: [u8], algorithm: Algorithm = :crc32c) -> Checksum {
+  claim never panics
+  claim terminates
   claim result.describes(bytes) and result.algorithm == algorithm
 
   Checksum.empty(algorithm).extended(bytes)
@@ -38,6 +40,10 @@ pub fn Checksum.empty(algorithm: Algorithm = :crc32c) -> Checksum {
 
 // The checksum after `bytes` are added at the end. It reads only those.
 pub fn Checksum.extended(self, bytes: [u8]) -> Checksum {
+  require @size + bytes.size <= Size.largest()
+
+  claim never panics
+  claim terminates
   claim result.size == @size + bytes.size and result.algorithm == @algorithm
   claim every front: [u8] {
     if @describes(front) { result.describes(front + bytes) }
@@ -53,8 +59,10 @@ pub fn Checksum.extended(self, bytes: [u8]) -> Checksum {
 
 // The checksum of this one's bytes followed by the suffix's.
 pub fn Checksum.followed_by(self, suffix: Checksum) -> Checksum {
-  require suffix.algorithm == @algorithm
+  require suffix.algorithm == @algorithm, @size + suffix.size <= Size.largest()
 
+  claim never panics
+  claim terminates
   claim are_joined(self, suffix, result)
   claim every front: [u8], back: [u8] {
     if @describes(front) and suffix.describes(back) { result.describes(front + back) }
@@ -70,6 +78,8 @@ pub fn Checksum.followed_by(self, suffix: Checksum) -> Checksum {
 pub fn Checksum.without_prefix(self, prefix: Checksum) -> Checksum {
   require prefix.algorithm == @algorithm, prefix.size <= @size
 
+  claim never panics
+  claim terminates
   claim are_joined(prefix, result, self)
   claim every front: [u8], back: [u8] {
     if @describes(front + back) and prefix.describes(front) { result.describes(back) }
@@ -85,6 +95,8 @@ pub fn Checksum.without_prefix(self, prefix: Checksum) -> Checksum {
 pub fn Checksum.without_suffix(self, suffix: Checksum) -> Checksum {
   require suffix.algorithm == @algorithm, suffix.size <= @size
 
+  claim never panics
+  claim terminates
   claim are_joined(result, suffix, self)
   claim every front: [u8], back: [u8] {
     if @describes(front + back) and suffix.describes(back) { result.describes(front) }

@@ -42,6 +42,8 @@ pub fn Guarded.adopt(
   crc: u32,
   algorithm: Algorithm = :crc32c,
 ) -> Guarded {
+  claim never panics
+  claim terminates
   claim result.contents() == old bytes
   claim result.checksum.value == crc and result.checksum.algorithm == algorithm
   claim result.faults() == if result.checksum.describes(old bytes) { [] } else { [input_id] }
@@ -59,6 +61,8 @@ pub fn Guarded.seal(
   take bytes: List<u8>,
   algorithm: Algorithm = :crc32c,
 ) -> Guarded {
+  claim never panics
+  claim terminates
   claim result.contents() == old bytes and result.faults() == []
   claim result.checksum.algorithm == algorithm
 
@@ -67,6 +71,8 @@ pub fn Guarded.seal(
 }
 
 pub fn Guarded.empty(algorithm: Algorithm = :crc32c) -> Guarded {
+  claim never panics
+  claim terminates
   claim result.contents() == [] and result.faults() == []
   claim result.checksum.algorithm == algorithm
 
@@ -77,8 +83,10 @@ pub fn Guarded.size(self) -> Size { @checksum.size }
 
 // Adds a buffer at the end. No data is read or copied.
 pub fn Guarded.append(edit self, take back: Guarded) {
-  require back.checksum.algorithm == @checksum.algorithm
+  require back.checksum.algorithm == @checksum.algorithm, @size() + back.size() <= Size.largest()
 
+  claim never panics
+  claim terminates
   claim @is_made_of(old self, old back)
 
   self = joined(replace(edit self, Guarded.empty()), back)
@@ -86,8 +94,10 @@ pub fn Guarded.append(edit self, take back: Guarded) {
 
 // Adds a buffer, such as a header, at the start. No data is read or copied.
 pub fn Guarded.prepend(edit self, take front: Guarded) {
-  require front.checksum.algorithm == @checksum.algorithm
+  require front.checksum.algorithm == @checksum.algorithm, front.size() + @size() <= Size.largest()
 
+  claim never panics
+  claim terminates
   claim @is_made_of(old front, old self)
 
   self = joined(front, replace(edit self, Guarded.empty()))
@@ -95,7 +105,9 @@ pub fn Guarded.prepend(edit self, take front: Guarded) {
 
 // Joins pieces end to end. They all have to use `algorithm`. No data is read or copied.
 pub fn join(take pieces: List<Guarded>, algorithm: Algorithm = :crc32c) -> Guarded {
+  claim terminates
   claim result.contents() == all_contents(old pieces) and result.faults() == all_faults(old pieces)
+  claim result.checksum.algorithm == algorithm
 
   var whole = Guarded.empty(algorithm)
   for index, piece in take pieces {
@@ -149,6 +161,8 @@ fn concatenated(take front: Deque<Segment>, take back: Deque<Segment>) -> Deque<
 // Removes and returns the first `size` bytes. Verify both pieces, since damage on one side of the
 // cut may only show on the other.
 pub fn Guarded.split_front(edit self, size: Int) -> Guarded fails OutOfRange {
+  claim never panics
+  claim terminates
   claim succeeds == (0 <= size <= old @size())
   claim if succeeds {
     result.size() == size and (old self).is_made_of(result, self)
@@ -161,6 +175,8 @@ pub fn Guarded.split_front(edit self, size: Int) -> Guarded fails OutOfRange {
 
 // Removes and returns the last `size` bytes, and is otherwise like `split_front`.
 pub fn Guarded.split_back(edit self, size: Int) -> Guarded fails OutOfRange {
+  claim never panics
+  claim terminates
   claim succeeds == (0 <= size <= old @size())
   claim if succeeds {
     result.size() == size and (old self).is_made_of(self, result)
@@ -175,6 +191,8 @@ pub fn Guarded.split_back(edit self, size: Int) -> Guarded fails OutOfRange {
 // Discards the first `size` bytes. They're verified as they go, since they may hold the only
 // evidence of damage to the bytes that stay. They're gone even if that check fails.
 pub fn Guarded.drop_front(edit self, size: Int) fails OutOfRange | Damage {
+  claim never panics
+  claim terminates
   claim if succeeds { @contents() == (old self).contents()[size..] }
   claim if succeeds and (old self).faults().size <= 1 { @faults() == (old self).faults() }
   claim if (old self).faults() == [] { succeeds == (0 <= size <= old @size()) }
@@ -184,6 +202,8 @@ pub fn Guarded.drop_front(edit self, size: Int) fails OutOfRange | Damage {
 
 // Discards the last `size` bytes, and is otherwise like `drop_front`.
 pub fn Guarded.drop_back(edit self, size: Int) fails OutOfRange | Damage {
+  claim never panics
+  claim terminates
   claim if succeeds { @contents() == (old self).contents()[..old @size() - size] }
   claim if succeeds and (old self).faults().size <= 1 { @faults() == (old self).faults() }
   claim if (old self).faults() == [] { succeeds == (0 <= size <= old @size()) }
@@ -282,10 +302,15 @@ fn Guarded.detach_back(edit self, size: Size) -> Guarded {
 pub fn reblock(take pieces: List<Guarded>, block_size: Size) -> List<Guarded> {
   require block_size >= 1
 
+  claim terminates
   claim all_contents(result) == all_contents(old pieces)
   claim all_faults(result) == all_faults(old pieces)
   claim every index, block in result {
     block.size() == block_size or (index == result.size - 1 and block.size() < block_size)
+  }
+
+  claim every block in result {
+    block.checksum.algorithm == (old pieces)[0].checksum.algorithm
   }
 
   if pieces.is_empty() { return [] }
@@ -297,6 +322,8 @@ pub fn reblock(take pieces: List<Guarded>, block_size: Size) -> List<Guarded> {
     invariant all_faults(blocks) + pending.faults() == all_faults((old pieces)[..index])
     invariant every block in blocks { block.size() == block_size }
 
+    prove all_contents((old pieces)[..index + 1]).size <= all_contents(old pieces).size
+    prove all_contents((old pieces)[..index + 1]).size >= pending.size() + piece.size()
     pending.append(piece)
     while pending.size() > block_size {
       decreases pending.size()
@@ -314,6 +341,8 @@ pub fn reblock(take pieces: List<Guarded>, block_size: Size) -> List<Guarded> {
 // Reads all the bytes, and fails unless they match the checksum. If this is one piece of a split,
 // its bytes can only be trusted once the other pieces have passed too.
 pub fn Guarded.verify(self) fails Damage {
+  claim never panics
+  claim terminates
   claim succeeds == @checksum.describes(@contents())
   claim if @faults().size <= 1 { succeeds == (@faults() == []) }
   claim if fails Damage(damage) { damage.names(@faults()) }
@@ -324,6 +353,8 @@ pub fn Guarded.verify(self) fails Damage {
 
 // Verifies every piece, and fails with the suspects of all that are damaged.
 pub fn verify_all(pieces: [Guarded]) fails Damage {
+  claim never panics
+  claim terminates
   claim succeeds == every piece in pieces { piece.checksum.describes(piece.contents()) }
   claim if all_faults(pieces).size <= 1 { succeeds == (all_faults(pieces) == []) }
   claim if fails Damage(damage) and all_faults(pieces).size == 1 {
@@ -349,6 +380,8 @@ pub fn verify_all(pieces: [Guarded]) fails Damage {
 
 // Copies the bytes out, and verifies the copy, so that the copying is guarded too.
 pub fn Guarded.to_bytes(self) -> List<u8> fails Damage {
+  claim never panics
+  claim terminates
   claim succeeds == @checksum.describes(@contents())
   claim if succeeds { result == @contents() }
   claim if fails Damage(damage) { damage.names(@faults()) }
@@ -419,12 +452,14 @@ pub fn Guarded.unverified_back(self, size: Int) -> List<u8> fails OutOfRange {
 }
 
 fn Guarded.is_intact(self) -> Bool {
+  claim never panics
   claim result == @checksum.describes(@contents())
 
   var scanned = Checksum.empty(@checksum.algorithm)
   for index, segment in @segments {
     invariant scanned.describes(bytes_of(@segments.items()[..index]))
 
+    proof rows_join(@segments.items()[..index + 1], @segments.items()[index + 1..])
     scanned = scanned.extended(segment.bytes())
   }
 

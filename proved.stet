@@ -1,5 +1,5 @@
 // SPEC.md's two promises, as laws about any series of calls. This file is only here for its proofs.
-import ./handoff { Damage, Guarded, all_faults }
+import ./handoff { Algorithm, Damage, Guarded, all_contents, all_faults }
 
 pub type BlockSize = Size where it >= 1
 
@@ -33,6 +33,35 @@ pub fn one_fault_is_caught(edit pieces: List<Guarded>, steps: [Step], input_id: 
 
   run(edit pieces, steps)
   handoff.verify_all(pieces)
+}
+
+// Whether the pieces use one algorithm, and their total is a Size. `join` and `reblock` don't
+// `require` this, since that would cost every call a second pass over the list.
+pub spec fn can_join(pieces: [Guarded], algorithm: Algorithm) -> Bool {
+  all_contents(pieces).size <= Size.largest()
+    and every piece in pieces { piece.checksum.algorithm == algorithm }
+}
+
+pub fn a_valid_join_returns(take pieces: List<Guarded>, algorithm: Algorithm) -> Guarded {
+  proved require can_join(pieces, algorithm)
+
+  claim never panics
+  claim terminates
+
+  handoff.join(pieces, algorithm)
+}
+
+pub fn a_valid_reblocking_returns(
+  take pieces: List<Guarded>,
+  block_size: BlockSize,
+  algorithm: Algorithm,
+) -> List<Guarded> {
+  proved require can_join(pieces, algorithm)
+
+  claim never panics
+  claim terminates
+
+  handoff.reblock(pieces, block_size)
 }
 
 fn run(edit pieces: List<Guarded>, steps: [Step]) {
