@@ -3,6 +3,7 @@
 
 pub module
 
+import cost
 import ./checksum as checksums
 import ./segment {
   Segment, add_up_to, bytes_of, cutting_recuts, faults_decide, faults_of, is_recut, row_of_one,
@@ -88,6 +89,8 @@ pub fn Guarded.append(edit self, take back: Guarded) {
   claim never panics
   claim terminates
   claim @is_made_of(old self, old back)
+  claim never uses Segment.bytes
+  claim cost.steps() <= steps_to_join(old self, old back)
 
   self = joined(replace(edit self, Guarded.empty()), back)
 }
@@ -99,6 +102,8 @@ pub fn Guarded.prepend(edit self, take front: Guarded) {
   claim never panics
   claim terminates
   claim @is_made_of(old front, old self)
+  claim never uses Segment.bytes
+  claim cost.steps() <= steps_to_join(old front, old self)
 
   self = joined(front, replace(edit self, Guarded.empty()))
 }
@@ -108,11 +113,17 @@ pub fn join(take pieces: List<Guarded>, algorithm: Algorithm = :crc32c) -> Guard
   claim terminates
   claim result.contents() == all_contents(old pieces) and result.faults() == all_faults(old pieces)
   claim result.checksum.algorithm == algorithm
+  claim never uses Segment.bytes
+  claim cost.steps() <= (old pieces).sum(piece => 10 * piece.segments.size + 1200) + 100
 
   var whole = Guarded.empty(algorithm)
   for index, piece in take pieces {
     invariant whole.contents() == all_contents((old pieces)[..index])
     invariant whole.faults() == all_faults((old pieces)[..index])
+    invariant cost.steps()
+      <= (old pieces)[..index].sum(piece => 10 * piece.segments.size + 1100)
+        + (old pieces).size
+        + 50
 
     whole.append(piece)
   }
@@ -170,6 +181,12 @@ pub fn Guarded.split_front(edit self, size: Int) -> Guarded fails OutOfRange {
     identical(self, old self)
   }
 
+  // It scans once, and no more bytes than the smaller side holds.
+  claim never uses Segment.bytes except [Segment.split]
+  claim Checksum.extended.calls.size <= 1
+  claim before Checksum.extended(_, bytes) { bytes.size <= min(size, old @size() - size) }
+  claim if succeeds { cost.steps() <= steps_to_split(result, self) }
+
   @cut(@checked_size(size))
 }
 
@@ -183,6 +200,11 @@ pub fn Guarded.split_back(edit self, size: Int) -> Guarded fails OutOfRange {
   } else {
     identical(self, old self)
   }
+
+  claim never uses Segment.bytes except [Segment.split]
+  claim Checksum.extended.calls.size <= 1
+  claim before Checksum.extended(_, bytes) { bytes.size <= min(size, old @size() - size) }
+  claim if succeeds { cost.steps() <= steps_to_split(self, result) }
 
   front = @cut(@size() - @checked_size(size))
   replace(edit self, front)
@@ -221,6 +243,7 @@ fn Guarded.cut(edit self, at: Size) -> Guarded {
   require at <= @size()
 
   claim result.size() == at and (old self).is_made_of(result, self)
+  claim cost.steps() <= steps_to_split(result, self) - 100
 
   if at <= @size() - at { return @detach_front(at) }
   back = @detach_back(@size() - at)
@@ -232,11 +255,16 @@ fn Guarded.detach_front(edit self, size: Size) -> Guarded {
   require size <= @size()
 
   claim result.size() == size and (old self).is_made_of(result, self)
+  claim Checksum.extended.calls.size <= 1
+  claim cost.steps() <= size / 8 + 4000 + 500 * result.segments.size
 
   var segments = Deque<Segment>(), checksum = Checksum.empty(@checksum.algorithm)
   while checksum.size < size {
     decreases size - checksum.size + @segments.size
     invariant is_recut(segments.items() + @segments.items(), old @segments.items(), @checksum)
+    invariant Checksum.extended.calls.size <= if checksum.size < size { 0 } else { 1 }
+    invariant cost.steps()
+      <= 100 + 500 * segments.size + if checksum.size < size { 0 } else { size / 8 + 2500 }
 
     var segment = @segments.pop_front() else panic("a buffer's segments add up to its size")
     if segment.size() > size - checksum.size {
@@ -262,11 +290,16 @@ fn Guarded.detach_back(edit self, size: Size) -> Guarded {
   require size <= @size()
 
   claim result.size() == size and (old self).is_made_of(self, result)
+  claim Checksum.extended.calls.size <= 1
+  claim cost.steps() <= size / 8 + 4000 + 500 * result.segments.size
 
   var segments = Deque<Segment>(), checksum = Checksum.empty(@checksum.algorithm)
   while checksum.size < size {
     decreases size - checksum.size + @segments.size
     invariant is_recut(@segments.items() + segments.items(), old @segments.items(), @checksum)
+    invariant Checksum.extended.calls.size <= if checksum.size < size { 0 } else { 1 }
+    invariant cost.steps()
+      <= 100 + 500 * segments.size + if checksum.size < size { 0 } else { size / 8 + 2500 }
 
     spec waiting = @segments.items()
     var segment = @segments.pop_back() else panic("a buffer's segments add up to its size")
@@ -309,6 +342,11 @@ pub fn reblock(take pieces: List<Guarded>, block_size: Size) -> List<Guarded> {
     block.size() == block_size or (index == result.size - 1 and block.size() < block_size)
   }
 
+  // It scans at most once for each cut, and no more than a block.
+  claim never uses Segment.bytes except [Segment.split]
+  claim Checksum.extended.calls.size <= max(result.size - 1, 0)
+  claim before Checksum.extended(_, bytes) { bytes.size <= block_size }
+
   claim every block in result {
     block.checksum.algorithm == (old pieces)[0].checksum.algorithm
   }
@@ -321,6 +359,7 @@ pub fn reblock(take pieces: List<Guarded>, block_size: Size) -> List<Guarded> {
     invariant all_contents(blocks) + pending.contents() == all_contents((old pieces)[..index])
     invariant all_faults(blocks) + pending.faults() == all_faults((old pieces)[..index])
     invariant every block in blocks { block.size() == block_size }
+    invariant Checksum.extended.calls.size <= blocks.size
 
     prove all_contents((old pieces)[..index + 1]).size <= all_contents(old pieces).size
     prove all_contents((old pieces)[..index + 1]).size >= pending.size() + piece.size()
@@ -329,6 +368,7 @@ pub fn reblock(take pieces: List<Guarded>, block_size: Size) -> List<Guarded> {
       decreases pending.size()
       invariant all_contents(blocks) + pending.contents() == all_contents((old pieces)[..index + 1])
       invariant all_faults(blocks) + pending.faults() == all_faults((old pieces)[..index + 1])
+      invariant Checksum.extended.calls.size <= blocks.size
 
       blocks.push(pending.cut(block_size))
     }
@@ -502,6 +542,18 @@ pub spec fn Guarded.is_made_of(self, front: Guarded, back: Guarded) -> Bool {
   @contents() == front.contents() + back.contents()
     and @faults() == front.faults() + back.faults()
     and checksums.are_joined(front.checksum, back.checksum, @checksum)
+}
+
+// Limits on work, which would also catch data being read by some new route. A step is about one
+// pass of a loop, and std's scan takes at most one for every 8 bytes. The other numbers just leave
+// room for the shifts and the bookkeeping, and don't depend on how many bytes there are.
+pub spec fn steps_to_split(front: Guarded, back: Guarded) -> Int {
+  smaller = if front.size() <= back.size() { front } else { back }
+  smaller.size() / 8 + 500 * smaller.segments.size + 5000
+}
+
+pub spec fn steps_to_join(front: Guarded, back: Guarded) -> Int {
+  10 * min(front.segments.size, back.segments.size) + 1000
 }
 
 // Whether the suspects are exactly the inputs that have faults, if any do.

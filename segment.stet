@@ -3,6 +3,7 @@
 
 part proofs/segment
 
+import cost
 import crc
 import ./checksum {
   Algorithm, Checksum, a_change_shows, are_joined, two_imply_the_third, values_cancel,
@@ -36,6 +37,8 @@ pub fn Segment.split(self, at: Size) -> (Segment, Segment) {
 
   // A cut doesn't add a fault, lose one, or move it to another input.
   claim result.0.faults() + result.1.faults() == @faults()
+
+  claim cost.steps() <= min(at, @size() - at) / 8 + 2000
 
   (front, back) = if at <= @size() - at {
     scanned = Checksum.of(@bytes()[..at], @checksum.algorithm)
