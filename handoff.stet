@@ -215,9 +215,20 @@ pub fn Guarded.split_back(edit self, size: Int) -> Guarded fails OutOfRange {
 pub fn Guarded.drop_front(edit self, size: Int) fails OutOfRange | Damage {
   claim never panics
   claim terminates
-  claim if succeeds { @contents() == (old self).contents()[size..] }
+  claim (fails OutOfRange(_)) == not (0 <= size <= old @size())
+  claim if 0 <= size <= old @size() {
+    @contents() == (old self).contents()[size..]
+  } else {
+    identical(self, old self)
+  }
+
   claim if succeeds and (old self).faults().size <= 1 { @faults() == (old self).faults() }
   claim if (old self).faults() == [] { succeeds == (0 <= size <= old @size()) }
+  claim if fails Damage(damage) and (old self).faults().size == 1 {
+    damage.names((old self).faults())
+  }
+
+  claim @checksum.algorithm == old @checksum.algorithm
 
   @split_front(size).verify()
 }
@@ -226,9 +237,20 @@ pub fn Guarded.drop_front(edit self, size: Int) fails OutOfRange | Damage {
 pub fn Guarded.drop_back(edit self, size: Int) fails OutOfRange | Damage {
   claim never panics
   claim terminates
-  claim if succeeds { @contents() == (old self).contents()[..old @size() - size] }
+  claim (fails OutOfRange(_)) == not (0 <= size <= old @size())
+  claim if 0 <= size <= old @size() {
+    @contents() == (old self).contents()[..old @size() - size]
+  } else {
+    identical(self, old self)
+  }
+
   claim if succeeds and (old self).faults().size <= 1 { @faults() == (old self).faults() }
   claim if (old self).faults() == [] { succeeds == (0 <= size <= old @size()) }
+  claim if fails Damage(damage) and (old self).faults().size == 1 {
+    damage.names((old self).faults())
+  }
+
+  claim @checksum.algorithm == old @checksum.algorithm
 
   @split_back(size).verify()
 }

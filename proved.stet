@@ -1,37 +1,48 @@
 // SPEC.md's two promises, as laws about any series of calls. This file is only here for its proofs.
-import ./handoff { Algorithm, Damage, Guarded, all_contents, all_faults }
+import ./handoff { Algorithm, Damage, Guarded, OutOfRange, all_contents, all_faults }
 
 pub type BlockSize = Size where it >= 1
 
 // The steps work on the last pieces of a list. `pick` moves any piece there, so between them they
-// can split and join in any order.
+// can split, join and drop in any order. A header is added by `seal` and then `prepend`.
 pub type Step =
+  | seal(Int, List<u8>)
   | pick(Size)
   | split_front(Int)
   | split_back(Int)
+  | drop_front(Int)
+  | drop_back(Int)
   | append
   | prepend
   | join
   | reblock(BlockSize)
 
-// For undamaged data, every derived checksum equals one computed from scratch.
-pub fn sound_data_stays_sound(edit pieces: List<Guarded>, steps: [Step]) {
+// For undamaged data, no check fails, and every derived checksum equals one computed from scratch.
+pub fn sound_data_stays_sound(edit pieces: List<Guarded>, steps: [Step], algorithm: Algorithm)
+    fails Damage {
   proved require all_faults(pieces) == []
 
+  claim succeeds and all_faults(pieces) == []
   claim every piece in pieces { piece.checksum.describes(piece.contents()) } by {
     handoff.no_fault_means_sound(piece)
   }
 
-  run(edit pieces, steps)
+  run(edit pieces, steps, algorithm)
+  handoff.verify_all(pieces)
 }
 
-// A flipped bit makes one fault, which fails a check after any steps, and only its input is blamed.
-pub fn one_fault_is_caught(edit pieces: List<Guarded>, steps: [Step], input_id: Int) fails Damage {
+// One fault fails a drop's check or the last one, after any steps, and only its input is blamed.
+pub fn one_fault_is_caught(
+  edit pieces: List<Guarded>,
+  steps: [Step],
+  algorithm: Algorithm,
+  input_id: Int,
+) fails Damage {
   proved require all_faults(pieces) == [input_id]
 
   claim fails Damage(damage) and damage.names([input_id])
 
-  run(edit pieces, steps)
+  run(edit pieces, steps, algorithm)
   handoff.verify_all(pieces)
 }
 
@@ -64,22 +75,28 @@ pub fn a_valid_reblocking_returns(
   handoff.reblock(pieces, block_size)
 }
 
-fn run(edit pieces: List<Guarded>, steps: [Step]) {
+// It stops at a drop whose check fails.
+fn run(edit pieces: List<Guarded>, steps: [Step], algorithm: Algorithm) fails Damage {
   proved require all_faults(pieces).size <= 1
 
-  claim all_faults(pieces) == all_faults(old pieces)
+  claim if succeeds { all_faults(pieces) == all_faults(old pieces) }
+  claim if fails Damage(damage) { blames(damage, old pieces) }
 
-  for step in steps { run_step(edit pieces, step) }
+  for step in steps { run_step(edit pieces, step, algorithm) }
 }
 
 // A step that doesn't fit the pieces does nothing.
-fn run_step(edit pieces: List<Guarded>, step: Step) {
+fn run_step(edit pieces: List<Guarded>, step: Step, algorithm: Algorithm) fails Damage {
   proved require all_faults(pieces).size <= 1
 
-  claim all_faults(pieces) == all_faults(old pieces)
+  claim if succeeds { all_faults(pieces) == all_faults(old pieces) }
+  claim if fails Damage(damage) { blames(damage, old pieces) }
 
-  var last = pieces.pop() else return
+  var last = pieces.pop() else Guarded.empty(algorithm)
+  prove all_faults(old pieces) == all_faults(pieces) + last.faults()
   match step {
+    :seal(input_id, bytes) =>
+      pieces.push(replace(edit last, Guarded.seal(input_id, bytes, algorithm)))
     :pick(index) => if index < pieces.size {
       proof faults_around(pieces, index)
       picked = pieces.remove(index)
@@ -87,6 +104,8 @@ fn run_step(edit pieces: List<Guarded>, step: Step) {
     }
     :split_front(size) => pieces.push(last.split_front(size)) catch _ {}
     :split_back(size) => pieces.push(last.split_back(size)) catch _ {}
+    :drop_front(size) => last.drop_front(size) catch OutOfRange(_) {}
+    :drop_back(size) => last.drop_back(size) catch OutOfRange(_) {}
     :append => if pieces.pop() is some(other) { last.append(other) }
     :prepend => if pieces.pop() is some(other) { last.prepend(other) }
     :join => last.prepend(handoff.join(pieces.take(), last.checksum.algorithm))
@@ -97,7 +116,12 @@ fn run_step(edit pieces: List<Guarded>, step: Step) {
     }
   }
 
+  prove all_faults(old pieces) == all_faults(pieces) + last.faults()
   pieces.push(last)
+}
+
+spec fn blames(damage: Damage, pieces: [Guarded]) -> Bool {
+  all_faults(pieces) != [] and damage.names(all_faults(pieces))
 }
 
 proof fn faults_around(pieces: [Guarded], index: Int) {
