@@ -125,6 +125,8 @@ pub fn join(take pieces: List<Guarded>, algorithm: Algorithm = :crc32c) -> Guard
         + (old pieces).size
         + 50
 
+    prove whole.size() + piece.size() == all_contents((old pieces)[..index + 1]).size
+    prove whole.size() + piece.size() <= all_contents(old pieces).size
     whole.append(piece)
   }
 

@@ -17,6 +17,10 @@ pub type Step =
   | join
   | reblock(BlockSize)
 
+spec fn Step.added_size(self) -> Int {
+  if self is :seal(_, bytes) { bytes.size } else { 0 }
+}
+
 // For undamaged data, no check fails, and every derived checksum equals one computed from scratch.
 pub fn sound_data_stays_sound(edit pieces: List<Guarded>, steps: [Step], algorithm: Algorithm)
     fails Damage {
@@ -49,8 +53,11 @@ pub fn one_fault_is_caught(
 // Whether the pieces use one algorithm, and their total is a Size. `join` and `reblock` don't
 // `require` this, since that would cost every call a second pass over the list.
 pub spec fn can_join(pieces: [Guarded], algorithm: Algorithm) -> Bool {
-  all_contents(pieces).size <= Size.largest()
-    and every piece in pieces { piece.checksum.algorithm == algorithm }
+  all_contents(pieces).size <= Size.largest() and all_use(pieces, algorithm)
+}
+
+pub spec fn all_use(pieces: [Guarded], algorithm: Algorithm) -> Bool {
+  every piece in pieces { piece.checksum.algorithm == algorithm }
 }
 
 pub fn a_valid_join_returns(take pieces: List<Guarded>, algorithm: Algorithm) -> Guarded {
@@ -75,6 +82,20 @@ pub fn a_valid_reblocking_returns(
   handoff.reblock(pieces, block_size)
 }
 
+// The laws about a series are for calls that return. This one says that each step does, and that it
+// leaves pieces which are fit for the next.
+pub fn a_valid_step_returns(edit pieces: List<Guarded>, step: Step, algorithm: Algorithm)
+    fails Damage {
+  proved require all_faults(pieces).size <= 1 and all_use(pieces, algorithm)
+  proved require all_contents(pieces).size + step.added_size() <= Size.largest()
+
+  claim never panics
+  claim terminates
+  claim can_join(pieces, algorithm)
+
+  run_step(edit pieces, step, algorithm)
+}
+
 // It stops at a drop whose check fails.
 fn run(edit pieces: List<Guarded>, steps: [Step], algorithm: Algorithm) fails Damage {
   proved require all_faults(pieces).size <= 1
@@ -91,14 +112,21 @@ fn run_step(edit pieces: List<Guarded>, step: Step, algorithm: Algorithm) fails 
 
   claim if succeeds { all_faults(pieces) == all_faults(old pieces) }
   claim if fails Damage(damage) { blames(damage, old pieces) }
+  claim all_contents(pieces).size <= all_contents(old pieces).size + step.added_size()
+  claim if all_use(old pieces, algorithm) { all_use(pieces, algorithm) }
 
   var last = pieces.pop() else Guarded.empty(algorithm)
   prove all_faults(old pieces) == all_faults(pieces) + last.faults()
+  prove all_contents(old pieces).size == all_contents(pieces).size + last.size()
+  prove if all_use(old pieces, algorithm) {
+    all_use(pieces, algorithm) and last.checksum.algorithm == algorithm
+  }
+
   match step {
     :seal(input_id, bytes) =>
       pieces.push(replace(edit last, Guarded.seal(input_id, bytes, algorithm)))
     :pick(index) => if index < pieces.size {
-      proof faults_around(pieces, index)
+      proof one_piece_apart(pieces, index)
       picked = pieces.remove(index)
       pieces.push(replace(edit last, picked))
     }
@@ -124,7 +152,7 @@ spec fn blames(damage: Damage, pieces: [Guarded]) -> Bool {
   all_faults(pieces) != [] and damage.names(all_faults(pieces))
 }
 
-proof fn faults_around(pieces: [Guarded], index: Int) {
+proof fn one_piece_apart(pieces: [Guarded], index: Int) {
   require 0 <= index < pieces.size
 
   spec front = all_faults(pieces[..index])
@@ -132,4 +160,5 @@ proof fn faults_around(pieces: [Guarded], index: Int) {
 
   claim all_faults(pieces) == front + pieces[index].faults() + back
   claim all_faults(pieces.without(index)) == front + back
+  claim all_contents(pieces).size == all_contents(pieces.without(index)).size + pieces[index].size()
 }
