@@ -14,7 +14,8 @@ pub type Algorithm = checksums.Algorithm
 pub type Checksum = checksums.Checksum
 
 // Bytes, and the checksum that they should have. It can't be copied: copies would share memory, so
-// one flipped bit could show up several times in a join and cancel itself out.
+// one flipped bit could show up several times in a join and cancel itself out. test/unique.sh
+// checks that.
 pub unique type Guarded { segments: Deque<Segment>, pub readonly checksum: Checksum }
   claim add_up_to(@segments.items(), @checksum)
 
