@@ -14,3 +14,16 @@ pub fn flip_bit(edit buffer: Guarded, offset: Size, bit: Int) {
   at += segment.start
   segment.storage.edit_value(bytes => { bytes[at] ^= u8(1) << bit })
 }
+
+// Flips one bit of the byte at `offset` in an input's own memory, so that every piece which holds
+// that byte sees it. Give that input an id that no other has.
+pub fn flip_input_bit(edit pieces: [Guarded], input_id: Int, offset: Size, bit: Int) {
+  require 0 <= bit < 8
+
+  for edit piece in pieces {
+    for edit segment in piece.segments {
+      if segment.input_id != input_id { continue }
+      segment.storage.edit_value(bytes => { bytes[offset] ^= u8(1) << bit })
+    }
+  }
+}

@@ -6,10 +6,11 @@ pub module
 import cost
 import ./checksum as checksums
 import ./segment {
-  Segment, add_up_to, bytes_of, cutting_recuts, faults_decide, faults_of, is_recut, row_of_one,
-  rows_join, sums_join,
+  Segment, add_up_to, addresses_of, bytes_of, cutting_recuts, faults_decide, faults_of, is_recut,
+  row_of_one, rows_join, sums_join,
 }
 
+pub type Address = segment.Address
 pub type Algorithm = checksums.Algorithm
 pub type Checksum = checksums.Checksum
 
@@ -47,6 +48,7 @@ pub fn Guarded.adopt(
   claim never panics
   claim terminates
   claim result.contents() == old bytes
+  claim result.addresses() == addresses_in(input_id, old bytes.size)
   claim result.checksum.value == crc and result.checksum.algorithm == algorithm
   claim result.faults() == if result.checksum.describes(old bytes) { [] } else { [input_id] }
 
@@ -66,6 +68,7 @@ pub fn Guarded.seal(
   claim never panics
   claim terminates
   claim result.contents() == old bytes and result.faults() == []
+  claim result.addresses() == addresses_in(input_id, old bytes.size)
   claim result.checksum.algorithm == algorithm
 
   crc = Checksum.of(bytes, algorithm).value
@@ -75,7 +78,7 @@ pub fn Guarded.seal(
 pub fn Guarded.empty(algorithm: Algorithm = :crc32c) -> Guarded {
   claim never panics
   claim terminates
-  claim result.contents() == [] and result.faults() == []
+  claim result.contents() == [] and result.addresses() == [] and result.faults() == []
   claim result.checksum.algorithm == algorithm
 
   Guarded { segments: Deque(), checksum: Checksum.empty(algorithm) }
@@ -113,6 +116,7 @@ pub fn Guarded.prepend(edit self, take front: Guarded) {
 pub fn join(take pieces: List<Guarded>, algorithm: Algorithm = :crc32c) -> Guarded {
   claim terminates
   claim result.contents() == all_contents(old pieces) and result.faults() == all_faults(old pieces)
+  claim result.addresses() == all_addresses(old pieces)
   claim result.checksum.algorithm == algorithm
   claim never uses Segment.bytes
   claim cost.steps() <= (old pieces).sum(piece => 10 * piece.segments.size + 1200) + 100
@@ -120,6 +124,7 @@ pub fn join(take pieces: List<Guarded>, algorithm: Algorithm = :crc32c) -> Guard
   var whole = Guarded.empty(algorithm)
   for index, piece in take pieces {
     invariant whole.contents() == all_contents((old pieces)[..index])
+    invariant whole.addresses() == all_addresses((old pieces)[..index])
     invariant whole.faults() == all_faults((old pieces)[..index])
     invariant cost.steps()
       <= (old pieces)[..index].sum(piece => 10 * piece.segments.size + 1100)
@@ -220,7 +225,7 @@ pub fn Guarded.drop_front(edit self, size: Int) fails OutOfRange | Damage {
   claim terminates
   claim (fails OutOfRange(_)) == not (0 <= size <= old @size())
   claim if 0 <= size <= old @size() {
-    @contents() == (old self).contents()[size..]
+    @contents() == (old self).contents()[size..] and @addresses() == (old self).addresses()[size..]
   } else {
     identical(self, old self)
   }
@@ -243,6 +248,7 @@ pub fn Guarded.drop_back(edit self, size: Int) fails OutOfRange | Damage {
   claim (fails OutOfRange(_)) == not (0 <= size <= old @size())
   claim if 0 <= size <= old @size() {
     @contents() == (old self).contents()[..old @size() - size]
+      and @addresses() == (old self).addresses()[..old @size() - size]
   } else {
     identical(self, old self)
   }
@@ -362,6 +368,7 @@ pub fn reblock(take pieces: List<Guarded>, block_size: Size) -> List<Guarded> {
 
   claim terminates
   claim all_contents(result) == all_contents(old pieces)
+  claim all_addresses(result) == all_addresses(old pieces)
   claim all_faults(result) == all_faults(old pieces)
   claim every index, block in result {
     block.size() == block_size or (index == result.size - 1 and block.size() < block_size)
@@ -382,6 +389,7 @@ pub fn reblock(take pieces: List<Guarded>, block_size: Size) -> List<Guarded> {
   var blocks = List<Guarded>(), pending = Guarded.empty(algorithm)
   for index, piece in take pieces {
     invariant all_contents(blocks) + pending.contents() == all_contents((old pieces)[..index])
+    invariant all_addresses(blocks) + pending.addresses() == all_addresses((old pieces)[..index])
     invariant all_faults(blocks) + pending.faults() == all_faults((old pieces)[..index])
     invariant every block in blocks { block.size() == block_size }
     invariant Checksum.extended.calls.size <= blocks.size
@@ -392,6 +400,8 @@ pub fn reblock(take pieces: List<Guarded>, block_size: Size) -> List<Guarded> {
     while pending.size() > block_size {
       decreases pending.size()
       invariant all_contents(blocks) + pending.contents() == all_contents((old pieces)[..index + 1])
+      invariant all_addresses(blocks) + pending.addresses()
+        == all_addresses((old pieces)[..index + 1])
       invariant all_faults(blocks) + pending.faults() == all_faults((old pieces)[..index + 1])
       invariant Checksum.extended.calls.size <= blocks.size
 
@@ -559,12 +569,16 @@ fn Damage.of(take suspects: List<Int>) -> Damage {
 // The bytes as they are in memory, damaged or not.
 pub spec fn Guarded.contents(self) -> [u8] { bytes_of(@segments.items()) }
 
+// Where each byte is in memory. Two pieces would share a byte if they had its address in common.
+pub spec fn Guarded.addresses(self) -> [Address] { addresses_of(@segments.items()) }
+
 // The input of each segment that doesn't match its checksum. One flipped bit makes one fault.
 pub spec fn Guarded.faults(self) -> [Int] { faults_of(@segments.items()) }
 
-// Whether this buffer has exactly the bytes and the faults of the other two.
+// Whether this buffer has exactly the bytes, the addresses and the faults of the other two.
 pub spec fn Guarded.is_made_of(self, front: Guarded, back: Guarded) -> Bool {
   @contents() == front.contents() + back.contents()
+    and @addresses() == front.addresses() + back.addresses()
     and @faults() == front.faults() + back.faults()
     and checksums.are_joined(front.checksum, back.checksum, @checksum)
 }
@@ -588,6 +602,15 @@ pub spec fn Damage.names(self, faults: [Int]) -> Bool {
 }
 
 pub spec fn all_contents(pieces: [Guarded]) -> [u8] { pieces.flat_map(piece => piece.contents()) }
+
+pub spec fn all_addresses(pieces: [Guarded]) -> [Address] {
+  pieces.flat_map(piece => piece.addresses())
+}
+
+// The addresses of a whole input.
+pub spec fn addresses_in(input_id: Int, size: Int) -> [Address] {
+  range_list(0, size).map(offset => Address { input_id, offset })
+}
 
 pub spec fn all_faults(pieces: [Guarded]) -> [Int] { pieces.flat_map(piece => piece.faults()) }
 

@@ -115,6 +115,19 @@ test "a split between inputs scans nothing, so damage stays on its own side" {
   expect front.is_intact() == (offset >= 4) and back.is_intact() == (offset < 4)
 }
 
+test "a flip in the memory that pieces share changes one byte, and is caught" {
+  (offset, bit) = (each(0..sentence.size), each(0, 7))
+  var blocks = reblock([sealed(1, sentence)], each(1, 5, 15))
+  flip_input_bit(edit blocks, 1, offset, bit)
+  expect blocks.count(block => not block.is_intact()) == 1
+
+  var damaged = copy sentence.bytes
+  damaged[offset] ^= u8(1) << bit
+  whole = join(blocks)
+  expect whole.unverified_front(whole.size()) == damaged
+  expect whole.verify() fails Damage { suspects: [1] }
+}
+
 test "a header and a trailer can be dropped" {
   var buffer = three_inputs()
   buffer.drop_front(5)

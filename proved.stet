@@ -1,25 +1,21 @@
 // SPEC.md's two promises, as laws about any series of calls. This file is only here for its proofs.
-import ./handoff { Algorithm, Damage, Guarded, OutOfRange, all_contents, all_faults }
+import ./handoff {
+  Address, Algorithm, Damage, Guarded, OutOfRange, all_addresses, all_contents, all_faults,
+}
 
 pub type BlockSize = Size where it >= 1
 
 // The steps work on the last pieces of a list. `pick` moves any piece there, so between them they
-// can split, join and drop in any order. A header is added by `seal` and then `prepend`.
-pub type Step =
-  | seal(Int, List<u8>)
-  | pick(Size)
-  | split_front(Int)
-  | split_back(Int)
-  | drop_front(Int)
-  | drop_back(Int)
-  | append
-  | prepend
-  | join
-  | reblock(BlockSize)
+// can split, join and drop in any order. A header is sealed, and then joined to a piece.
+pub type Step = seal(Int, List<u8>) | pick(Size) | drop(Drop) | recut(Recut)
+pub type Drop = front(Int) | back(Int)
+pub type Recut = split_front(Int) | split_back(Int) | append | prepend | join | reblock(BlockSize)
 
 spec fn Step.added_size(self) -> Int {
   if self is :seal(_, bytes) { bytes.size } else { 0 }
 }
+
+spec fn Step.seals(self, input_id: Int) -> Bool { self is :seal(id, _) and id == input_id }
 
 // For undamaged data, no check fails, and every derived checksum equals one computed from scratch.
 pub fn sound_data_stays_sound(edit pieces: List<Guarded>, steps: [Step], algorithm: Algorithm)
@@ -48,6 +44,33 @@ pub fn one_fault_is_caught(
 
   run(edit pieces, steps, algorithm)
   handoff.verify_all(pieces)
+}
+
+// No step gives a byte of memory a second holder, so a bit that flips there changes the pieces in
+// at most one place. Inputs that share an id have the same addresses, but each has its own memory.
+pub fn no_byte_is_shared(edit pieces: List<Guarded>, steps: [Step], algorithm: Algorithm)
+    fails Damage {
+  proved require all_faults(pieces).size <= 1
+
+  claim every address: Address {
+    holders(pieces, address)
+      <= holders(old pieces, address) + steps.count(step => step.seals(address.input_id))
+  }
+
+  run(edit pieces, steps, algorithm)
+}
+
+// `adopt` and `seal` start an input off with one holder for each byte.
+pub proof fn a_new_input_shares_nothing(input_id: Int, size: Int) {
+  claim every address: Address {
+    handoff.addresses_in(input_id, size).count(held => held == address)
+      <= if address.input_id == input_id { 1 } else { 0 }
+  }
+}
+
+// How many times a byte of memory appears in the pieces.
+pub spec fn holders(pieces: [Guarded], address: Address) -> Int {
+  all_addresses(pieces).count(held => held == address)
 }
 
 // Whether the pieces use one algorithm, and their total is a Size. `join` and `reblock` don't
@@ -102,11 +125,22 @@ fn run(edit pieces: List<Guarded>, steps: [Step], algorithm: Algorithm) fails Da
 
   claim if succeeds { all_faults(pieces) == all_faults(old pieces) }
   claim if fails Damage(damage) { blames(damage, old pieces) }
+  claim every address: Address {
+    holders(pieces, address)
+      <= holders(old pieces, address) + steps.count(step => step.seals(address.input_id))
+  }
 
-  for step in steps { run_step(edit pieces, step, algorithm) }
+  for index, step in steps {
+    invariant every address: Address {
+      holders(pieces, address)
+        <= holders(old pieces, address) + steps[..index].count(done => done.seals(address.input_id))
+    }
+
+    run_step(edit pieces, step, algorithm)
+  }
 }
 
-// A step that doesn't fit the pieces does nothing.
+// A step that doesn't fit the pieces leaves their bytes as they are.
 fn run_step(edit pieces: List<Guarded>, step: Step, algorithm: Algorithm) fails Damage {
   proved require all_faults(pieces).size <= 1
 
@@ -114,29 +148,71 @@ fn run_step(edit pieces: List<Guarded>, step: Step, algorithm: Algorithm) fails 
   claim if fails Damage(damage) { blames(damage, old pieces) }
   claim all_contents(pieces).size <= all_contents(old pieces).size + step.added_size()
   claim if all_use(old pieces, algorithm) { all_use(pieces, algorithm) }
-
-  var last = pieces.pop() else Guarded.empty(algorithm)
-  prove all_faults(old pieces) == all_faults(pieces) + last.faults()
-  prove all_contents(old pieces).size == all_contents(pieces).size + last.size()
-  prove if all_use(old pieces, algorithm) {
-    all_use(pieces, algorithm) and last.checksum.algorithm == algorithm
+  claim every address: Address {
+    holders(pieces, address)
+      <= holders(old pieces, address) + if step.seals(address.input_id) { 1 } else { 0 }
   }
 
   match step {
-    :seal(input_id, bytes) =>
-      pieces.push(replace(edit last, Guarded.seal(input_id, bytes, algorithm)))
-    :pick(index) => if index < pieces.size {
-      proof one_piece_apart(pieces, index)
-      picked = pieces.remove(index)
-      pieces.push(replace(edit last, picked))
+    :seal(input_id, bytes) => {
+      proof a_new_input_shares_nothing(input_id, bytes.size)
+      pieces.push(Guarded.seal(input_id, bytes, algorithm))
     }
+    :pick(index) => if index < pieces.size { pick(edit pieces, index) }
+    :drop(drop) => run_drop(edit pieces, drop)
+    :recut(recut) => run_recut(edit pieces, recut, algorithm)
+  }
+}
+
+fn pick(edit pieces: List<Guarded>, index: Size) {
+  require index < pieces.size
+
+  claim adds_nothing(pieces, old pieces)
+  claim if all_faults(old pieces).size <= 1 { all_faults(pieces) == all_faults(old pieces) }
+
+  proof one_piece_apart(pieces, index)
+  picked = pieces.remove(index)
+  pieces.push(picked)
+}
+
+fn run_drop(edit pieces: List<Guarded>, drop: Drop) fails Damage {
+  proved require all_faults(pieces).size <= 1
+
+  claim adds_nothing(pieces, old pieces)
+  claim if succeeds { all_faults(pieces) == all_faults(old pieces) }
+  claim if fails Damage(damage) { blames(damage, old pieces) }
+
+  var last = pieces.pop() else return
+  match drop {
+    :front(size) => last.drop_front(size) catch OutOfRange(_) {}
+    :back(size) => last.drop_back(size) catch OutOfRange(_) {}
+  }
+
+  pieces.push(last)
+}
+
+fn run_recut(edit pieces: List<Guarded>, recut: Recut, algorithm: Algorithm) {
+  claim all_contents(pieces) == all_contents(old pieces)
+  claim all_addresses(pieces) == all_addresses(old pieces)
+  claim all_faults(pieces) == all_faults(old pieces)
+  claim if all_use(old pieces, algorithm) { all_use(pieces, algorithm) }
+
+  var last = pieces.pop() else return
+  match recut {
     :split_front(size) => pieces.push(last.split_front(size)) catch _ {}
-    :split_back(size) => pieces.push(last.split_back(size)) catch _ {}
-    :drop_front(size) => last.drop_front(size) catch OutOfRange(_) {}
-    :drop_back(size) => last.drop_back(size) catch OutOfRange(_) {}
-    :append => if pieces.pop() is some(other) { last.append(other) }
-    :prepend => if pieces.pop() is some(other) { last.prepend(other) }
-    :join => last.prepend(handoff.join(pieces.take(), last.checksum.algorithm))
+    :split_back(size) => {
+      back = last.split_back(size) catch _ { Guarded.empty(algorithm) }
+      pieces.push(replace(edit last, back))
+    }
+    :append => if pieces.pop() is some(front) {
+      back = replace(edit last, front)
+      last.append(back)
+    }
+    :prepend => if pieces.pop() is some(front) { last.prepend(front) }
+    :join => {
+      pieces.push(last)
+      last = handoff.join(pieces.take(), algorithm)
+    }
     :reblock(block_size) => {
       pieces.push(last)
       pieces = handoff.reblock(pieces.take(), block_size)
@@ -144,8 +220,16 @@ fn run_step(edit pieces: List<Guarded>, step: Step, algorithm: Algorithm) fails 
     }
   }
 
-  prove all_faults(old pieces) == all_faults(pieces) + last.faults()
   pieces.push(last)
+}
+
+// Whether the pieces have no bytes, holders or algorithm that the earlier ones didn't.
+spec fn adds_nothing(pieces: [Guarded], earlier: [Guarded]) -> Bool {
+  all_contents(pieces).size <= all_contents(earlier).size
+    and (every address: Address { holders(pieces, address) <= holders(earlier, address) })
+    and every algorithm: Algorithm {
+      if all_use(earlier, algorithm) { all_use(pieces, algorithm) }
+    }
 }
 
 spec fn blames(damage: Damage, pieces: [Guarded]) -> Bool {
@@ -155,10 +239,14 @@ spec fn blames(damage: Damage, pieces: [Guarded]) -> Bool {
 proof fn one_piece_apart(pieces: [Guarded], index: Int) {
   require 0 <= index < pieces.size
 
-  spec front = all_faults(pieces[..index])
-  spec back = all_faults(pieces[index + 1..])
+  spec front = pieces[..index]
+  spec back = pieces[index + 1..]
+  spec others = pieces.without(index)
 
-  claim all_faults(pieces) == front + pieces[index].faults() + back
-  claim all_faults(pieces.without(index)) == front + back
-  claim all_contents(pieces).size == all_contents(pieces.without(index)).size + pieces[index].size()
+  claim all_faults(pieces) == all_faults(front) + pieces[index].faults() + all_faults(back)
+  claim all_faults(others) == all_faults(front) + all_faults(back)
+  claim all_addresses(pieces)
+    == all_addresses(front) + pieces[index].addresses() + all_addresses(back)
+  claim all_addresses(others) == all_addresses(front) + all_addresses(back)
+  claim all_contents(pieces).size == all_contents(others).size + pieces[index].size()
 }

@@ -17,6 +17,9 @@ pub data Segment {
   checksum: Checksum,
 } where start + checksum.size <= storage.size
 
+// Where a byte is in memory: the input that it came in, and its offset there.
+pub spec data Address { input_id: Int, offset: Int }
+
 pub fn Segment.size(self) -> Size { @checksum.size }
 
 pub fn Segment.bytes(self) -> [u8] { @storage.value[@start..@start + @size()] }
@@ -33,6 +36,7 @@ pub fn Segment.split(self, at: Size) -> (Segment, Segment) {
   require at <= @size()
 
   claim result.0.size() == at and result.0.bytes() + result.1.bytes() == @bytes()
+  claim result.0.addresses() + result.1.addresses() == @addresses()
   claim are_joined(result.0.checksum, result.1.checksum, @checksum)
 
   // A cut doesn't add a fault, lose one, or move it to another input.
@@ -55,6 +59,20 @@ pub fn Segment.split(self, at: Size) -> (Segment, Segment) {
 // The segment's input if its bytes don't match its checksum, and otherwise nothing.
 pub spec fn Segment.faults(self) -> [Int] {
   if @checksum.describes(@bytes()) { [] } else { [@input_id] }
+}
+
+// The address of each of the segment's bytes.
+pub spec fn Segment.addresses(self) -> [Address] {
+  claim result.size == @size()
+
+  range_list(@start, @start + @size()).map(offset => Address { input_id: @input_id, offset })
+}
+
+pub spec fn addresses_of(segments: [Segment]) -> [Address] {
+  claim result.size == bytes_of(segments).size
+
+  last = segments.last() else return []
+  addresses_of(segments[..segments.size - 1]) + last.addresses()
 }
 
 // The input of each damaged segment, in order.

@@ -7,6 +7,7 @@ pub proof fn rows_join(front: [Segment], back: [Segment]) {
 
   claim bytes_of(front + back) == bytes_of(front) + bytes_of(back)
   claim faults_of(front + back) == faults_of(front) + faults_of(back)
+  claim addresses_of(front + back) == addresses_of(front) + addresses_of(back)
 
   if back.size == 0 { return }
   rows_join(front, back[..back.size - 1])
@@ -14,6 +15,7 @@ pub proof fn rows_join(front: [Segment], back: [Segment]) {
 
 pub proof fn row_of_one(segment: Segment) {
   claim bytes_of([segment]) == segment.bytes() and faults_of([segment]) == segment.faults()
+  claim addresses_of([segment]) == segment.addresses()
   claim add_up_to([segment], segment.checksum)
 
   crc.shift_bits_zero(segment.checksum.algorithm.modulus(), 8 * segment.size())
@@ -70,9 +72,10 @@ pub proof fn sums_join(
   values_cancel(prefix, suffix, joined_value(front, algorithm), joined_value(back, algorithm))
 }
 
-// Whether a row has the bytes, the faults and the checksum of the original.
+// Whether a row has the bytes, the addresses, the faults and the checksum of the original.
 pub spec fn is_recut(row: [Segment], original: [Segment], checksum: Checksum) -> Bool {
   bytes_of(row) == bytes_of(original)
+    and addresses_of(row) == addresses_of(original)
     and faults_of(row) == faults_of(original)
     and add_up_to(row, checksum)
 }
@@ -88,12 +91,15 @@ pub proof fn cutting_recuts(
   require add_up_to(before + [whole] + after, checksum)
   require are_joined(front.checksum, back.checksum, whole.checksum)
   require front.bytes() + back.bytes() == whole.bytes()
+  require front.addresses() + back.addresses() == whole.addresses()
   require front.faults() + back.faults() == whole.faults()
 
   claim is_recut(before + [front, back] + after, before + [whole] + after, checksum)
 
   row_of_one(whole)
   row_of_one(front)
+  row_of_one(back)
+  rows_join([front], [back])
   prove is_recut([front, back], [whole], whole.checksum)
   three_rows_join(before, [whole], after, checksum.algorithm)
   three_rows_join(before, [front, back], after, checksum.algorithm)
@@ -152,6 +158,8 @@ proof fn three_rows_join(
     ^ joined_value(middle, algorithm)
 
   claim bytes_of(front + middle + back) == bytes_of(front) + bytes_of(middle) + bytes_of(back)
+  claim addresses_of(front + middle + back)
+    == addresses_of(front) + addresses_of(middle) + addresses_of(back)
   claim faults_of(front + middle + back) == faults_of(front) + faults_of(middle) + faults_of(back)
   claim joined_value(front + middle + back, algorithm)
     == after_zeros(first_two, bytes_of(back).size, modulus) ^ joined_value(back, algorithm)

@@ -1,5 +1,5 @@
 // Runs generated jobs through the package's public calls, beside a model made of plain lists.
-import handoff { Algorithm, Damage, Guarded, flip_bit }
+import handoff { Algorithm, Damage, Guarded, flip_bit, flip_input_bit }
 import random
 import ../plain { from_scratch }
 
@@ -14,7 +14,7 @@ type Step =
   | prepend(u8, u8)
   | reblock(u8)
 
-data TracedByte { value: u8, input_id: Int }
+data TracedByte { value: u8, input_id: Int, offset: Size }
 
 // There's always at least one piece, and `model` has the bytes that each should hold.
 data Job {
@@ -35,7 +35,11 @@ fn Job.add(edit self, bytes: [u8]) {
   @input_count += 1
   crc = from_scratch(bytes, @algorithm).value
   @pieces.push(Guarded.adopt(@input_count, bytes, crc, @algorithm))
-  @model.push(bytes.map(value => TracedByte { value, input_id: @input_count }))
+  @model.push(List.filled_by(bytes.size, offset => TracedByte {
+    value: bytes[offset],
+    input_id: @input_count,
+    offset,
+  }))
 }
 
 // Picks a piece, and a position in it.
@@ -108,9 +112,18 @@ fn expect_exact_checksums(first_input: [u8], steps: [Step], algorithm: Algorithm
   }
 }
 
+// A bit can be flipped as just one piece sees it, or in the memory that an input's pieces share.
+type Memory = one_piece | whole_input
+
 // Flips one bit between the two lists of steps. Exactly one check has to fail, and name just the
 // input that the bit came from.
-fn expect_flip_is_caught(before: [Step], bit: u16, after: [Step], algorithm: Algorithm) {
+fn expect_flip_is_caught(
+  before: [Step],
+  bit: u16,
+  memory: Memory,
+  after: [Step],
+  algorithm: Algorithm,
+) {
   var job = Job("policy 1047, claim 88, paid 1250.00", algorithm)
   for step in before { job.run(step) }
   job.add("so that there's a byte to damage")
@@ -121,15 +134,18 @@ fn expect_flip_is_caught(before: [Step], bit: u16, after: [Step], algorithm: Alg
     index += 1
   }
 
-  flip_bit(edit job.pieces[index], offset, bit % 8)
-  culprit = job.model[index][offset].input_id
+  culprit = job.model[index][offset]
+  match memory {
+    :one_piece => flip_bit(edit job.pieces[index], offset, bit % 8)
+    :whole_input => flip_input_bit(edit job.pieces, culprit.input_id, culprit.offset, bit % 8)
+  }
 
   for step in after { job.run(step) }
   for piece in job.pieces {
     piece.verify() catch damage { job.failures.push(damage) }
   }
 
-  expect job.failures == [Damage { suspects: [culprit] }]
+  expect job.failures == [Damage { suspects: [culprit.input_id] }]
 }
 
 test "every derived checksum equals one from scratch" (
@@ -146,7 +162,7 @@ test "one flipped bit is caught and traced" (
   after: List<Step>,
   algorithm: Algorithm,
 ) {
-  expect_flip_is_caught(before, bit, after, algorithm)
+  for memory in Memory.all { expect_flip_is_caught(before, bit, memory, after, algorithm) }
 }
 
 // Generated lists are short, and their numbers lean toward 0, so these jobs are drawn evenly.
@@ -154,7 +170,10 @@ test "both rules hold in long jobs" (seed: u32, algorithm: Algorithm) {
   var rng = random.new(seed)
   steps = List.filled_by(60, _ => random_step(edit rng))
   expect_exact_checksums("first", steps, algorithm)
-  expect_flip_is_caught(steps[..20], u16(rng.below(1 << 16)), steps[20..], algorithm)
+  bit = u16(rng.below(1 << 16))
+  for memory in Memory.all {
+    expect_flip_is_caught(steps[..20], bit, memory, steps[20..], algorithm)
+  }
 }
 
 fn random_step(edit rng: random.Rng) -> Step {
