@@ -3,11 +3,13 @@
 
 pub module
 
+part flip
+
 import cost
 import ./checksum as checksums
 import ./segment {
-  Segment, add_up_to, addresses_of, bytes_of, cutting_recuts, faults_decide, faults_of, is_recut,
-  row_of_one, rows_join, sums_join,
+  Segment, a_change_is_one_fault, add_up_to, addresses_of, bytes_of, cutting_recuts, faults_decide,
+  faults_of, is_recut, row_of_one, rows_join, sums_join,
 }
 
 pub type Address = segment.Address

@@ -31,12 +31,36 @@ pub fn sound_data_stays_sound(edit pieces: List<Guarded>, steps: [Step], algorit
   handoff.verify_all(pieces)
 }
 
+// Flip any bit of any sound piece, such as those that the law above leaves. After any steps a check
+// fails, and its only suspect is the input that the bit came from.
+pub fn a_flipped_bit_is_caught(
+  edit pieces: List<Guarded>,
+  index: Size,
+  offset: Size,
+  bit: Int,
+  steps: [Step],
+  algorithm: Algorithm,
+) fails Damage {
+  require index < pieces.size, offset < pieces[index].size(), 0 <= bit < 8
+  proved require all_faults(pieces) == []
+
+  spec input_id = (old pieces)[index].addresses()[offset].input_id
+
+  claim fails Damage(damage) and damage.names([input_id])
+
+  proof one_piece_apart(pieces, index)
+  var damaged = pieces.remove(index)
+  damaged.flip_bit(offset, bit)
+  pieces.push(damaged)
+  one_fault_is_caught(edit pieces, steps, algorithm, proof_only(input_id))
+}
+
 // One fault fails a drop's check or the last one, after any steps, and only its input is blamed.
 pub fn one_fault_is_caught(
   edit pieces: List<Guarded>,
   steps: [Step],
   algorithm: Algorithm,
-  input_id: Int,
+  input_id: ProofOnly<Int>,
 ) fails Damage {
   proved require all_faults(pieces) == [input_id]
 

@@ -56,6 +56,19 @@ pub fn Segment.split(self, at: Size) -> (Segment, Segment) {
   (Segment { ..self, checksum: front }, Segment { ..self, start: @start + at, checksum: back })
 }
 
+// The segment as it would be if faulty memory flipped a bit of its byte at `at`.
+pub fn Segment.with_bit_flipped(self, at: Size, bit: Int) -> Segment {
+  require at < @size(), 0 <= bit < 8
+
+  claim result.bytes() == @bytes().with_item_at(at, @bytes()[at] ^ (u8(1) << bit))
+  claim result.bytes()[at] != @bytes()[at]
+  claim result.input_id == @input_id and result.start == @start and result.checksum == @checksum
+
+  var bytes = copy @storage.value
+  bytes[@start + at] ^= u8(1) << bit
+  Segment { ..self, storage: Frozen.of(bytes) }
+}
+
 // The segment's input if its bytes don't match its checksum, and otherwise nothing.
 pub spec fn Segment.faults(self) -> [Int] {
   if @checksum.describes(@bytes()) { [] } else { [@input_id] }

@@ -126,25 +126,41 @@ pub proof fn faults_decide(segments: [Segment], checksum: Checksum) {
   two_imply_the_third(prefix, last.checksum, checksum, bytes_of(earlier), last.bytes())
 }
 
-// Changing one byte of a sound row, as a flipped bit does, gives it exactly one fault.
+// Changing one byte of a sound row, as a flipped bit does, gives it exactly one fault, which is in
+// the input that the byte came from.
 pub proof fn a_change_is_one_fault(
   front: [Segment],
-  sound: Segment,
+  original: Segment,
   changed: Segment,
   back: [Segment],
   at: Int,
   byte: u8,
+  checksum: Checksum,
 ) {
-  require faults_of(front + [sound] + back).size == 0
-  require changed.input_id == sound.input_id, changed.checksum == sound.checksum
-  require 0 <= at < sound.size(), byte != sound.bytes()[at]
-  require changed.bytes() == sound.bytes().with_item_at(at, byte)
+  require add_up_to(front + [original] + back, checksum)
+  require changed.input_id == original.input_id, changed.start == original.start
+  require changed.checksum == original.checksum
+  require 0 <= at < original.size(), byte != original.bytes()[at]
+  require changed.bytes() == original.bytes().with_item_at(at, byte)
 
-  claim faults_of(front + [changed] + back) == [sound.input_id]
+  spec before = front + [original] + back
+  spec after = front + [changed] + back
+  spec offset = bytes_of(front).size + at
 
-  three_rows_join(front, [sound], back, sound.checksum.algorithm)
-  three_rows_join(front, [changed], back, sound.checksum.algorithm)
-  a_change_shows(sound.checksum, sound.bytes(), at, byte)
+  claim offset < bytes_of(before).size and bytes_of(before)[offset] == original.bytes()[at]
+  claim bytes_of(after) == bytes_of(before).with_item_at(offset, byte)
+  claim addresses_of(after) == addresses_of(before) and add_up_to(after, checksum)
+  claim if faults_of(before).size == 0 {
+    faults_of(after) == [addresses_of(before)[offset].input_id]
+  }
+
+  row_of_one(original)
+  row_of_one(changed)
+  three_rows_join(front, [original], back, checksum.algorithm)
+  three_rows_join(front, [changed], back, checksum.algorithm)
+  if original.faults().size == 0 {
+    a_change_shows(original.checksum, original.bytes(), at, byte)
+  }
 }
 
 proof fn three_rows_join(

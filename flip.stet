@@ -1,0 +1,47 @@
+// What faulty memory does to a buffer. Only the laws in proved.stet and the tests' `flip_bit` call
+// this, so they both mean the same thing by a flipped bit.
+
+part of handoff
+
+// Flips one bit of the byte at `offset`, and updates no checksum.
+internal fn Guarded.flip_bit(edit self, offset: Size, bit: Int) {
+  require offset < @size(), 0 <= bit < 8
+
+  spec before = (old self).contents()
+
+  claim never panics
+  claim terminates
+  claim @contents() == before.with_item_at(offset, before[offset] ^ (u8(1) << bit))
+  claim @checksum == old @checksum and @addresses() == (old self).addresses()
+  claim if (old self).faults() == [] { @faults() == [(old self).addresses()[offset].input_id] }
+
+  (index, at) = @locate(offset)
+  spec front = @segments.items()[..index]
+  spec back = @segments.items()[index + 1..]
+  original = @segments[index]
+  changed = original.with_bit_flipped(at, bit)
+  prove identical(@segments.items(), front + [original] + back)
+  proof a_change_is_one_fault(front, original, changed, back, at, changed.bytes()[at], @checksum)
+  spec after = front + [changed] + back
+  @segments[index] = changed
+  prove identical(@segments.items(), after)
+}
+
+// The index of the segment that holds a byte, and the byte's offset in it.
+fn Guarded.locate(self, offset: Size) -> (Size, Size) {
+  require offset < @size()
+
+  claim never panics
+  claim result.0 < @segments.size and result.1 < @segments[result.0].size()
+  claim bytes_of(@segments.items()[..result.0]).size + result.1 == offset
+
+  var at = offset
+  for index, segment in @segments {
+    invariant bytes_of(@segments.items()[..index]).size + at == offset
+
+    if at < segment.size() { return (index, at) }
+    at -= segment.size()
+  }
+
+  panic("a buffer's segments add up to its size")
+}
