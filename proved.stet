@@ -7,27 +7,24 @@ pub type BlockSize = Size where it >= 1
 
 // The steps work on the last pieces of a list. `pick` moves any piece there, so between them they
 // can split, join and drop in any order. A header is sealed, and then joined to a piece.
-pub type Step = seal(Int, List<u8>) | pick(Size) | drop(Drop) | recut(Recut)
+pub type Step = seal(Int, List<u8>, Algorithm) | pick(Size) | drop(Drop) | recut(Recut)
 pub type Drop = front(Int) | back(Int)
 pub type Recut = split_front(Int) | split_back(Int) | append | prepend | join | reblock(BlockSize)
 
-spec fn Step.added_size(self) -> Int {
-  if self is :seal(_, bytes) { bytes.size } else { 0 }
-}
-
-spec fn Step.seals(self, input_id: Int) -> Bool { self is :seal(id, _) and id == input_id }
+spec fn Step.seals(self, input_id: Int) -> Bool { self is :seal(id, _, _) and id == input_id }
 
 // For undamaged data, no check fails, and every derived checksum equals one computed from scratch.
-pub fn sound_data_stays_sound(edit pieces: List<Guarded>, steps: [Step], algorithm: Algorithm)
-    fails Damage {
+pub fn sound_data_stays_sound(edit pieces: List<Guarded>, steps: [Step]) fails Damage {
   proved require all_faults(pieces) == []
 
+  claim never panics
+  claim terminates
   claim succeeds and all_faults(pieces) == []
   claim every piece in pieces { piece.checksum.describes(piece.contents()) } by {
     handoff.no_fault_means_sound(piece)
   }
 
-  run(edit pieces, steps, algorithm)
+  run(edit pieces, steps)
   handoff.verify_all(pieces)
 }
 
@@ -39,49 +36,49 @@ pub fn a_flipped_bit_is_caught(
   offset: Size,
   bit: Int,
   steps: [Step],
-  algorithm: Algorithm,
 ) fails Damage {
   require index < pieces.size, offset < pieces[index].size(), 0 <= bit < 8
   proved require all_faults(pieces) == []
 
   spec input_id = (old pieces)[index].addresses()[offset].input_id
 
+  claim never panics
+  claim terminates
   claim fails Damage(damage) and damage.names([input_id])
 
   proof one_piece_apart(pieces, index)
   var damaged = pieces.remove(index)
   damaged.flip_bit(offset, bit)
   pieces.push(damaged)
-  one_fault_is_caught(edit pieces, steps, algorithm, proof_only(input_id))
+  one_fault_is_caught(edit pieces, steps, proof_only(input_id))
 }
 
 // One fault fails a drop's check or the last one, after any steps, and only its input is blamed.
-pub fn one_fault_is_caught(
-  edit pieces: List<Guarded>,
-  steps: [Step],
-  algorithm: Algorithm,
-  input_id: ProofOnly<Int>,
-) fails Damage {
+pub fn one_fault_is_caught(edit pieces: List<Guarded>, steps: [Step], input_id: ProofOnly<Int>)
+    fails Damage {
   proved require all_faults(pieces) == [input_id]
 
+  claim never panics
+  claim terminates
   claim fails Damage(damage) and damage.names([input_id])
 
-  run(edit pieces, steps, algorithm)
+  run(edit pieces, steps)
   handoff.verify_all(pieces)
 }
 
 // No step gives a byte of memory a second holder, so a bit that flips there changes the pieces in
 // at most one place. Inputs that share an id have the same addresses, but each has its own memory.
-pub fn no_byte_is_shared(edit pieces: List<Guarded>, steps: [Step], algorithm: Algorithm)
-    fails Damage {
+pub fn no_byte_is_shared(edit pieces: List<Guarded>, steps: [Step]) fails Damage {
   proved require all_faults(pieces).size <= 1
 
+  claim never panics
+  claim terminates
   claim every address: Address {
     holders(pieces, address)
       <= holders(old pieces, address) + steps.count(step => step.seals(address.input_id))
   }
 
-  run(edit pieces, steps, algorithm)
+  run(edit pieces, steps)
 }
 
 // `adopt` and `seal` start an input off with one holder for each byte.
@@ -100,11 +97,8 @@ pub spec fn holders(pieces: [Guarded], address: Address) -> Int {
 // Whether the pieces use one algorithm, and their total is a Size. `join` and `reblock` don't
 // `require` this, since that would cost every call a second pass over the list.
 pub spec fn can_join(pieces: [Guarded], algorithm: Algorithm) -> Bool {
-  all_contents(pieces).size <= Size.largest() and all_use(pieces, algorithm)
-}
-
-pub spec fn all_use(pieces: [Guarded], algorithm: Algorithm) -> Bool {
-  every piece in pieces { piece.checksum.algorithm == algorithm }
+  all_contents(pieces).size <= Size.largest()
+    and every piece in pieces { piece.checksum.algorithm == algorithm }
 }
 
 pub fn a_valid_join_returns(take pieces: List<Guarded>, algorithm: Algorithm) -> Guarded {
@@ -129,22 +123,8 @@ pub fn a_valid_reblocking_returns(
   handoff.reblock(pieces, block_size)
 }
 
-// The laws about a series are for calls that return. This one says that each step does, and that it
-// leaves pieces which are fit for the next.
-pub fn a_valid_step_returns(edit pieces: List<Guarded>, step: Step, algorithm: Algorithm)
-    fails Damage {
-  proved require all_faults(pieces).size <= 1 and all_use(pieces, algorithm)
-  proved require all_contents(pieces).size + step.added_size() <= Size.largest()
-
-  claim never panics
-  claim terminates
-  claim can_join(pieces, algorithm)
-
-  run_step(edit pieces, step, algorithm)
-}
-
 // It stops at a drop whose check fails.
-fn run(edit pieces: List<Guarded>, steps: [Step], algorithm: Algorithm) fails Damage {
+fn run(edit pieces: List<Guarded>, steps: [Step]) fails Damage {
   proved require all_faults(pieces).size <= 1
 
   claim if succeeds { all_faults(pieces) == all_faults(old pieces) }
@@ -160,38 +140,36 @@ fn run(edit pieces: List<Guarded>, steps: [Step], algorithm: Algorithm) fails Da
         <= holders(old pieces, address) + steps[..index].count(done => done.seals(address.input_id))
     }
 
-    run_step(edit pieces, step, algorithm)
+    run_step(edit pieces, step)
   }
 }
 
-// A step that doesn't fit the pieces leaves their bytes as they are.
-fn run_step(edit pieces: List<Guarded>, step: Step, algorithm: Algorithm) fails Damage {
+// A step that doesn't fit the pieces does nothing.
+fn run_step(edit pieces: List<Guarded>, step: Step) fails Damage {
   proved require all_faults(pieces).size <= 1
 
   claim if succeeds { all_faults(pieces) == all_faults(old pieces) }
   claim if fails Damage(damage) { blames(damage, old pieces) }
-  claim all_contents(pieces).size <= all_contents(old pieces).size + step.added_size()
-  claim if all_use(old pieces, algorithm) { all_use(pieces, algorithm) }
   claim every address: Address {
     holders(pieces, address)
       <= holders(old pieces, address) + if step.seals(address.input_id) { 1 } else { 0 }
   }
 
   match step {
-    :seal(input_id, bytes) => {
+    :seal(input_id, bytes, algorithm) => {
       proof a_new_input_shares_nothing(input_id, bytes.size)
       pieces.push(Guarded.seal(input_id, bytes, algorithm))
     }
     :pick(index) => if index < pieces.size { pick(edit pieces, index) }
     :drop(drop) => run_drop(edit pieces, drop)
-    :recut(recut) => run_recut(edit pieces, recut, algorithm)
+    :recut(recut) => run_recut(edit pieces, recut)
   }
 }
 
 fn pick(edit pieces: List<Guarded>, index: Size) {
   require index < pieces.size
 
-  claim adds_nothing(pieces, old pieces)
+  claim every address: Address { holders(pieces, address) <= holders(old pieces, address) }
   claim if all_faults(old pieces).size <= 1 { all_faults(pieces) == all_faults(old pieces) }
 
   proof one_piece_apart(pieces, index)
@@ -202,7 +180,7 @@ fn pick(edit pieces: List<Guarded>, index: Size) {
 fn run_drop(edit pieces: List<Guarded>, drop: Drop) fails Damage {
   proved require all_faults(pieces).size <= 1
 
-  claim adds_nothing(pieces, old pieces)
+  claim every address: Address { holders(pieces, address) <= holders(old pieces, address) }
   claim if succeeds { all_faults(pieces) == all_faults(old pieces) }
   claim if fails Damage(damage) { blames(damage, old pieces) }
 
@@ -215,49 +193,105 @@ fn run_drop(edit pieces: List<Guarded>, drop: Drop) fails Damage {
   pieces.push(last)
 }
 
-fn run_recut(edit pieces: List<Guarded>, recut: Recut, algorithm: Algorithm) {
-  claim all_contents(pieces) == all_contents(old pieces)
-  claim all_addresses(pieces) == all_addresses(old pieces)
-  claim all_faults(pieces) == all_faults(old pieces)
-  claim if all_use(old pieces, algorithm) { all_use(pieces, algorithm) }
+fn run_recut(edit pieces: List<Guarded>, recut: Recut) {
+  claim never panics
+  claim is_recut(pieces, old pieces)
 
-  var last = pieces.pop() else return
   match recut {
-    :split_front(size) => pieces.push(last.split_front(size)) catch _ {}
-    :split_back(size) => {
-      back = last.split_back(size) catch _ { Guarded.empty(algorithm) }
-      pieces.push(replace(edit last, back))
+    :split_front(size) | :split_back(size) =>
+      split_last(edit pieces, size, recut is :split_front(_))
+    :append | :prepend => join_last_two(edit pieces, recut is :append)
+    :join => if joining_algorithm(pieces) is some(algorithm) {
+      pieces = [a_valid_join_returns(pieces.take(), algorithm)]
     }
-    :append => if pieces.pop() is some(front) {
-      back = replace(edit last, front)
-      last.append(back)
-    }
-    :prepend => if pieces.pop() is some(front) { last.prepend(front) }
-    :join => {
-      pieces.push(last)
-      last = handoff.join(pieces.take(), algorithm)
-    }
-    :reblock(block_size) => {
-      pieces.push(last)
-      pieces = handoff.reblock(pieces.take(), block_size)
-      return
+    :reblock(block_size) => if joining_algorithm(pieces) is some(algorithm) {
+      pieces = a_valid_reblocking_returns(pieces.take(), block_size, algorithm)
     }
   }
-
-  pieces.push(last)
 }
 
-// Whether the pieces have no bytes, holders or algorithm that the earlier ones didn't.
-spec fn adds_nothing(pieces: [Guarded], earlier: [Guarded]) -> Bool {
-  all_contents(pieces).size <= all_contents(earlier).size
-    and (every address: Address { holders(pieces, address) <= holders(earlier, address) })
-    and every algorithm: Algorithm {
-      if all_use(earlier, algorithm) { all_use(pieces, algorithm) }
-    }
+fn split_last(edit pieces: List<Guarded>, size: Int, from_front: Bool) {
+  claim never panics
+  claim is_recut(pieces, old pieces)
+
+  if pieces.is_empty() or size < 0 or size > pieces[pieces.size - 1].size() { return }
+  var rest = pieces.pop() else return
+  spec whole = rest
+  prove identical(old pieces, pieces + [whole])
+  if from_front {
+    front = rest.split_front(size) catch _ { panic("the size is in range") }
+    proof two_for_one(pieces, front, rest, whole)
+    pieces.push(front)
+    pieces.push(rest)
+  } else {
+    back = rest.split_back(size) catch _ { panic("the size is in range") }
+    proof two_for_one(pieces, rest, back, whole)
+    pieces.push(rest)
+    pieces.push(back)
+  }
+}
+
+fn join_last_two(edit pieces: List<Guarded>, by_appending: Bool) {
+  claim never panics
+  claim is_recut(pieces, old pieces)
+
+  [.., first, second] = pieces else return
+  if first.checksum.algorithm != second.checksum.algorithm { return }
+  if first.size() + second.size() > Size.largest() { return }
+
+  var back = pieces.pop() else return
+  var front = pieces.pop() else return
+  spec (left, right) = (front, back)
+  prove identical(old pieces, pieces + [left] + [right])
+  if by_appending {
+    front.append(back)
+    proof two_for_one(pieces, left, right, front)
+    pieces.push(front)
+  } else {
+    back.prepend(front)
+    proof two_for_one(pieces, left, right, back)
+    pieces.push(back)
+  }
+}
+
+// The algorithm that the pieces can be joined under, if there is one.
+fn joining_algorithm(pieces: [Guarded]) -> Algorithm? {
+  claim never panics
+  claim if result is some(algorithm) {
+    can_join(pieces, algorithm)
+  } else {
+    every algorithm: Algorithm { not can_join(pieces, algorithm) }
+  }
+
+  algorithm = pieces.first()?.checksum.algorithm else :crc32c
+  var total: Size = 0
+  for index, piece in pieces {
+    invariant total == all_contents(pieces[..index]).size and can_join(pieces[..index], algorithm)
+
+    prove total + piece.size() == all_contents(pieces[..index + 1]).size
+    prove total + piece.size() <= all_contents(pieces).size
+    if piece.checksum.algorithm != algorithm { return none }
+    total = try Size.of(total + piece.size())
+  }
+
+  algorithm
+}
+
+// Whether the pieces have the bytes, the addresses and the faults of the earlier ones, in order.
+spec fn is_recut(pieces: [Guarded], earlier: [Guarded]) -> Bool {
+  all_contents(pieces) == all_contents(earlier)
+    and all_addresses(pieces) == all_addresses(earlier)
+    and all_faults(pieces) == all_faults(earlier)
 }
 
 spec fn blames(damage: Damage, pieces: [Guarded]) -> Bool {
   all_faults(pieces) != [] and damage.names(all_faults(pieces))
+}
+
+proof fn two_for_one(others: [Guarded], front: Guarded, back: Guarded, whole: Guarded) {
+  require whole.is_made_of(front, back)
+
+  claim is_recut(others + [front] + [back], others + [whole])
 }
 
 proof fn one_piece_apart(pieces: [Guarded], index: Int) {
@@ -272,5 +306,4 @@ proof fn one_piece_apart(pieces: [Guarded], index: Int) {
   claim all_addresses(pieces)
     == all_addresses(front) + pieces[index].addresses() + all_addresses(back)
   claim all_addresses(others) == all_addresses(front) + all_addresses(back)
-  claim all_contents(pieces).size == all_contents(others).size + pieces[index].size()
 }
