@@ -438,12 +438,17 @@ pub fn verify_all(pieces: [Guarded]) fails Damage {
     damage.names(all_faults(pieces))
   }
 
+  claim if fails Damage(damage) {
+    shown_faults(pieces) != [] and damage.names(shown_faults(pieces))
+  }
+
   var suspects = List<Int>(), all_intact = true
   for index, piece in pieces {
     spec faults = all_faults(pieces[..index])
 
     invariant all_intact
       == every done in pieces[..index] { done.checksum.describes(done.contents()) }
+    invariant suspects == shown_faults(pieces[..index]) and all_intact == (suspects == [])
     invariant if faults.size <= 1 { suspects == faults and all_intact == (faults == []) }
 
     proof faults_decide(piece.segments.items(), piece.checksum)
@@ -639,10 +644,11 @@ pub spec fn steps_to_join(front: Guarded, back: Guarded) -> Int {
   10 * min(front.segments.size, back.segments.size) + 1000
 }
 
-// Whether the suspects are exactly the inputs that have faults, if any do.
+// Whether the suspects are in ascending order, and exactly the inputs that have faults, if any do.
 pub spec fn Damage.names(self, faults: [Int]) -> Bool {
-  faults == []
-    or ((every id in faults { @suspects.has(id) }) and every id in @suspects { faults.has(id) })
+  (every index in 1..@suspects.size { @suspects[index - 1] < @suspects[index] })
+    and (faults == []
+      or ((every id in faults { @suspects.has(id) }) and every id in @suspects { faults.has(id) }))
 }
 
 pub spec fn all_contents(pieces: [Guarded]) -> [u8] { pieces.flat_map(piece => piece.contents()) }
@@ -657,6 +663,11 @@ pub spec fn addresses_in(input_id: Int, size: Int) -> [Address] {
 }
 
 pub spec fn all_faults(pieces: [Guarded]) -> [Int] { pieces.flat_map(piece => piece.faults()) }
+
+// The faults of the pieces that fail their checks. Several faults in one piece can cancel out.
+pub spec fn shown_faults(pieces: [Guarded]) -> [Int] {
+  all_faults(pieces.filter(piece => not piece.checksum.describes(piece.contents())))
+}
 
 pub proof fn no_fault_means_sound(buffer: Guarded) {
   claim if buffer.faults() == [] { buffer.checksum.describes(buffer.contents()) }

@@ -74,6 +74,12 @@ test "verify_all reports every damaged piece" {
   expect verify_all(pieces) fails Damage { suspects: [1, 3] }
 }
 
+test "verify_all names each damaged input once, however many faults it has" {
+  var blocks = reblock([sealed(9, "first"), sealed(4, "sound"), sealed(2, "third")], 3)
+  for index in [0, 1, 4] { flip_bit(edit blocks[index], 0, 5) }
+  expect verify_all(blocks) fails Damage { suspects: [2, 9] }
+}
+
 const sentence = "one,three,eleven"
 
 fn three_inputs() -> Guarded {
@@ -126,6 +132,15 @@ test "a flip in the memory that pieces share changes one byte, and is caught" {
   whole = join(blocks)
   expect whole.unverified_front(whole.size()) == damaged
   expect whole.verify() fails Damage { suspects: [1] }
+}
+
+test "a flip in the buffer's own checksum still fails a check after splits and joins" {
+  var buffer = three_inputs()
+  buffer.checksum.value ^= u32(1) << each(0, 13, 31)
+  front = buffer.split_front(each(0..=sentence.size))
+  blocks = reblock([buffer, front], each(1, 5, 16))
+  expect blocks.count(block => not block.is_intact()) == 1
+  expect join(blocks).verify() fails Damage { suspects: [1, 2, 3] }
 }
 
 test "a header and a trailer can be dropped" {
