@@ -376,14 +376,16 @@ pub fn reblock(take pieces: List<Guarded>, block_size: Size) -> List<Guarded> {
     block.size() == block_size or (index == result.size - 1 and block.size() < block_size)
   }
 
+  claim result.is_empty() == (old pieces).is_empty()
+  claim every block in result { block.size() > 0 or result.size == 1 }
+  claim every block in result {
+    block.checksum.algorithm == (old pieces)[0].checksum.algorithm
+  }
+
   // It scans at most once for each cut, and no more than a block.
   claim never uses Segment.bytes except [Segment.split]
   claim Checksum.extended.calls.size <= max(result.size - 1, 0)
   claim before Checksum.extended(_, bytes) { bytes.size <= block_size }
-
-  claim every block in result {
-    block.checksum.algorithm == (old pieces)[0].checksum.algorithm
-  }
 
   if pieces.is_empty() { return [] }
   algorithm = pieces[0].checksum.algorithm
@@ -394,6 +396,7 @@ pub fn reblock(take pieces: List<Guarded>, block_size: Size) -> List<Guarded> {
     invariant all_addresses(blocks) + pending.addresses() == all_addresses((old pieces)[..index])
     invariant all_faults(blocks) + pending.faults() == all_faults((old pieces)[..index])
     invariant every block in blocks { block.size() == block_size }
+    invariant blocks.is_empty() or pending.size() > 0
     invariant Checksum.extended.calls.size <= blocks.size
 
     prove all_contents((old pieces)[..index + 1]).size <= all_contents(old pieces).size
@@ -401,6 +404,7 @@ pub fn reblock(take pieces: List<Guarded>, block_size: Size) -> List<Guarded> {
     pending.append(piece)
     while pending.size() > block_size {
       decreases pending.size()
+      invariant blocks.is_empty() or pending.size() > 0
       invariant all_contents(blocks) + pending.contents() == all_contents((old pieces)[..index + 1])
       invariant all_addresses(blocks) + pending.addresses()
         == all_addresses((old pieces)[..index + 1])
