@@ -525,7 +525,6 @@ pub Chunks is Iterator {
       invariant @next_index <= @segments.size and @unread() == (old self).unread()
 
       segment = try @segments.get(@next_index)
-      proof row_of_one(segment)
       proof rows_join([segment], @segments.items()[@next_index + 1..])
       @next_index += 1
       if segment.size() > 0 { return segment.bytes() }
@@ -560,14 +559,11 @@ pub fn Guarded.unverified_back(self, size: Int) -> List<u8> fails OutOfRange {
 
   var missing = @checked_size(size), bytes = List.filled(missing, u8(0))
   for index in reverse 0..@segments.size {
-    invariant bytes.size == size
-      and missing == max(size - bytes_of(@segments.items()[index..]).size, 0)
     invariant bytes[missing..] == bytes_of(@segments.items()[index..]).last_items(size)
 
     proof {
       rows_join(@segments.items()[..index + 1], @segments.items()[index + 1..])
       rows_join([@segments[index]], @segments.items()[index + 1..])
-      row_of_one(@segments[index])
     }
 
     if missing == 0 { break }

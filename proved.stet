@@ -20,9 +20,7 @@ pub fn sound_data_stays_sound(edit pieces: List<Guarded>, steps: [Step]) fails D
   claim never panics
   claim terminates
   claim succeeds and all_faults(pieces) == []
-  claim every piece in pieces { piece.checksum.describes(piece.contents()) } by {
-    handoff.no_fault_means_sound(piece)
-  }
+  claim every piece in pieces { piece.checksum.describes(piece.contents()) }
 
   run(edit pieces, steps)
   handoff.verify_all(pieces)
@@ -134,14 +132,7 @@ fn run(edit pieces: List<Guarded>, steps: [Step]) fails Damage {
       <= holders(old pieces, address) + steps.count(step => step.seals(address.input_id))
   }
 
-  for index, step in steps {
-    invariant every address: Address {
-      holders(pieces, address)
-        <= holders(old pieces, address) + steps[..index].count(done => done.seals(address.input_id))
-    }
-
-    run_step(edit pieces, step)
-  }
+  for step in steps { run_step(edit pieces, step) }
 }
 
 // A step that doesn't fit the pieces does nothing.
@@ -174,6 +165,14 @@ fn pick(edit pieces: List<Guarded>, index: Size) {
 
   proof one_piece_apart(pieces, index)
   picked = pieces.remove(index)
+
+  // The same bytes are held, in another order.
+  prove every address: Address {
+    holders(old pieces, address)
+      == holders(pieces, address) + picked.addresses().count(held => held == address)
+  }
+
+  proof one_more_piece(pieces, picked)  // This keeps the proof quick.
   pieces.push(picked)
 }
 
@@ -185,6 +184,7 @@ fn run_drop(edit pieces: List<Guarded>, drop: Drop) fails Damage {
   claim if fails Damage(damage) { blames(damage, old pieces) }
 
   var last = pieces.pop() else return
+  proof one_more_piece(pieces, last)  // The other pieces don't change, so only this one matters.
   match drop {
     :front(size) => last.drop_front(size) catch OutOfRange(_) {}
     :back(size) => last.drop_back(size) catch OutOfRange(_) {}
@@ -225,7 +225,7 @@ fn split_last(edit pieces: List<Guarded>, size: Int, from_front: Bool) {
     pieces.push(rest)
   } else {
     back = rest.split_back(size) catch _ { panic("the size is in range") }
-    proof two_for_one(pieces, rest, back, whole)
+    proof two_for_one(pieces, rest, back, whole)  // As above, with the sides swapped.
     pieces.push(rest)
     pieces.push(back)
   }
@@ -242,7 +242,6 @@ fn join_last_two(edit pieces: List<Guarded>, by_appending: Bool) {
   var back = pieces.pop() else return
   var front = pieces.pop() else return
   spec (left, right) = (front, back)
-  prove identical(old pieces, pieces + [left] + [right])
   if by_appending {
     front.append(back)
     proof two_for_one(pieces, left, right, front)
@@ -268,8 +267,6 @@ fn joining_algorithm(pieces: [Guarded]) -> Algorithm? {
   for index, piece in pieces {
     invariant total == all_contents(pieces[..index]).size and can_join(pieces[..index], algorithm)
 
-    prove total + piece.size() == all_contents(pieces[..index + 1]).size
-    prove total + piece.size() <= all_contents(pieces).size
     if piece.checksum.algorithm != algorithm { return none }
     total = try Size.of(total + piece.size())
   }
@@ -286,6 +283,14 @@ spec fn is_recut(pieces: [Guarded], earlier: [Guarded]) -> Bool {
 
 spec fn blames(damage: Damage, pieces: [Guarded]) -> Bool {
   all_faults(pieces) != [] and damage.names(all_faults(pieces))
+}
+
+proof fn one_more_piece(others: [Guarded], last: Guarded) {
+  claim all_faults(others + [last]) == all_faults(others) + last.faults()
+  claim every address: Address {
+    holders(others + [last], address)
+      == holders(others, address) + last.addresses().count(held => held == address)
+  }
 }
 
 proof fn two_for_one(others: [Guarded], front: Guarded, back: Guarded, whole: Guarded) {

@@ -98,8 +98,6 @@ pub proof fn cutting_recuts(
 
   row_of_one(whole)
   row_of_one(front)
-  row_of_one(back)
-  rows_join([front], [back])
   prove is_recut([front, back], [whole], whole.checksum)
   three_rows_join(before, [whole], after, checksum.algorithm)
   three_rows_join(before, [front, back], after, checksum.algorithm)
