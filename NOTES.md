@@ -10,8 +10,10 @@
 2. One flipped bit fails a check, however I split, join and reblock afterward, as long as I verify all the pieces.
 3. Dropping a header or a trailer never hides damage.
 4. When a check fails, the input that was damaged is among the suspects.
-5. No byte is lost, repeated or moved out of order.
+5. No byte is lost, repeated or moved out of order, and no two pieces share a byte of memory.
 6. A split never reads more than its smaller side holds, and a join reads no data.
+7. A split, a join or a reblocking that's valid returns, whatever its sizes.
+8. The bytes that `to_bytes` gives me are the ones that it checked.
 
 ## Other rules
 - Inputs may share an id, as headers usually do. Suspects are in ascending order, with no repeats.

@@ -43,9 +43,9 @@ examples/nightly.stet is a whole job, run with and without a fault. Build it wit
 | `unverified_front(n)`, `unverified_back(n)`, `unverified_chunks()` | Shows bytes with no check, as for finding where to cut | What you ask for |
 
 - A size that a buffer doesn't have fails with `OutOfRange`, and changes nothing.
-- CRC-32C is the default. For CRC-32, pass `:crc32` last to `adopt`, `seal`, `empty` and `join`. Mixing the two panics, as does a block size of 0.
+- CRC-32C is the default. For CRC-32, pass `:crc32` last to `adopt`, `seal`, `empty` and `join`. Mixing the two panics, as does a block size of 0 or a total of over 2^56 bytes.
 - If you keep the bytes yourself, `Checksum` has the algebra alone: `of`, `extended`, `followed_by`, `without_prefix` and `without_suffix`.
-- Your tests can inject a fault with `handoff.flip_bit(edit buffer, offset, bit)`.
+- Your tests can inject a fault with `handoff.flip_bit(edit buffer, offset, bit)`. To have every piece of an input see it, use `handoff.flip_input_bit(edit pieces, id, offset, bit)`.
 
 ## Speed
 Splits and joins copy no data. Pieces share their input's memory, which is freed when the last of them goes. On one core of a Xeon with AVX-512, examples/benchmark.stet took these times for about 1 GB, where one plain scan takes 65 ms:
@@ -59,17 +59,23 @@ Splits and joins copy no data. Pieces share their input's memory, which is freed
 `to_bytes` took another 0.3 to 1.1 s, and a second gigabyte.
 
 ## What's proved
-These hold for both CRCs and any size, for calls that return. "From scratch" means std's bit-at-a-time definition.
-- For undamaged data, every derived checksum equals one computed from scratch, after any series of splits, joins and reblockings.
-- Changing one byte of a sound buffer, as a flipped bit does, makes one fault. After any such series, `verify_all` of all the pieces then fails, and suspects just that input. A drop either fails or leaves the fault in the buffer.
-- Splitting, joining and reblocking keep every byte in order, and every block but the last is full.
-- A check passes exactly when the bytes match the checksum.
+These hold for both CRCs and any size. "From scratch" means std's bit-at-a-time definition. A *series* is any number of splits, joins, reblockings, drops and newly sealed headers, in any order, and proved.stet has the laws about one.
+- **Sound data stays sound.** After any series on undamaged data, no check fails, and every derived checksum equals one computed from scratch.
+- **A flipped bit is caught.** Start with sound pieces, flip any one bit of their data, and run any series. Either a drop fails or `verify_all` of all the pieces does, and the only suspect is the input that the bit came from.
+- **No two pieces share a byte of memory,** so one flip can't show up twice and cancel out. Each byte is traced by its input's id and its offset there. If several inputs share an id, the proof only says that no more pieces hold an offset than there are such inputs.
+- **No byte is lost, repeated or reordered** by a split, a join or a reblocking. Every block but the last is full, and none is empty unless all the pieces were. A drop removes just the bytes that you name, and the `unverified_` calls show just the buffer's bytes.
+- **A check passes exactly when the bytes match the checksum.** `to_bytes` checks the very copy that it returns. When `verify_all` fails, it names each input that has a mismatch in a piece that failed, and no other, in ascending order.
+- **A valid call returns,** with no panic and no endless loop, unless memory runs out. That covers guarding, splitting, joining, reblocking, dropping, verifying, `to_bytes` and the `Checksum` calls. A join is valid if its pieces use one CRC and total at most 2^56 bytes.
+- **A split scans at most once, and no more bytes than its smaller side holds. A join reads no data.** A reblocking scans at most one block's size for each cut. Splits and joins also have limits on their steps, which rest on Stet's model of a step, and aren't limits on time.
 
-proved.stet has the laws about a series of calls.
+The proofs assume std's claims about its own CRC code.
 
 ## What's only tested
-- The `unverified_` calls, the order of the suspects, the suspects that `verify_all` gives for several faults, and a flip in a buffer's own checksum.
-- That a split scans the smaller side, and that large jobs run in linear time.
-- Generated jobs, with and without a flipped bit, are also compared with plain lists and a separate CRC.
+- That a user's program can't copy a `Guarded`. The compiler enforces it, and test/unique.sh checks that it does.
+- A flip in a buffer's own checksum or in the outgoing copy, for which all the buffer's inputs are suspects. It's proved that a copy which doesn't match is refused, but not who is blamed.
+- That a split between two inputs scans nothing, and that large jobs run in linear time.
+- Generated jobs are also compared with plain lists and a separate CRC: undamaged, with a bit flipped in one piece, and with one flipped in the memory that an input's pieces share.
 
-A CRC doesn't stop forgery, and several faults can cancel out, about once in 2^32 times if they're random. Damage to the package's pointers, tables or code isn't covered.
+Your calls are checked at run time for mixed CRCs, a block size of 0 and too large a total. Nothing checks that you verify every piece.
+
+A CRC doesn't stop forgery, and several faults can cancel out, about once in 2^32 times if they're random. Damage to the package's pointers, sizes, tables or code isn't covered.

@@ -1,4 +1,5 @@
-// SPEC.md's two promises, as laws about any series of calls. This file is only here for its proofs.
+// SPEC.md's two promises, as laws about any series of calls, and the laws that they rest on. This
+// file is only here for its proofs.
 import ./handoff {
   Address, Algorithm, Damage, Guarded, OutOfRange, all_addresses, all_contents, all_faults,
 }
