@@ -66,7 +66,7 @@ These hold for both CRCs and any size. "From scratch" means std's bit-at-a-time 
 - **No byte is lost, repeated or reordered** by a split, a join or a reblocking. Every block but the last is full, and none is empty unless all the pieces were. A drop removes just the bytes that you name, and the `unverified_` calls show just the buffer's bytes.
 - **A check passes exactly when the bytes match the checksum.** `to_bytes` checks the very copy that it returns. When `verify_all` fails, it names each input that has a mismatch in a piece that failed, and no other, in ascending order.
 - **A valid call returns,** with no panic and no endless loop, unless memory runs out. That covers guarding, splitting, joining, reblocking, dropping, verifying, `to_bytes` and the `Checksum` calls. A join is valid if its pieces use one CRC and total at most 2^56 bytes.
-- **A split scans at most once, and no more bytes than its smaller side holds. A join reads no data.** A reblocking scans at most one block's size for each cut. Splits and joins also have limits on their steps, which rest on Stet's model of a step, and aren't limits on time.
+- **A split scans at most once, and no more bytes than its smaller side holds. A join reads no data.** A reblocking scans at most one block's size for each cut. The proof counts the bytes that are given to `Checksum.extended`, and rules out other reads except inside segment.stet.
 
 The proofs assume std's claims about its own CRC code.
 

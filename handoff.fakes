@@ -14,8 +14,10 @@ pub fn flip_input_bit(edit pieces: [Guarded], input_id: Int, offset: Size, bit: 
 
   for edit piece in pieces {
     for edit segment in piece.segments {
-      if segment.input_id != input_id { continue }
-      segment.storage.edit_value(bytes => { bytes[offset] ^= u8(1) << bit })
+      at = offset - segment.start
+      if segment.input_id == input_id and 0 <= at < segment.size() {
+        segment = segment.with_bit_flipped(at, bit)
+      }
     }
   }
 }

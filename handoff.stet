@@ -5,7 +5,6 @@ pub module
 
 part flip
 
-import cost
 import ./checksum as checksums
 import ./segment {
   Segment, a_change_is_one_fault, add_up_to, addresses_of, bytes_of, cutting_recuts, faults_decide,
@@ -55,7 +54,7 @@ pub fn Guarded.adopt(
   claim result.faults() == if result.checksum.describes(old bytes) { [] } else { [input_id] }
 
   checksum = Checksum { value: crc, size: bytes.size, algorithm }
-  whole = Segment { input_id, storage: Frozen.of(bytes), start: 0, checksum }
+  whole = Segment.new(input_id, bytes, checksum)
   proof row_of_one(whole)
   Guarded { segments: Deque.of([whole]), checksum }
 }
@@ -96,7 +95,6 @@ pub fn Guarded.append(edit self, take back: Guarded) {
   claim terminates
   claim @is_made_of(old self, old back)
   claim never uses Segment.bytes
-  claim cost.steps() <= steps_to_join(old self, old back)
 
   self = joined(replace(edit self, Guarded.empty()), back)
 }
@@ -109,7 +107,6 @@ pub fn Guarded.prepend(edit self, take front: Guarded) {
   claim terminates
   claim @is_made_of(old front, old self)
   claim never uses Segment.bytes
-  claim cost.steps() <= steps_to_join(old front, old self)
 
   self = joined(front, replace(edit self, Guarded.empty()))
 }
@@ -121,17 +118,12 @@ pub fn join(take pieces: List<Guarded>, algorithm: Algorithm = :crc32c) -> Guard
   claim result.addresses() == all_addresses(old pieces)
   claim result.checksum.algorithm == algorithm
   claim never uses Segment.bytes
-  claim cost.steps() <= (old pieces).sum(piece => 10 * piece.segments.size + 1200) + 100
 
   var whole = Guarded.empty(algorithm)
   for index, piece in take pieces {
     invariant whole.contents() == all_contents((old pieces)[..index])
     invariant whole.addresses() == all_addresses((old pieces)[..index])
     invariant whole.faults() == all_faults((old pieces)[..index])
-    invariant cost.steps()
-      <= (old pieces)[..index].sum(piece => 10 * piece.segments.size + 1100)
-        + (old pieces).size
-        + 50
 
     prove whole.size() + piece.size() == all_contents((old pieces)[..index + 1]).size
     prove whole.size() + piece.size() <= all_contents(old pieces).size
@@ -191,11 +183,10 @@ pub fn Guarded.split_front(edit self, size: Int) -> Guarded fails OutOfRange {
     identical(self, old self)
   }
 
-  // It scans once, and no more bytes than the smaller side holds.
+  // It scans at most once, and no more bytes than the smaller side holds.
   claim never uses Segment.bytes except [Segment.split]
   claim Checksum.extended.calls.size <= 1
   claim before Checksum.extended(_, bytes) { bytes.size <= min(size, old @size() - size) }
-  claim if succeeds { cost.steps() <= steps_to_split(result, self) }
 
   @cut(@checked_size(size))
 }
@@ -214,7 +205,6 @@ pub fn Guarded.split_back(edit self, size: Int) -> Guarded fails OutOfRange {
   claim never uses Segment.bytes except [Segment.split]
   claim Checksum.extended.calls.size <= 1
   claim before Checksum.extended(_, bytes) { bytes.size <= min(size, old @size() - size) }
-  claim if succeeds { cost.steps() <= steps_to_split(self, result) }
 
   front = @cut(@size() - @checked_size(size))
   replace(edit self, front)
@@ -276,7 +266,6 @@ fn Guarded.cut(edit self, at: Size) -> Guarded {
   require at <= @size()
 
   claim result.size() == at and (old self).is_made_of(result, self)
-  claim cost.steps() <= steps_to_split(result, self) - 100
 
   if at <= @size() - at { return @detach_front(at) }
   back = @detach_back(@size() - at)
@@ -289,15 +278,12 @@ fn Guarded.detach_front(edit self, size: Size) -> Guarded {
 
   claim result.size() == size and (old self).is_made_of(result, self)
   claim Checksum.extended.calls.size <= 1
-  claim cost.steps() <= size / 8 + 4000 + 500 * result.segments.size
 
   var segments = Deque<Segment>(), checksum = Checksum.empty(@checksum.algorithm)
   while checksum.size < size {
     decreases size - checksum.size + @segments.size
     invariant is_recut(segments.items() + @segments.items(), old @segments.items(), @checksum)
     invariant Checksum.extended.calls.size <= if checksum.size < size { 0 } else { 1 }
-    invariant cost.steps()
-      <= 100 + 500 * segments.size + if checksum.size < size { 0 } else { size / 8 + 2500 }
 
     var segment = @segments.pop_front() else panic("a buffer's segments add up to its size")
     if segment.size() > size - checksum.size {
@@ -324,15 +310,12 @@ fn Guarded.detach_back(edit self, size: Size) -> Guarded {
 
   claim result.size() == size and (old self).is_made_of(self, result)
   claim Checksum.extended.calls.size <= 1
-  claim cost.steps() <= size / 8 + 4000 + 500 * result.segments.size
 
   var segments = Deque<Segment>(), checksum = Checksum.empty(@checksum.algorithm)
   while checksum.size < size {
     decreases size - checksum.size + @segments.size
     invariant is_recut(@segments.items() + segments.items(), old @segments.items(), @checksum)
     invariant Checksum.extended.calls.size <= if checksum.size < size { 0 } else { 1 }
-    invariant cost.steps()
-      <= 100 + 500 * segments.size + if checksum.size < size { 0 } else { size / 8 + 2500 }
 
     spec waiting = @segments.items()
     var segment = @segments.pop_back() else panic("a buffer's segments add up to its size")
@@ -630,18 +613,6 @@ pub spec fn Guarded.is_made_of(self, front: Guarded, back: Guarded) -> Bool {
     and @addresses() == front.addresses() + back.addresses()
     and @faults() == front.faults() + back.faults()
     and checksums.are_joined(front.checksum, back.checksum, @checksum)
-}
-
-// Limits on work, which would also catch data being read by some new route. A step is about one
-// pass of a loop, and std's scan takes at most one for every 8 bytes. The other numbers just leave
-// room for the shifts and the bookkeeping, and don't depend on how many bytes there are.
-pub spec fn steps_to_split(front: Guarded, back: Guarded) -> Int {
-  smaller = if front.size() <= back.size() { front } else { back }
-  smaller.size() / 8 + 500 * smaller.segments.size + 5000
-}
-
-pub spec fn steps_to_join(front: Guarded, back: Guarded) -> Int {
-  10 * min(front.segments.size, back.segments.size) + 1000
 }
 
 // Whether the suspects are in ascending order, and exactly the inputs that have faults, if any do.

@@ -3,22 +3,33 @@
 
 part proofs/segment
 
-import cost
 import crc
 import ./checksum {
   Algorithm, Checksum, a_change_shows, are_joined, two_imply_the_third, values_cancel,
 }
 import ./polynomial { after_zeros }
 
-pub data Segment {
-  input_id: Int,
+// The storage is private, so that a claim about calls of `bytes` covers all that other modules
+// read.
+pub type Segment {
+  pub readonly input_id: Int,
   storage: Frozen<List<u8>>,  // All of the input's bytes, which its segments share.
-  start: Size,
-  checksum: Checksum,
+  pub readonly start: Size,
+  pub readonly checksum: Checksum,
 } where start + checksum.size <= storage.size
 
 // Where a byte is in memory: the input that it came in, and its offset there.
 pub spec data Address { input_id: Int, offset: Int }
+
+// A whole input.
+pub fn Segment.new(input_id: Int, take bytes: List<u8>, checksum: Checksum) -> Segment {
+  require checksum.size == bytes.size
+
+  claim result.bytes() == old bytes
+  claim result.input_id == input_id and result.start == 0 and result.checksum == checksum
+
+  Segment { input_id, storage: Frozen.of(bytes), start: 0, checksum }
+}
 
 pub fn Segment.size(self) -> Size { @checksum.size }
 
@@ -42,7 +53,9 @@ pub fn Segment.split(self, at: Size) -> (Segment, Segment) {
   // A cut doesn't add a fault, lose one, or move it to another input.
   claim result.0.faults() + result.1.faults() == @faults()
 
-  claim cost.steps() <= min(at, @size() - at) / 8 + 2000
+  // Its callers count what it reads by these calls, so don't read the bytes in any other way.
+  claim Checksum.extended.calls.size == 1
+  claim before Checksum.extended(_, bytes) { bytes.size == min(at, @size() - at) }
 
   (front, back) = if at <= @size() - at {
     scanned = Checksum.of(@bytes()[..at], @checksum.algorithm)
