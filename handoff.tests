@@ -52,6 +52,30 @@ test "an input that lost all its bytes still fails after a join" {
   expect buffer.verify() fails Damage { suspects: [2] }
 }
 
+test "two like records that both lost their bytes still fail after a join" {
+  algorithm = each(Algorithm.all)
+  crc = from_scratch("paid 100;", algorithm).value
+  var buffer = Guarded.seal(1, "one;".bytes, algorithm)
+  for input_id in [2, 3] { buffer.append(Guarded.adopt(input_id, [], crc, algorithm)) }
+  expect buffer.verify() fails Damage { suspects: [2, 3] }
+  expect buffer.to_bytes() fails Damage { suspects: [2, 3] }
+  expect verify_all(reblock([buffer], 3)) fails Damage { suspects: [2, 3] }
+}
+
+test "a flip in one record's CRC doesn't hide the same flip in the next record's bytes" {
+  first = Guarded.adopt(1, "paid ".bytes, Checksum.of("paid ").value ^ 0x08)
+  second = Guarded.adopt(2, "9250.00".bytes, Checksum.of("1250.00").value)
+  expect join([first, second]).to_bytes() fails Damage { suspects: [1, 2] }
+}
+
+test "a bit that flips in the checksum that's kept for one input fails a check" {
+  var buffer = join([sealed(1, "one"), sealed(2, "two")]), kept = Checksum.of("two")
+  kept.value ^= u32(1) << each(0..32)
+  buffer.segments[1] = Segment.new(2, "two".bytes, kept)
+  expect buffer.verify() fails Damage { suspects: [2] }
+  expect buffer.to_bytes() fails Damage { suspects: [2] }
+}
+
 test "a bit that flips in the buffer's own checksum puts all its inputs under suspicion" {
   var buffer = join([sealed(2, "two"), sealed(1, "one")])
   buffer.checksum.value ^= u32(1) << each(0..32)
