@@ -408,7 +408,7 @@ pub fn Guarded.verify(self) fails Damage {
   claim never panics
   claim terminates
   claim succeeds == @checksum.describes(@contents())
-  claim if @faults().size <= 1 { succeeds == (@faults() == []) }
+  claim succeeds == (@faults() == [])
   claim if fails Damage(damage) { damage.names(@faults()) }
 
   proof faults_decide(@segments.items(), @checksum)
@@ -420,10 +420,8 @@ pub fn verify_all(pieces: [Guarded]) fails Damage {
   claim never panics
   claim terminates
   claim succeeds == every piece in pieces { piece.checksum.describes(piece.contents()) }
-  claim if all_faults(pieces).size <= 1 { succeeds == (all_faults(pieces) == []) }
-  claim if fails Damage(damage) and all_faults(pieces).size == 1 {
-    damage.names(all_faults(pieces))
-  }
+  claim succeeds == (all_faults(pieces) == [])
+  claim if fails Damage(damage) { damage.names(all_faults(pieces)) }
 
   claim if fails Damage(damage) {
     shown_faults(pieces) != [] and damage.names(shown_faults(pieces))
@@ -452,6 +450,7 @@ pub fn Guarded.to_bytes(self) -> List<u8> fails Damage {
   claim never panics
   claim terminates
   claim succeeds == @checksum.describes(@contents())
+  claim succeeds == (@faults() == [])
   claim if succeeds { result == @contents() }
   claim if fails Damage(damage) { damage.names(@faults()) }
 

@@ -1,5 +1,5 @@
 // Runs generated jobs through the package's public calls, beside a model made of plain lists.
-import handoff { Algorithm, Damage, Guarded, flip_bit, flip_input_bit }
+import handoff { Algorithm, Checksum, Damage, Guarded, flip_bit, flip_input_bit }
 import random
 import ../plain { from_scratch }
 
@@ -31,9 +31,10 @@ fn Job.new(first_input: [u8], algorithm: Algorithm) -> Job {
   job
 }
 
-fn Job.add(edit self, bytes: [u8]) {
+fn Job.add(edit self, bytes: [u8]) { @adopt(bytes, from_scratch(bytes, @algorithm).value) }
+
+fn Job.adopt(edit self, bytes: [u8], crc: u32) {
   @input_count += 1
-  crc = from_scratch(bytes, @algorithm).value
   @pieces.push(Guarded.adopt(@input_count, bytes, crc, @algorithm))
   @model.push(List.filled_by(bytes.size, offset => TracedByte {
     value: bytes[offset],
@@ -98,6 +99,12 @@ fn Job.run(edit self, step: Step) {
   }
 }
 
+fn Job.verify_each_piece(edit self) {
+  for piece in @pieces {
+    piece.verify() catch damage { @failures.push(damage) }
+  }
+}
+
 fn expect_exact_checksums(first_input: [u8], steps: [Step], algorithm: Algorithm) {
   var job = Job(first_input, algorithm)
   for step in steps {
@@ -141,10 +148,7 @@ fn expect_flip_is_caught(
   }
 
   for step in after { job.run(step) }
-  for piece in job.pieces {
-    piece.verify() catch damage { job.failures.push(damage) }
-  }
-
+  job.verify_each_piece()
   expect job.failures == [Damage { suspects: [culprit.input_id] }]
 }
 
@@ -163,6 +167,33 @@ test "one flipped bit is caught and traced" (
   algorithm: Algorithm,
 ) {
   for memory in Memory.all { expect_flip_is_caught(before, bit, memory, after, algorithm) }
+}
+
+// Inputs 1 and 3 have wrong CRCs, which are chosen so that the join of all three has the right one.
+test "each damaged input is named, even if their errors cancel in a join" (
+  first: List<u8>,
+  middle: List<u8>,
+  last: List<u8>,
+  error: u32,
+  steps: List<Step>,
+  algorithm: Algorithm,
+) {
+  whole = from_scratch(concat([first, middle, last]), algorithm)
+  right = from_scratch(first, algorithm)
+  wrong = Checksum { ..right, value: right.value ^ max(error, 1) }
+
+  var job = Job { algorithm }
+  job.adopt(first, wrong.value)
+  job.add(middle)
+  job.adopt(last, whole.without_prefix(wrong.extended(middle)).value)
+  for _ in 0..2 { job.run(:append(1, 0)) }
+  expect job.pieces[0].checksum == whole
+  expect job.pieces[0].to_bytes() fails Damage { suspects: [1, 3] }
+  expect handoff.verify_all(job.pieces) fails Damage { suspects: [1, 3] }
+
+  for step in steps { job.run(step) }
+  job.verify_each_piece()
+  expect job.failures.flat_map(damage => damage.suspects).sorted() == [1, 3]
 }
 
 // Generated lists are short, and their numbers lean toward 0, so these jobs are drawn evenly.
