@@ -402,16 +402,16 @@ pub fn reblock(take pieces: List<Guarded>, block_size: Size) -> List<Guarded> {
   blocks
 }
 
-// Reads all the bytes, and fails unless they match the checksum. If this is one piece of a split,
-// its bytes can only be trusted once the other pieces have passed too.
+// Reads all the bytes, and fails unless each input's match their own checksum. If this is one piece
+// of a split, its bytes can only be trusted once the other pieces have passed too.
 pub fn Guarded.verify(self) fails Damage {
   claim never panics
   claim terminates
-  claim succeeds == @checksum.describes(@contents())
   claim succeeds == (@faults() == [])
+  claim if succeeds { @checksum.describes(@contents()) }
   claim if fails Damage(damage) { damage.names(@faults()) }
 
-  proof faults_decide(@segments.items(), @checksum)
+  proof no_fault_means_sound(self)
   if not @is_intact() { fail Damage.of(@suspects()) }
 }
 
@@ -419,24 +419,21 @@ pub fn Guarded.verify(self) fails Damage {
 pub fn verify_all(pieces: [Guarded]) fails Damage {
   claim never panics
   claim terminates
-  claim succeeds == every piece in pieces { piece.checksum.describes(piece.contents()) }
   claim succeeds == (all_faults(pieces) == [])
-  claim if fails Damage(damage) { damage.names(all_faults(pieces)) }
-
-  claim if fails Damage(damage) {
-    shown_faults(pieces) != [] and damage.names(shown_faults(pieces))
+  claim if succeeds {
+    every piece in pieces { piece.checksum.describes(piece.contents()) }
   }
+
+  claim if fails Damage(damage) { damage.names(all_faults(pieces)) }
 
   var suspects = List<Int>(), all_intact = true
   for index, piece in pieces {
-    spec faults = all_faults(pieces[..index])
+    invariant suspects == all_faults(pieces[..index]) and all_intact == (suspects == [])
+    invariant if all_intact {
+      every done in pieces[..index] { done.checksum.describes(done.contents()) }
+    }
 
-    invariant all_intact
-      == every done in pieces[..index] { done.checksum.describes(done.contents()) }
-    invariant suspects == shown_faults(pieces[..index]) and all_intact == (suspects == [])
-    invariant if faults.size <= 1 { suspects == faults and all_intact == (faults == []) }
-
-    proof faults_decide(piece.segments.items(), piece.checksum)
+    proof no_fault_means_sound(piece)
     if piece.is_intact() { continue }
     all_intact = false
     suspects.append(piece.suspects())
@@ -449,9 +446,8 @@ pub fn verify_all(pieces: [Guarded]) fails Damage {
 pub fn Guarded.to_bytes(self) -> List<u8> fails Damage {
   claim never panics
   claim terminates
-  claim succeeds == @checksum.describes(@contents())
   claim succeeds == (@faults() == [])
-  claim if succeeds { result == @contents() }
+  claim if succeeds { result == @contents() and @checksum.describes(result) }
   claim if fails Damage(damage) { damage.names(@faults()) }
 
   // A proof can't tell a copy from its original, so this says which of them is checked.
@@ -468,13 +464,30 @@ pub fn Guarded.to_bytes(self) -> List<u8> fails Damage {
   @checked_copy(bytes)
 }
 
-// Returns a copy of this buffer's bytes, unless the copy doesn't match the checksum.
+// Returns a copy of this buffer's bytes, unless the copy fails the check that `is_intact` makes.
 fn Guarded.checked_copy(self, take bytes: List<u8>) -> List<u8> fails Damage {
-  claim succeeds == @checksum.describes(old bytes)
-  claim if succeeds { result == old bytes }
+  require bytes.size == @size()
+
+  claim never panics
+  claim if old bytes == @contents() { succeeds == (@faults() == []) }
+  claim if succeeds { result == old bytes and @checksum.describes(result) }
   claim if fails Damage(damage) { damage.names(@faults()) }
 
-  if Checksum.of(bytes, @checksum.algorithm) != @checksum { fail Damage.of(@suspects()) }
+  var scanned = Checksum.empty(@checksum.algorithm)
+  for index, segment in @segments {
+    spec done = @segments.items()[..index]
+
+    invariant add_up_to(done, scanned) and scanned.size <= bytes.size
+    invariant scanned.describes(bytes[..scanned.size])
+    invariant if bytes == @contents() { faults_of(done) == [] }
+
+    proof rows_join(@segments.items()[..index + 1], @segments.items()[index + 1..])
+    part = bytes[scanned.size..scanned.size + segment.size()]
+    if not segment.matches(part) { fail Damage.of(@suspects()) }
+    scanned = scanned.followed_by(segment.checksum)
+  }
+
+  if scanned != @checksum { fail Damage.of(@suspects()) }
   bytes
 }
 
@@ -557,16 +570,21 @@ pub fn Guarded.unverified_back(self, size: Int) -> List<u8> fails OutOfRange {
   bytes
 }
 
+// Each segment is compared with its own checksum, since errors in two of them can cancel out in the
+// buffer's. That one is compared too, since a bit can flip there as well.
 fn Guarded.is_intact(self) -> Bool {
   claim never panics
-  claim result == @checksum.describes(@contents())
+  claim result == (@faults() == [])
 
   var scanned = Checksum.empty(@checksum.algorithm)
   for index, segment in @segments {
-    invariant scanned.describes(bytes_of(@segments.items()[..index]))
+    spec done = @segments.items()[..index]
+
+    invariant add_up_to(done, scanned) and faults_of(done) == []
 
     proof rows_join(@segments.items()[..index + 1], @segments.items()[index + 1..])
-    scanned = scanned.extended(segment.bytes())
+    if not segment.is_intact() { return false }
+    scanned = scanned.followed_by(segment.checksum)
   }
 
   scanned == @checksum
@@ -633,11 +651,6 @@ pub spec fn addresses_in(input_id: Int, size: Int) -> [Address] {
 }
 
 pub spec fn all_faults(pieces: [Guarded]) -> [Int] { pieces.flat_map(piece => piece.faults()) }
-
-// The faults of the pieces that fail their checks. Several faults in one piece can cancel out.
-pub spec fn shown_faults(pieces: [Guarded]) -> [Int] {
-  all_faults(pieces.filter(piece => not piece.checksum.describes(piece.contents())))
-}
 
 pub proof fn no_fault_means_sound(buffer: Guarded) {
   claim if buffer.faults() == [] { buffer.checksum.describes(buffer.contents()) }

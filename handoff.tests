@@ -80,6 +80,8 @@ test "a bit that flips in the buffer's own checksum puts all its inputs under su
   var buffer = join([sealed(2, "two"), sealed(1, "one")])
   buffer.checksum.value ^= u32(1) << each(0..32)
   expect buffer.verify() fails Damage { suspects: [1, 2] }
+  expect buffer.to_bytes() fails Damage { suspects: [1, 2] }
+  expect verify_all([buffer]) fails Damage { suspects: [1, 2] }
 }
 
 test "a bit that flips in the outgoing copy is caught, though the buffer is sound" {

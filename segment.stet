@@ -35,10 +35,13 @@ pub fn Segment.size(self) -> Size { @checksum.size }
 
 pub fn Segment.bytes(self) -> [u8] { @storage.value[@start..@start + @size()] }
 
-pub fn Segment.is_intact(self) -> Bool {
-  claim result == @checksum.describes(@bytes())
+pub fn Segment.is_intact(self) -> Bool { @matches(@bytes()) }
 
-  Checksum.of(@bytes(), @checksum.algorithm) == @checksum
+// Whether these bytes, which may be a copy of the segment's, have its checksum.
+pub fn Segment.matches(self, bytes: [u8]) -> Bool {
+  claim result == @checksum.describes(bytes)
+
+  Checksum.of(bytes, @checksum.algorithm) == @checksum
 }
 
 // Cuts the segment in two. It scans the smaller side, and deduces the other's checksum from the old
