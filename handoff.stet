@@ -222,12 +222,9 @@ pub fn Guarded.drop_front(edit self, size: Int) fails OutOfRange | Damage {
     identical(self, old self)
   }
 
-  claim if succeeds and (old self).faults().size <= 1 { @faults() == (old self).faults() }
+  claim if succeeds { @faults() == (old self).faults() }
   claim if (old self).faults() == [] { succeeds == (0 <= size <= old @size()) }
-  claim if fails Damage(damage) and (old self).faults().size == 1 {
-    damage.names((old self).faults())
-  }
-
+  claim if fails Damage(damage) { damage.names_some_of((old self).faults()) }
   claim @checksum.algorithm == old @checksum.algorithm
 
   @split_front(size).verify()
@@ -245,12 +242,9 @@ pub fn Guarded.drop_back(edit self, size: Int) fails OutOfRange | Damage {
     identical(self, old self)
   }
 
-  claim if succeeds and (old self).faults().size <= 1 { @faults() == (old self).faults() }
+  claim if succeeds { @faults() == (old self).faults() }
   claim if (old self).faults() == [] { succeeds == (0 <= size <= old @size()) }
-  claim if fails Damage(damage) and (old self).faults().size == 1 {
-    damage.names((old self).faults())
-  }
-
+  claim if fails Damage(damage) { damage.names_some_of((old self).faults()) }
   claim @checksum.algorithm == old @checksum.algorithm
 
   @split_back(size).verify()
@@ -637,6 +631,11 @@ pub spec fn Damage.names(self, faults: [Int]) -> Bool {
   (every index in 1..@suspects.size { @suspects[index - 1] < @suspects[index] })
     and (faults == []
       or ((every id in faults { @suspects.has(id) }) and every id in @suspects { faults.has(id) }))
+}
+
+// Whether there are suspects, in ascending order, and all of them have faults.
+pub spec fn Damage.names_some_of(self, faults: [Int]) -> Bool {
+  @suspects != [] and @names(@suspects) and every id in @suspects { faults.has(id) }
 }
 
 pub spec fn all_contents(pieces: [Guarded]) -> [u8] { pieces.flat_map(piece => piece.contents()) }

@@ -49,17 +49,18 @@ pub fn a_flipped_bit_is_caught(
   var damaged = pieces.remove(index)
   damaged.flip_bit(offset, bit)
   pieces.push(damaged)
-  one_fault_is_caught(edit pieces, steps, proof_only(input_id))
+  damage_is_caught(edit pieces, steps)
 }
 
-// One fault fails a drop's check or the last one, after any steps, and only its input is blamed.
-pub fn one_fault_is_caught(edit pieces: List<Guarded>, steps: [Step], input_id: ProofOnly<Int>)
-    fails Damage {
-  proved require all_faults(pieces) == [input_id]
+// However many inputs are damaged, a check fails after any steps, and blames no sound input. Unless
+// a drop fails first, it names them all.
+pub fn damage_is_caught(edit pieces: List<Guarded>, steps: [Step]) fails Damage {
+  proved require all_faults(pieces) != []
 
   claim never panics
   claim terminates
-  claim fails Damage(damage) and damage.names([input_id])
+  claim fails Damage(damage) and damage.names_some_of(all_faults(old pieces))
+  claim if fails Damage(damage) and run returned _ { damage.names(all_faults(old pieces)) }
 
   run(edit pieces, steps)
   handoff.verify_all(pieces)
@@ -68,8 +69,6 @@ pub fn one_fault_is_caught(edit pieces: List<Guarded>, steps: [Step], input_id: 
 // No step gives a byte of memory a second holder, so a bit that flips there changes the pieces in
 // at most one place. Inputs that share an id have the same addresses, but each has its own memory.
 pub fn no_byte_is_shared(edit pieces: List<Guarded>, steps: [Step]) fails Damage {
-  proved require all_faults(pieces).size <= 1
-
   claim never panics
   claim terminates
   claim every address: Address {
@@ -124,10 +123,8 @@ pub fn a_valid_reblocking_returns(
 
 // It stops at a drop whose check fails.
 fn run(edit pieces: List<Guarded>, steps: [Step]) fails Damage {
-  proved require all_faults(pieces).size <= 1
-
-  claim if succeeds { all_faults(pieces) == all_faults(old pieces) }
-  claim if fails Damage(damage) { blames(damage, old pieces) }
+  claim if succeeds { has_same_faults(pieces, old pieces) }
+  claim if fails Damage(damage) { damage.names_some_of(all_faults(old pieces)) }
   claim every address: Address {
     holders(pieces, address)
       <= holders(old pieces, address) + steps.count(step => step.seals(address.input_id))
@@ -138,10 +135,8 @@ fn run(edit pieces: List<Guarded>, steps: [Step]) fails Damage {
 
 // A step that doesn't fit the pieces does nothing.
 fn run_step(edit pieces: List<Guarded>, step: Step) fails Damage {
-  proved require all_faults(pieces).size <= 1
-
-  claim if succeeds { all_faults(pieces) == all_faults(old pieces) }
-  claim if fails Damage(damage) { blames(damage, old pieces) }
+  claim if succeeds { has_same_faults(pieces, old pieces) }
+  claim if fails Damage(damage) { damage.names_some_of(all_faults(old pieces)) }
   claim every address: Address {
     holders(pieces, address)
       <= holders(old pieces, address) + if step.seals(address.input_id) { 1 } else { 0 }
@@ -162,7 +157,7 @@ fn pick(edit pieces: List<Guarded>, index: Size) {
   require index < pieces.size
 
   claim every address: Address { holders(pieces, address) <= holders(old pieces, address) }
-  claim if all_faults(old pieces).size <= 1 { all_faults(pieces) == all_faults(old pieces) }
+  claim has_same_faults(pieces, old pieces)
 
   proof one_piece_apart(pieces, index)
   picked = pieces.remove(index)
@@ -178,11 +173,9 @@ fn pick(edit pieces: List<Guarded>, index: Size) {
 }
 
 fn run_drop(edit pieces: List<Guarded>, drop: Drop) fails Damage {
-  proved require all_faults(pieces).size <= 1
-
   claim every address: Address { holders(pieces, address) <= holders(old pieces, address) }
-  claim if succeeds { all_faults(pieces) == all_faults(old pieces) }
-  claim if fails Damage(damage) { blames(damage, old pieces) }
+  claim if succeeds { has_same_faults(pieces, old pieces) }
+  claim if fails Damage(damage) { damage.names_some_of(all_faults(old pieces)) }
 
   var last = pieces.pop() else return
   proof one_more_piece(pieces, last)  // The other pieces don't change, so only this one matters.
@@ -282,8 +275,10 @@ spec fn is_recut(pieces: [Guarded], earlier: [Guarded]) -> Bool {
     and all_faults(pieces) == all_faults(earlier)
 }
 
-spec fn blames(damage: Damage, pieces: [Guarded]) -> Bool {
-  all_faults(pieces) != [] and damage.names(all_faults(pieces))
+// Whether the same inputs have faults, in any order.
+spec fn has_same_faults(pieces: [Guarded], earlier: [Guarded]) -> Bool {
+  all_faults(pieces).size == all_faults(earlier).size
+    and every id: Int { all_faults(pieces).has(id) == all_faults(earlier).has(id) }
 }
 
 proof fn one_more_piece(others: [Guarded], last: Guarded) {
