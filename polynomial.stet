@@ -43,6 +43,7 @@ pub fn Shifter.new(modulus: Modulus, direction: Direction) -> Shifter {
     step = factor_of(unit, modulus)
     var power = one
     for digit in 0..radix {
+      // The table is right as far as it goes.
       invariant factors.size == place * radix + digit and are_right(factors, modulus, direction)
 
       // `power` is the factor that this digit stands for.

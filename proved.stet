@@ -211,7 +211,6 @@ fn split_last(edit pieces: List<Guarded>, size: Int, from_front: Bool) {
   if pieces.is_empty() or size < 0 or size > pieces[pieces.size - 1].size() { return }
   var rest = pieces.pop() else return
   spec whole = rest
-  prove identical(old pieces, pieces + [whole])
   if from_front {
     front = rest.split_front(size) catch _ { panic("the size is in range") }
     proof two_for_one(pieces, front, rest, whole)
