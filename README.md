@@ -24,7 +24,7 @@ fn main() {
 }
 ```
 
-**Verify every piece.** A split scans the smaller side of the input that it cuts, and deduces the other. If a bit had already flipped on the scanned side, that side passes and the *other* one fails. So don't just discard a piece. Use `drop_front` or `drop_back`, which verify what they remove.
+**Verify every piece.** A split scans the smaller side of the input that it cuts, and deduces the other. If a bit had already flipped on the scanned side, that side passes and the *other* one fails. So don't just discard a piece. Use `drop_front` or `drop_back`, which verify what they remove. **If a drop fails, don't use the rest of the buffer.** The dropped bytes are gone, and what stays may be damaged and still pass.
 
 examples/nightly.stet is a whole job, run with and without a fault. Build it with `stet build examples/nightly.stet -o tmp/nightly`.
 
@@ -38,33 +38,36 @@ examples/nightly.stet is a whole job, run with and without a fault. Build it wit
 | `split_front(n)`, `split_back(n)` | Removes and returns n bytes | At most the smaller side's size |
 | `drop_front(n)`, `drop_back(n)` | Splits off n bytes, verifies them and discards them | The same, and the n bytes |
 | `reblock(pieces, block_size)` | Recuts pieces into blocks, of which the last may be short | At most their total size |
-| `verify()`, `verify_all(pieces)` | Fails with `Damage { suspects }` on a mismatch | All of it |
+| `verify()`, `verify_all(pieces)` | Checks each input's bytes, and fails with `Damage { suspects }` on a mismatch | All of it |
 | `to_bytes()` | Copies the bytes out, and verifies the copy | All of it |
 | `unverified_front(n)`, `unverified_back(n)`, `unverified_chunks()` | Shows bytes with no check, as for finding where to cut | What you ask for |
 
 - A size that a buffer doesn't have fails with `OutOfRange`, and changes nothing.
 - CRC-32C is the default. For CRC-32, pass `:crc32` last to `adopt`, `seal`, `empty` and `join`. Mixing the two panics, as does a block size of 0 or a total of over 2^56 bytes.
-- If you keep the bytes yourself, `Checksum` has the algebra alone: `of`, `extended`, `followed_by`, `without_prefix` and `without_suffix`.
+- If you keep the bytes yourself, `Checksum` has the algebra alone: `of`, `extended`, `followed_by`, `without_prefix` and `without_suffix`. Removing more bytes than a `Checksum` covers panics.
 - Your tests can inject a fault with `handoff.flip_bit(edit buffer, offset, bit)`. To have every piece of an input see it, use `handoff.flip_input_bit(edit pieces, id, offset, bit)`.
 
 ## Speed
-Splits and joins copy no data. Pieces share their input's memory, which is freed when the last of them goes. On one core of a Xeon with AVX-512, examples/benchmark.stet took these times for about 1 GB, where one plain scan takes 65 ms:
+Splits and joins copy no data. Pieces share their input's memory, which is freed when the last of them goes. On one core of a Xeon with AVX-512, examples/benchmark.stet took these times for about 1 GB, where one plain scan takes 130 ms:
 
 | Records | Block size | Reblock | Add headers | Join | Verify |
 |-|-:|-:|-:|-:|-:|
-| 1 of 1 GiB | 4,096 | 120 ms | 18 ms | 19 ms | 73 ms |
-| 16,384 of 64 KiB | 32,760 | 49 ms | 3 ms | 4 ms | 77 ms |
-| 5 million of 200 bytes | 4,096 | 300 ms | 36 ms | 220 ms | 210 ms |
+| 1 of 1 GiB | 4,096 | 220 ms | 43 ms | 30 ms | 140 ms |
+| 16,384 of 64 KiB | 32,760 | 89 ms | 5 ms | 6 ms | 140 ms |
+| 5 million of 200 bytes | 4,096 | 400 ms | 61 ms | 280 ms | 320 ms |
 
-`to_bytes` took another 0.3 to 1.1 s, and a second gigabyte.
+`to_bytes` took another 0.5 to 0.7 s, and a second gigabyte.
+
+A split or a join also takes time for each input and earlier cut on its smaller side. So add many headers as the example does, and not by splitting one large buffer and joining it again for each.
 
 ## What's proved
 These hold for both CRCs and any size. "From scratch" means std's bit-at-a-time definition. A *series* is any number of splits, joins, reblockings, drops and newly sealed headers, in any order, and proved.stet has the laws about one.
 - **Sound data stays sound.** After any series on undamaged data, no check fails, and every derived checksum equals one computed from scratch.
 - **A flipped bit is caught.** Start with sound pieces, flip any one bit of their data, and run any series. Either a drop fails or `verify_all` of all the pieces does, and the only suspect is the input that the bit came from.
-- **No two pieces share a byte of memory,** so one flip can't show up twice and cancel out. Each byte is traced by its input's id and its offset there. If several inputs share an id, the proof only says that no more pieces hold an offset than there are such inputs.
+- **One damaged input can't hide another.** If any number of inputs don't match their checksums, a check fails after any series, and blames no sound input. Unless a drop fails first, `verify_all` of all the pieces names every one.
+- **No two pieces share a byte of memory,** so one flip can't show up twice. Each byte is traced by its input's id and its offset there. If several inputs share an id, the proof only says that no more pieces hold an offset than there are such inputs.
 - **No byte is lost, repeated or reordered** by a split, a join or a reblocking. Every block but the last is full, and none is empty unless all the pieces were. A drop removes just the bytes that you name, and the `unverified_` calls show just the buffer's bytes.
-- **A check passes exactly when the bytes match the checksum.** `to_bytes` checks the very copy that it returns. When `verify_all` fails, it names each input that has a mismatch in a piece that failed, and no other, in ascending order.
+- **A check passes exactly when each part of each input matches the checksum that's kept for it,** and then the bytes match the buffer's checksum too. Otherwise it names each input with a mismatch, and no other, in ascending order. `to_bytes` checks the very copy that it returns.
 - **A valid call returns,** with no panic and no endless loop, unless memory runs out. That covers guarding, splitting, joining, reblocking, dropping, verifying, `to_bytes` and the `Checksum` calls. A join is valid if its pieces use one CRC and total at most 2^56 bytes.
 - **A split scans at most once, and no more bytes than its smaller side holds. A join reads no data.** A reblocking scans at most one block's size for each cut. The proof counts the bytes that are given to `Checksum.extended`, and rules out other reads except inside segment.stet.
 
@@ -72,10 +75,11 @@ The proofs assume std's claims about its own CRC code.
 
 ## What's only tested
 - That a user's program can't copy a `Guarded`. The compiler enforces it, and test/unique.sh checks that it does.
-- A flip in a buffer's own checksum or in the outgoing copy, for which all the buffer's inputs are suspects. It's proved that a copy which doesn't match is refused, but not who is blamed.
-- That a split between two inputs scans nothing, and that large jobs run in linear time.
-- Generated jobs are also compared with plain lists and a separate CRC: undamaged, with a bit flipped in one piece, and with one flipped in the memory that an input's pieces share.
+- A flip in a checksum that a buffer holds, whether its own or one that's kept for an input. The proofs only flip bits of data.
+- Who is blamed for a flip in the outgoing copy. It's proved that a copy which doesn't match is refused.
+- That a split between two inputs scans nothing, and that large jobs like the benchmark's run in linear time.
+- Generated jobs are also compared with plain lists and a separate CRC: undamaged, with a bit flipped in one piece, with one flipped in the memory that an input's pieces share, and with two wrong CRCs that cancel in a join.
 
 Your calls are checked at run time for mixed CRCs, a block size of 0 and too large a total. Nothing checks that you verify every piece.
 
-A CRC doesn't stop forgery, and several faults can cancel out, about once in 2^32 times if they're random. Damage to the package's pointers, sizes, tables or code isn't covered.
+A CRC doesn't stop forgery, and several faults within one input can cancel out, about once in 2^32 times if they're random. Damage to the package's pointers, sizes, tables or code isn't covered.

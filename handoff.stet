@@ -15,9 +15,8 @@ pub type Address = segment.Address
 pub type Algorithm = checksums.Algorithm
 pub type Checksum = checksums.Checksum
 
-// Bytes, and the checksum that they should have. It can't be copied: copies would share memory, so
-// one flipped bit could show up several times in a join and cancel itself out. test/unique.sh
-// checks that.
+// Bytes, and the checksum that they should have. It can't be copied, so each byte of memory has one
+// holder, and one flipped bit is one fault. test/unique.sh checks that.
 pub unique type Guarded { segments: Deque<Segment>, pub readonly checksum: Checksum }
   claim add_up_to(@segments.items(), @checksum)
 
@@ -211,7 +210,8 @@ pub fn Guarded.split_back(edit self, size: Int) -> Guarded fails OutOfRange {
 }
 
 // Discards the first `size` bytes. They're verified as they go, since they may hold the only
-// evidence of damage to the bytes that stay. They're gone even if that check fails.
+// evidence of damage to the bytes that stay. They're gone even if that check fails, and then the
+// bytes that stay can't be trusted, though they may pass.
 pub fn Guarded.drop_front(edit self, size: Int) fails OutOfRange | Damage {
   claim never panics
   claim terminates

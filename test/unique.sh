@@ -1,6 +1,6 @@
 #!/bin/sh
-# A copy of a guarded buffer would share its memory, so one flipped bit could show up twice in a
-# join and cancel itself out. This checks that a user's program can't make one.
+# A copy of a guarded buffer would share its memory, and the laws rely on each byte having one
+# holder. This checks that a user's program can't make one.
 set -e
 
 mkdir -p tmp
