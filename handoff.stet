@@ -222,7 +222,8 @@ pub fn Guarded.drop_front(edit self, size: Int) fails OutOfRange | Damage {
     identical(self, old self)
   }
 
-  claim if succeeds { @faults() == (old self).faults() }
+  claim @faults() == (old self).faults()
+  claim if (old self).faults().size == 1 { not @checksum.describes(@contents()) }
   claim if (old self).faults() == [] { succeeds == (0 <= size <= old @size()) }
   claim if fails Damage(damage) { damage.names_some_of((old self).faults()) }
   claim @checksum.algorithm == old @checksum.algorithm
@@ -242,7 +243,8 @@ pub fn Guarded.drop_back(edit self, size: Int) fails OutOfRange | Damage {
     identical(self, old self)
   }
 
-  claim if succeeds { @faults() == (old self).faults() }
+  claim @faults() == (old self).faults()
+  claim if (old self).faults().size == 1 { not @checksum.describes(@contents()) }
   claim if (old self).faults() == [] { succeeds == (0 <= size <= old @size()) }
   claim if fails Damage(damage) { damage.names_some_of((old self).faults()) }
   claim @checksum.algorithm == old @checksum.algorithm

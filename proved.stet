@@ -15,20 +15,22 @@ pub type Recut = split_front(Int) | split_back(Int) | append | prepend | join | 
 spec fn Step.seals(self, input_id: Int) -> Bool { self is :seal(id, _, _) and id == input_id }
 
 // For undamaged data, no check fails, and every derived checksum equals one computed from scratch.
-pub fn sound_data_stays_sound(edit pieces: List<Guarded>, steps: [Step]) fails Damage {
+pub fn sound_data_stays_sound(edit pieces: List<Guarded>, steps: [Step]) -> List<Damage>
+    fails Damage {
   proved require all_faults(pieces) == []
 
   claim never panics
   claim terminates
-  claim succeeds and all_faults(pieces) == []
+  claim succeeds and result.is_empty() and all_faults(pieces) == []
   claim every piece in pieces { piece.checksum.describes(piece.contents()) }
 
-  run(edit pieces, steps)
+  failed_drops = run(edit pieces, steps)
   handoff.verify_all(pieces)
+  failed_drops
 }
 
-// Flip any bit of any sound piece, such as those that the law above leaves. After any steps a check
-// fails, and its only suspect is the input that the bit came from.
+// Flip any bit of any sound piece, such as those that the law above leaves. After any steps,
+// verifying all the pieces fails, and its only suspect is the input that the bit came from.
 pub fn a_flipped_bit_is_caught(
   edit pieces: List<Guarded>,
   index: Size,
@@ -52,23 +54,29 @@ pub fn a_flipped_bit_is_caught(
   damage_is_caught(edit pieces, steps)
 }
 
-// However many inputs are damaged, a check fails after any steps, and blames no sound input. Unless
-// a drop fails first, it names them all.
+// However many inputs are damaged, verifying all the pieces after any steps names every one of them
+// and no other, even if drops failed on the way.
 pub fn damage_is_caught(edit pieces: List<Guarded>, steps: [Step]) fails Damage {
   proved require all_faults(pieces) != []
 
   claim never panics
   claim terminates
-  claim fails Damage(damage) and damage.names_some_of(all_faults(old pieces))
-  claim if fails Damage(damage) and run returned _ { damage.names(all_faults(old pieces)) }
+  claim fails Damage(damage) and damage.names(all_faults(old pieces))
+
+  _ = run(edit pieces, steps)
+  handoff.verify_all(pieces)
+}
+
+// Each drop that fails on the way names some of the damaged inputs, and no other.
+pub fn no_drop_blames_a_sound_input(edit pieces: List<Guarded>, steps: [Step]) -> List<Damage> {
+  claim every damage in result { damage.names_some_of(all_faults(old pieces)) }
 
   run(edit pieces, steps)
-  handoff.verify_all(pieces)
 }
 
 // No step gives a byte of memory a second holder, so a bit that flips there changes the pieces in
 // at most one place. Inputs that share an id have the same addresses, but each has its own memory.
-pub fn no_byte_is_shared(edit pieces: List<Guarded>, steps: [Step]) fails Damage {
+pub fn no_byte_is_shared(edit pieces: List<Guarded>, steps: [Step]) {
   claim never panics
   claim terminates
   claim every address: Address {
@@ -76,7 +84,7 @@ pub fn no_byte_is_shared(edit pieces: List<Guarded>, steps: [Step]) fails Damage
       <= holders(old pieces, address) + steps.count(step => step.seals(address.input_id))
   }
 
-  run(edit pieces, steps)
+  _ = run(edit pieces, steps)
 }
 
 // `adopt` and `seal` start an input off with one holder for each byte.
@@ -121,21 +129,26 @@ pub fn a_valid_reblocking_returns(
   handoff.reblock(pieces, block_size)
 }
 
-// It stops at a drop whose check fails.
-fn run(edit pieces: List<Guarded>, steps: [Step]) fails Damage {
-  claim if succeeds { has_same_faults(pieces, old pieces) }
-  claim if fails Damage(damage) { damage.names_some_of(all_faults(old pieces)) }
+// It carries on after a drop whose check fails, as a job may, and returns those failures.
+fn run(edit pieces: List<Guarded>, steps: [Step]) -> List<Damage> {
+  claim has_same_faults(pieces, old pieces)
+  claim every damage in result { damage.names_some_of(all_faults(old pieces)) }
   claim every address: Address {
     holders(pieces, address)
       <= holders(old pieces, address) + steps.count(step => step.seals(address.input_id))
   }
 
-  for step in steps { run_step(edit pieces, step) }
+  var failed_drops = List<Damage>()
+  for step in steps {
+    run_step(edit pieces, step) catch damage { failed_drops.push(damage) }
+  }
+
+  failed_drops
 }
 
 // A step that doesn't fit the pieces does nothing.
 fn run_step(edit pieces: List<Guarded>, step: Step) fails Damage {
-  claim if succeeds { has_same_faults(pieces, old pieces) }
+  claim has_same_faults(pieces, old pieces)
   claim if fails Damage(damage) { damage.names_some_of(all_faults(old pieces)) }
   claim every address: Address {
     holders(pieces, address)
@@ -174,14 +187,19 @@ fn pick(edit pieces: List<Guarded>, index: Size) {
 
 fn run_drop(edit pieces: List<Guarded>, drop: Drop) fails Damage {
   claim every address: Address { holders(pieces, address) <= holders(old pieces, address) }
-  claim if succeeds { has_same_faults(pieces, old pieces) }
+  claim has_same_faults(pieces, old pieces)
   claim if fails Damage(damage) { damage.names_some_of(all_faults(old pieces)) }
 
   var last = pieces.pop() else return
   proof one_more_piece(pieces, last)  // The other pieces don't change, so only this one matters.
-  match drop {
-    :front(size) => last.drop_front(size) catch OutOfRange(_) {}
-    :back(size) => last.drop_back(size) catch OutOfRange(_) {}
+  {
+    match drop {
+      :front(size) => last.drop_front(size) catch OutOfRange(_) {}
+      :back(size) => last.drop_back(size) catch OutOfRange(_) {}
+    }
+  } catch damage {
+    pieces.push(last)
+    fail damage
   }
 
   pieces.push(last)

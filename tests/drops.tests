@@ -79,3 +79,57 @@ test "a drop that passes or is out of range leaves a sound buffer" {
   expect buffer.to_bytes() == "1250.00;".bytes
   expect buffer.checksum.value == 0x2c35_3eda
 }
+
+type End = front | back
+
+fn drop_at(edit buffer: Guarded, end: End, size: Int) {
+  if end is :front { buffer.drop_front(size) } else { buffer.drop_back(size) }
+}
+
+fn split_at(edit buffer: Guarded, end: End, size: Int) -> Guarded {
+  if end is :front { buffer.split_front(size) } else { buffer.split_back(size) }
+}
+
+// Inputs 1, 2 and 3, of four bytes each, with a bit flipped at the offset.
+fn damaged_records(offset: Size) -> Guarded {
+  var buffer = join([adopted(1, "one;"), adopted(2, "two;"), adopted(3, "six;")])
+  flip_bit(edit buffer, offset, 0)
+  buffer
+}
+
+test "a drop fails as a check of its bytes would, and leaves the evidence at its own end" {
+  (offset, end, size) = (each(0..12), each(End.all), each(0..=12))
+  var buffer = damaged_records(offset), twin = damaged_records(offset)
+  split_at(edit twin, end, size).verify() catch Damage(expected) {
+    expect drop_at(edit buffer, end, size) fails Damage(damage) and damage == expected
+    expect text_of(buffer) == text_of(twin)
+    if buffer.size() < 2 { return }
+
+    near = split_at(edit buffer, end, each(1..buffer.size()))
+    expect near.verify() fails Damage(kept) and kept == expected
+    expect buffer.verify() succeeds
+    return
+  }
+
+  expect drop_at(edit buffer, end, size) succeeds
+  expect text_of(buffer) == text_of(twin) and buffer.checksum == twin.checksum
+}
+
+test "a loop that drops a byte at a time ends, and still has the evidence" {
+  (offset, end) = (each(0..12), each(End.all))
+  var buffer = damaged_records(offset)
+  for left in reverse 0..12 {
+    drop_at(edit buffer, end, 1) catch Damage(_) {}
+    expect buffer.size() == left
+    expect buffer.checksum != from_scratch(text_of(buffer), :crc32c)
+  }
+
+  expect buffer.verify() fails Damage { suspects: [id] } and id == 1 + offset / 4
+}
+
+test "two like headers with one id and the same flip don't cancel when they're dropped" {
+  var buffer = join([adopted(0, "H:"), adopted(0, "H:")])
+  for offset in [0, 2] { flip_bit(edit buffer, offset, 0) }
+  expect drop_at(edit buffer, each(End.all), 4) fails Damage { suspects: [0] }
+  expect buffer.verify() fails Damage { suspects: [0] }
+}

@@ -22,7 +22,7 @@ data Job {
   pieces: List<Guarded> = [],
   model: List<List<TracedByte>> = [],
   input_count: Int = 0,
-  failures: List<Damage> = [],
+  failed_drops: List<Damage> = [],
 }
 
 fn Job.new(first_input: [u8], algorithm: Algorithm) -> Job {
@@ -58,7 +58,7 @@ fn Job.run(edit self, step: Step) {
         @pieces.push(@pieces[index].split_front(at))
         @model.push(copy @model[index][..at])
       } else {
-        @pieces[index].drop_front(at) catch Damage(damage) { @failures.push(damage) }
+        @pieces[index].drop_front(at) catch Damage(damage) { @failed_drops.push(damage) }
       }
 
       @model[index].remove_range(0, at)
@@ -70,7 +70,7 @@ fn Job.run(edit self, step: Step) {
         @pieces.push(@pieces[index].split_back(back.size))
         @model.push(back)
       } else {
-        @pieces[index].drop_back(back.size) catch Damage(damage) { @failures.push(damage) }
+        @pieces[index].drop_back(back.size) catch Damage(damage) { @failed_drops.push(damage) }
       }
     }
     :append(moved, target) | :prepend(moved, target) => if @model.size >= 2 {
@@ -99,9 +99,21 @@ fn Job.run(edit self, step: Step) {
   }
 }
 
-fn Job.verify_each_piece(edit self) {
+// Verifies each piece, and returns the failures.
+fn Job.failed_checks(self) -> List<Damage> {
+  var failures = List<Damage>()
   for piece in @pieces {
-    piece.verify() catch damage { @failures.push(damage) }
+    piece.verify() catch damage { failures.push(damage) }
+  }
+
+  failures
+}
+
+// The pieces have to name each damaged input once, whatever the drops have reported.
+fn Job.expect_damage(self, damaged: [Int]) {
+  expect @failed_checks().flat_map(damage => damage.suspects).sorted() == damaged
+  for damage in @failed_drops {
+    expect not damage.suspects.is_empty() and damage.suspects.all(id => damaged.has(id))
   }
 }
 
@@ -109,7 +121,7 @@ fn expect_exact_checksums(first_input: [u8], steps: [Step], algorithm: Algorithm
   var job = Job(first_input, algorithm)
   for step in steps {
     job.run(step)
-    expect job.pieces.size == job.model.size and job.failures.is_empty()
+    expect job.pieces.size == job.model.size and job.failed_drops.is_empty()
     expect handoff.verify_all(job.pieces) succeeds
     for index, piece in job.pieces {
       bytes = job.model[index].map(byte => byte.value)
@@ -122,8 +134,8 @@ fn expect_exact_checksums(first_input: [u8], steps: [Step], algorithm: Algorithm
 // A bit can be flipped as just one piece sees it, or in the memory that an input's pieces share.
 type Memory = one_piece | whole_input
 
-// Flips one bit between the two lists of steps. Exactly one check has to fail, and name just the
-// input that the bit came from.
+// Flips one bit between the two lists of steps. Exactly one piece has to fail its check, and name
+// just the input that the bit came from. Exactly one has to show a checksum that doesn't match.
 fn expect_flip_is_caught(
   before: [Step],
   bit: u16,
@@ -147,9 +159,18 @@ fn expect_flip_is_caught(
     :whole_input => flip_input_bit(edit job.pieces, culprit.input_id, culprit.offset, bit % 8)
   }
 
+  job.model[index][offset].value ^= u8(1) << (bit % 8)
   for step in after { job.run(step) }
-  job.verify_each_piece()
-  expect job.failures == [Damage { suspects: [culprit.input_id] }]
+  job.expect_damage([culprit.input_id])
+
+  var mismatches = 0
+  for at, piece in job.pieces {
+    bytes = job.model[at].map(byte => byte.value)
+    expect piece.unverified_front(piece.size()) == bytes
+    if piece.checksum != from_scratch(bytes, algorithm) { mismatches += 1 }
+  }
+
+  expect mismatches == 1
 }
 
 test "every derived checksum equals one from scratch" (
@@ -192,8 +213,26 @@ test "each damaged input is named, even if their errors cancel in a join" (
   expect handoff.verify_all(job.pieces) fails Damage { suspects: [1, 3] }
 
   for step in steps { job.run(step) }
-  job.verify_each_piece()
-  expect job.failures.flat_map(damage => damage.suspects).sorted() == [1, 3]
+  job.expect_damage([1, 3])
+}
+
+// Each input has a flipped bit or none. They're all alike, so that their errors are often equal.
+test "each damaged input is named, however many drops fail" (
+  flips: List<u8?>,
+  seed: u32,
+  algorithm: Algorithm,
+) {
+  var job = Job("sound", algorithm), damaged = List<Int>(), rng = random.new(seed)
+  for flip in flips {
+    job.add("paid 100;")
+    if flip is some(bit) {
+      flip_input_bit(edit job.pieces, job.input_count, bit / 8 % 9, bit % 8)
+      damaged.push(job.input_count)
+    }
+  }
+
+  for _ in 0..40 { job.run(random_step(edit rng)) }
+  job.expect_damage(damaged)
 }
 
 // Generated lists are short, and their numbers lean toward 0, so these jobs are drawn evenly.
