@@ -53,9 +53,13 @@ pub fn Guarded.adopt(
   claim result.faults() == if result.checksum.describes(old bytes) { [] } else { [input_id] }
 
   checksum = Checksum { value: crc, size: bytes.size, algorithm }
-  whole = Segment.new(input_id, bytes, checksum)
-  proof row_of_one(whole)
-  Guarded { segments: Deque.of([whole]), checksum }
+  Guarded.of(Segment.new(input_id, bytes, checksum))
+}
+
+fn Guarded.of(take segment: Segment) -> Guarded {
+  checksum = segment.checksum
+  proof row_of_one(segment)
+  Guarded { segments: Deque.of([segment]), checksum }
 }
 
 // Guards new bytes, such as a header, which are trusted as they are now. If they already have a
@@ -210,8 +214,8 @@ pub fn Guarded.split_back(edit self, size: Int) -> Guarded fails OutOfRange {
 }
 
 // Discards the first `size` bytes. They're verified as they go, since they may hold the only
-// evidence of damage to the bytes that stay. They're gone even if that check fails, and then the
-// bytes that stay can't be trusted, though they may pass.
+// evidence of damage to the bytes that stay. They're gone even if that check fails, but the
+// evidence stays at this end of the buffer, so later checks name the damaged inputs too.
 pub fn Guarded.drop_front(edit self, size: Int) fails OutOfRange | Damage {
   claim never panics
   claim terminates
@@ -223,12 +227,19 @@ pub fn Guarded.drop_front(edit self, size: Int) fails OutOfRange | Damage {
   }
 
   claim @faults() == (old self).faults()
-  claim if (old self).faults().size == 1 { not @checksum.describes(@contents()) }
+  claim if (old self).faults().size == 1 { not @checksum.describes(@contents()) } by {
+    one_fault_shows(self)
+  }
+
   claim if (old self).faults() == [] { succeeds == (0 <= size <= old @size()) }
   claim if fails Damage(damage) { damage.names_some_of((old self).faults()) }
   claim @checksum.algorithm == old @checksum.algorithm
 
-  @split_front(size).verify()
+  dropped = @split_front(size)
+  dropped.verify() catch damage {
+    @prepend(dropped.evidence())
+    fail damage
+  }
 }
 
 // Discards the last `size` bytes, and is otherwise like `drop_front`.
@@ -244,12 +255,35 @@ pub fn Guarded.drop_back(edit self, size: Int) fails OutOfRange | Damage {
   }
 
   claim @faults() == (old self).faults()
-  claim if (old self).faults().size == 1 { not @checksum.describes(@contents()) }
+  claim if (old self).faults().size == 1 { not @checksum.describes(@contents()) } by {
+    one_fault_shows(self)
+  }
+
   claim if (old self).faults() == [] { succeeds == (0 <= size <= old @size()) }
   claim if fails Damage(damage) { damage.names_some_of((old self).faults()) }
   claim @checksum.algorithm == old @checksum.algorithm
 
-  @split_back(size).verify()
+  dropped = @split_back(size)
+  dropped.verify() catch damage {
+    @append(dropped.evidence())
+    fail damage
+  }
+}
+
+// A buffer with no bytes, and all of this one's faults. Each fault keeps a segment of its own,
+// since errors that were added together could cancel out.
+fn Guarded.evidence(self) -> Guarded {
+  claim result.size() == 0 and result.faults() == @faults()
+  claim result.checksum.algorithm == @checksum.algorithm
+
+  var evidence = Guarded.empty(@checksum.algorithm)
+  for index, segment in @segments {
+    invariant evidence.size() == 0 and evidence.faults() == faults_of(@segments.items()[..index])
+
+    if segment.evidence() is some(kept) { evidence.append(Guarded.of(kept)) }
+  }
+
+  evidence
 }
 
 fn Guarded.checked_size(self, wanted: Int) -> Size fails OutOfRange {
@@ -655,6 +689,12 @@ pub spec fn all_faults(pieces: [Guarded]) -> [Int] { pieces.flat_map(piece => pi
 
 pub proof fn no_fault_means_sound(buffer: Guarded) {
   claim if buffer.faults() == [] { buffer.checksum.describes(buffer.contents()) }
+
+  faults_decide(buffer.segments.items(), buffer.checksum)
+}
+
+proof fn one_fault_shows(buffer: Guarded) {
+  claim if buffer.faults().size == 1 { not buffer.checksum.describes(buffer.contents()) }
 
   faults_decide(buffer.segments.items(), buffer.checksum)
 }

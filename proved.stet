@@ -192,17 +192,29 @@ fn run_drop(edit pieces: List<Guarded>, drop: Drop) fails Damage {
 
   var last = pieces.pop() else return
   proof one_more_piece(pieces, last)  // The other pieces don't change, so only this one matters.
-  {
-    match drop {
-      :front(size) => last.drop_front(size) catch OutOfRange(_) {}
-      :back(size) => last.drop_back(size) catch OutOfRange(_) {}
-    }
-  } catch damage {
+  drop_from(edit last, drop) catch damage {
+    proof one_more_piece(pieces, last)
     pieces.push(last)
     fail damage
   }
 
+  proof one_more_piece(pieces, last)
   pieces.push(last)
+}
+
+fn drop_from(edit piece: Guarded, drop: Drop) fails Damage {
+  claim every address: Address {
+    piece.addresses().count(held => held == address)
+      <= (old piece).addresses().count(held => held == address)
+  }
+
+  claim piece.faults() == (old piece).faults()
+  claim if fails Damage(damage) { damage.names_some_of((old piece).faults()) }
+
+  match drop {
+    :front(size) => piece.drop_front(size) catch OutOfRange(_) {}
+    :back(size) => piece.drop_back(size) catch OutOfRange(_) {}
+  }
 }
 
 fn run_recut(edit pieces: List<Guarded>, recut: Recut) {

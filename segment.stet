@@ -72,6 +72,23 @@ pub fn Segment.split(self, at: Size) -> (Segment, Segment) {
   (Segment { ..self, checksum: front }, Segment { ..self, start: @start + at, checksum: back })
 }
 
+// What has to be kept if a damaged segment's bytes are discarded, or none if it's sound. That's a
+// segment with no bytes, whose checksum is the error in this one's, so it can never pass. It has
+// storage of its own, so that the input's can be freed.
+pub fn Segment.evidence(self) -> Segment? {
+  claim if result is some(kept) {
+    kept.size() == 0
+      and kept.checksum.algorithm == @checksum.algorithm
+      and kept.faults() == @faults()
+  } else {
+    @faults() == []
+  }
+
+  error = @checksum.value ^ Checksum.of(@bytes(), @checksum.algorithm).value
+  if error == 0 { return none }
+  Segment.new(@input_id, [], Checksum { ..@checksum, value: error, size: 0 })
+}
+
 // The segment as it would be if faulty memory flipped a bit of its byte at `at`.
 pub fn Segment.with_bit_flipped(self, at: Size, bit: Int) -> Segment {
   require at < @size(), 0 <= bit < 8
