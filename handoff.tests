@@ -187,6 +187,29 @@ fn drop_and_verify(edit buffer: Guarded, size: Int, from_front: Bool) {
   buffer.verify()
 }
 
+test "a drop that fails only for the buffer's own checksum keeps nothing" {
+  var buffer = three_inputs()
+  buffer.checksum.value ^= u32(1) << each(0, 13, 31)
+  expect buffer.drop_front(10) fails Damage { suspects: [1, 2] }
+  expect_holds(buffer, "eleven")
+}
+
+test "a drop keeps just the damaged input, if the buffer's own checksum is wrong too" {
+  var buffer = three_inputs()
+  flip_bit(edit buffer, 5, 0)
+  buffer.checksum.value ^= u32(1) << each(0, 13, 31)
+  expect buffer.drop_front(10) fails Damage { suspects: [2] }
+  expect buffer.verify() fails Damage { suspects: [2] }
+}
+
+test "a drop keeps the evidence of a flip in the checksum that's kept for an input" {
+  var buffer = three_inputs(), kept = Checksum.of("one,")
+  kept.value ^= u32(1) << each(0, 13, 31)
+  buffer.segments[0] = Segment.new(1, "one,".bytes, kept)
+  expect buffer.drop_front(each(4..=sentence.size)) fails Damage { suspects: [1] }
+  expect buffer.verify() fails Damage { suspects: [1] }
+}
+
 test "reblocking gives full blocks, and then what's left" {
   block_size = each(1..=sentence.size + 1)
   pieces: List<Guarded> = [sealed(0, ""), three_inputs(), sealed(4, "")]
