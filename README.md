@@ -24,7 +24,9 @@ fn main() {
 }
 ```
 
-**Verify every piece.** A split scans the smaller side of the input that it cuts, and deduces the other. If a bit had already flipped on the scanned side, that side passes and the *other* one fails. So don't just discard a piece. Use `drop_front` or `drop_back`, which verify what they remove. **If a drop fails, don't use the rest of the buffer.** The dropped bytes are gone, and what stays may be damaged and still pass.
+**Verify every piece.** A split scans the smaller side of the input that it cuts, and deduces the other. If a bit had already flipped on the scanned side, that side passes and the *other* one fails. So don't just discard a piece. Use `drop_front` or `drop_back`, which verify what they remove.
+
+**A failed drop keeps the evidence,** so you can log it and carry on. Its bytes are gone, but the buffer's later checks fail and name the damaged inputs, even if it has no bytes left. The evidence stays at the end that you dropped from, and the next piece that you split off there takes it along, so sound records further on still pass. Until then, another drop from that end may fail for it again.
 
 examples/nightly.stet is a whole job, run with and without a fault. Build it with `stet build examples/nightly.stet -o tmp/nightly`.
 
@@ -36,7 +38,7 @@ examples/nightly.stet is a whole job, run with and without a fault. Build it wit
 | `size()`, `checksum` | The size, and the derived checksum | None |
 | `append(other)`, `prepend(other)`, `join(pieces)` | Joins buffers, and uses them up | None |
 | `split_front(n)`, `split_back(n)` | Removes and returns n bytes | At most the smaller side's size |
-| `drop_front(n)`, `drop_back(n)` | Splits off n bytes, verifies them and discards them | The same, and the n bytes |
+| `drop_front(n)`, `drop_back(n)` | Splits off n bytes, verifies them and discards them, but keeps any evidence of damage | The same, and the n bytes, up to three times if it fails |
 | `reblock(pieces, block_size)` | Recuts pieces into blocks, of which the last may be short | At most their total size |
 | `verify()`, `verify_all(pieces)` | Checks each input's bytes, and fails with `Damage { suspects }` on a mismatch | All of it |
 | `to_bytes()` | Copies the bytes out, and verifies the copy | All of it |
@@ -60,11 +62,14 @@ Splits and joins copy no data. Pieces share their input's memory, which is freed
 
 A split or a join also takes time for each input and earlier cut on its smaller side. So add many headers as the example does, and not by splitting one large buffer and joining it again for each.
 
+A drop also takes time for each earlier fault whose evidence is still at its end. Dropping 20,000 damaged records in a row, with no split between, took 18 s, and twice as many take four times as long. To skip that many, split each one off and append it to a buffer of rejects, which you verify with the other pieces.
+
 ## What's proved
-These hold for both CRCs and any size. "From scratch" means std's bit-at-a-time definition. A *series* is any number of splits, joins, reblockings, drops and newly sealed headers, in any order, and proved.stet has the laws about one.
+These hold for both CRCs and any size. "From scratch" means std's bit-at-a-time definition. A *series* is any number of splits, joins, reblockings, drops and newly sealed headers, in any order. It carries on after a drop that fails. proved.stet has the laws about one.
 - **Sound data stays sound.** After any series on undamaged data, no check fails, and every derived checksum equals one computed from scratch.
-- **A flipped bit is caught.** Start with sound pieces, flip any one bit of their data, and run any series. Either a drop fails or `verify_all` of all the pieces does, and the only suspect is the input that the bit came from.
-- **One damaged input can't hide another.** If any number of inputs don't match their checksums, a check fails after any series, and blames no sound input. Unless a drop fails first, `verify_all` of all the pieces names every one.
+- **A flipped bit is caught.** Start with sound pieces, flip any one bit of their data, and run any series. `verify_all` of all the pieces fails, and the only suspect is the input that the bit came from.
+- **One damaged input can't hide another.** If any number of inputs don't match their checksums, then after any series `verify_all` of all the pieces names every one, and no sound input. A drop that fails on the way names only damaged inputs.
+- **A drop never removes evidence,** whether it passes or fails. If the buffer had just one fault, as after one flipped bit, the checksum that it then shows doesn't match its bytes. Several faults can cancel out in that checksum, but they still fail a check.
 - **No two pieces share a byte of memory,** so one flip can't show up twice. Each byte is traced by its input's id and its offset there. If several inputs share an id, the proof only says that no more pieces hold an offset than there are such inputs.
 - **No byte is lost, repeated or reordered** by a split, a join or a reblocking. Every block but the last is full, and none is empty unless all the pieces were. A drop removes just the bytes that you name, and the `unverified_` calls show just the buffer's bytes.
 - **A check passes exactly when each part of each input matches the checksum that's kept for it,** and then the bytes match the buffer's checksum too. Otherwise it names each input with a mismatch, and no other, in ascending order. `to_bytes` checks the very copy that it returns.
@@ -77,8 +82,9 @@ The proofs assume std's claims about its own CRC code.
 - That a user's program can't copy a `Guarded`. The compiler enforces it, and test/unique.sh checks that it does.
 - A flip in a checksum that a buffer holds, whether its own or one that's kept for an input. The proofs only flip bits of data.
 - Who is blamed for a flip in the outgoing copy. It's proved that a copy which doesn't match is refused.
+- That a failed drop names the same suspects as a check of its bytes would, and leaves the evidence at its own end. It's proved that a split hands each fault to just one piece.
 - That a split between two inputs scans nothing, and that large jobs like the benchmark's run in linear time.
-- Generated jobs are also compared with plain lists and a separate CRC: undamaged, with a bit flipped in one piece, with one flipped in the memory that an input's pieces share, and with two wrong CRCs that cancel in a join.
+- Generated jobs are also compared with plain lists and a separate CRC: undamaged, with a bit flipped in one piece, with one flipped in the memory that an input's pieces share, with flips in many inputs, and with two wrong CRCs that cancel in a join.
 
 Your calls are checked at run time for mixed CRCs, a block size of 0 and too large a total. Nothing checks that you verify every piece.
 
