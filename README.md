@@ -26,7 +26,7 @@ fn main() {
 
 **Verify every piece.** A split scans the smaller side of the input that it cuts, and deduces the other. If a bit had already flipped on the scanned side, that side passes and the *other* one fails. So don't just discard a piece. Use `drop_front` or `drop_back`, which verify what they remove.
 
-**A failed drop keeps the evidence,** so you can log it and carry on. Its bytes are gone, but the buffer's later checks fail and name the damaged inputs, even if it has no bytes left. The evidence stays at the end that you dropped from, and the next piece that you split off there takes it along, so sound records further on still pass. Until then, another drop from that end may fail for it again.
+**A failed drop keeps the evidence,** so you can log it and carry on. Its bytes are gone, but the buffer's later checks fail and name the damaged inputs, even if it has no bytes left. The evidence stays at the end that you dropped from, and the next bytes that you split off there take it along, so sound records further on still pass. Until then, another drop from that end may fail for it again.
 
 examples/nightly.stet is a whole job, run with and without a fault. Build it with `stet build examples/nightly.stet -o tmp/nightly`.
 
