@@ -1,18 +1,22 @@
 # Notes
 
 ## Open questions
-- **Should `verify_all` name sound inputs when a stored checksum has flipped?** Rule 4 holds for damaged data and wrong CRCs. But flip the checksum that's kept for input 1, and split that input off: it's named, and so are all the inputs of the other piece, whose own checksum no longer adds up. Leaving those out whenever some input is damaged would change `verify_all`, and hide that piece's failure.
-- **Do jobs drop thousands of damaged records in a row, with no split between?** Each of those drops fails for all the earlier ones again, so the time is quadratic. README.md says how to skip them in linear time. Keeping the evidence apart from the segments could avoid it, but every split and join would have to handle that.
+None.
 
 ## Rules that must always hold
 1. If my data is undamaged, every checksum that I'm given equals one computed from scratch.
 2. One flipped bit fails a check, however I split, join and reblock afterward, as long as I verify all the pieces.
 3. A drop never removes the evidence of a damaged input, whether it passes or fails.
-4. After any splitting, joining, reblocking and dropping, verifying all the pieces names every damaged input and no sound one, even if I caught each failed drop and carried on. Damage to one input never hides damage to another.
+4. After any splitting, joining, reblocking and dropping, verifying all the pieces names every damaged input and no sound one, even if I caught each failed drop and carried on. Damage to one input never hides damage to another. A flip in a stored checksum may put sound inputs among the suspects too.
 5. No byte is lost, repeated or moved out of order, and no two pieces share a byte of memory.
 6. A split never reads more than its smaller side holds, and a join reads no data.
 7. A split, a join or a reblocking that's valid returns, whatever its sizes.
 8. The bytes that `to_bytes` gives me are the ones that it checked.
+9. If I add whole inputs to a packer, a block that passes its own check has exactly the bytes that I guarded, wherever and whenever one bit flipped, even in the middle of an add.
+10. A packer's blocks hold each accepted record's bytes once and in order, and nothing of a refused one.
+11. An add that's accepted reads each of the record's bytes once, reads no waiting bytes, and copies no data. The packer keeps only the inputs that have bytes waiting.
+12. A repair never hides a flipped bit. If I repair from the right bytes and every piece then passes, they all hold the right bytes.
+13. One flipped bit of data in a packer's block can always be repaired, if its records were whole inputs.
 
 ## Other rules
 - Inputs may share an id, as headers usually do. Suspects are in ascending order, with no repeats.
@@ -21,4 +25,7 @@
 - An empty input with a wrong CRC is damage too. So reblocking pieces that are all empty gives one empty block to verify, and only an empty list gives none.
 - A failed drop's evidence acts like such an empty input. If a join puts it between two buffers' bytes, a cut just there may hand it to either side, and a drop of all of a buffer's bytes may fail for the evidence at its other end.
 - The smaller side that a split scans is that of the one input that it cuts. Inputs that lie wholly on one side already have checksums, so a split between two scans nothing.
-- A piece isn't safe to use just because it passes its own check. Verifying all the pieces is the caller's duty, and `Guarded` isn't `must finish`.
+- A piece isn't safe to use just because it passes its own check, unless it's a block that a packer made of whole inputs. Verifying all the pieces is the caller's duty, and `Guarded` isn't `must finish`.
+- A packer that accepts an empty input forgets it, so no block ever names it.
+- A record with the other CRC panics even if it's empty or damaged.
+- A repair judges each part alone. So a copy that's too short, too long or wrong elsewhere still repairs each part that it has right, and an id that the buffer doesn't have makes the repair just a check.
