@@ -27,6 +27,13 @@ internal fn Guarded.flip_bit(edit self, offset: Size, bit: Int) {
   prove identical(@segments.items(), after)
 }
 
+// Flips one bit of the waiting byte at `offset`.
+internal fn Packer.flip_bit(edit self, offset: Size, bit: Int) {
+  require offset < @waiting_size(), 0 <= bit < 8
+
+  @waiting.flip_bit(offset, bit)
+}
+
 // The index of the segment that holds a byte, and the byte's offset in it.
 fn Guarded.locate(self, offset: Size) -> (Size, Size) {
   require offset < @size()

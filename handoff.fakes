@@ -7,6 +7,13 @@ pub fn flip_bit(edit buffer: Guarded, offset: Size, bit: Int) {
   buffer.flip_bit(offset, bit)
 }
 
+// Flips one bit of the byte at `offset` among those that wait in a packer.
+pub fn flip_waiting_bit(edit packer: Packer, offset: Size, bit: Int) {
+  require offset < packer.waiting_size(), 0 <= bit < 8
+
+  packer.flip_bit(offset, bit)
+}
+
 // Flips one bit of the byte at `offset` in an input's own memory, so that every piece which holds
 // that byte sees it. Give that input an id that no other has.
 pub fn flip_input_bit(edit pieces: [Guarded], input_id: Int, offset: Size, bit: Int) {

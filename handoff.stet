@@ -3,7 +3,7 @@
 
 pub module
 
-part flip
+part flip, packer
 
 import ./checksum as checksums
 import ./segment {

@@ -244,3 +244,37 @@ test "the chunks are the bytes in order, and none is empty" {
   for chunk in buffer.unverified_chunks() { seen.add("[{chunk.utf8_lossy()}]") }
   expect seen == "[e,][three,][eleven][!]"
 }
+
+test "a packer refuses a record whose own checksum has flipped, as its check would" {
+  var packer = Packer.new(5), record = three_inputs()
+  record.checksum.value ^= u32(1) << each(0, 13, 31)
+  expect packer.add(edit record) fails Damage { suspects: [1, 2, 3] }
+  expect record.verify() fails Damage { suspects: [1, 2, 3] }
+  expect packer.waiting_size() == 0
+}
+
+test "a packer refuses a record if the checksum that's kept for an input has flipped" {
+  var packer = Packer.new(5), record = three_inputs(), kept = Checksum.of("three,")
+  kept.value ^= u32(1) << each(0, 13, 31)
+  record.segments[1] = Segment.new(2, "three,".bytes, kept)
+  expect packer.add(edit record) fails Damage { suspects: [2] }
+}
+
+test "a flip in the waiting bytes' checksum fails only their block" {
+  var packer = Packer.new(5), first = sealed(9, "ab"), second = three_inputs()
+  _ = packer.add(edit first)
+  packer.waiting.checksum.value ^= u32(1) << each(0, 13, 31)
+  blocks = packer.add(edit second)
+  expect blocks.map(block => block.is_intact()) == [false, true, true]
+  expect_holds(packer.waiting, "ven")
+}
+
+test "a packer keeps only the inputs that have bytes waiting" {
+  var packer = Packer.new(10)
+  for input_id, text in ["", "one,", "", "three,", "", "eleven", "", "!"] {
+    var record = join([sealed(input_id, text), sealed(9, "")])
+    _ = packer.add(edit record)
+  }
+
+  expect packer.waiting.segments.map(segment => segment.input_id) == [5, 7]
+}

@@ -72,6 +72,15 @@ pub fn Segment.split(self, at: Size) -> (Segment, Segment) {
   (Segment { ..self, checksum: front }, Segment { ..self, start: @start + at, checksum: back })
 }
 
+// Some of the segment's bytes, under the checksum that they have now, even if they're damaged. So
+// it can't be trusted until the checksums of all the parts have added up to the segment's.
+pub fn Segment.scanned_part(self, at: Size, size: Size) -> Segment {
+  require at + size <= @size()
+
+  checksum = Checksum.of(@bytes()[at..at + size], @checksum.algorithm)
+  Segment { ..self, start: @start + at, checksum }
+}
+
 // What has to be kept if a damaged segment's bytes are discarded, or none if it's sound. That's a
 // segment with no bytes, whose checksum is the error in this one's, so it can never pass. It has
 // storage of its own, so that the input's can be freed.

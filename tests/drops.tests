@@ -1,12 +1,7 @@
 // What a caller sees who catches a failed drop and carries on.
 import handoff { Algorithm, Damage, Guarded, OutOfRange, flip_bit, join, reblock, verify_all }
 import ../plain { from_scratch }
-
-fn adopted(input_id: Int, text: Str, algorithm: Algorithm = :crc32c) -> Guarded {
-  Guarded.adopt(input_id, text.bytes, from_scratch(text, algorithm).value, algorithm)
-}
-
-fn text_of(buffer: Guarded) -> Text { buffer.unverified_front(buffer.size()).utf8_lossy() }
+import ./buffers { adopted, text_of }
 
 test "a wrong amount still fails its checks after its trailer's drop has failed" {
   algorithm = each(Algorithm.all)
