@@ -472,6 +472,15 @@ pub fn verify_all(pieces: [Guarded]) fails Damage {
   if not all_intact { fail Damage.of(suspects) }
 }
 
+// Mends the damaged parts of one input, given all of that input's bytes, and then verifies the
+// buffer. A part takes the bytes at its own offsets only if they match the checksum that's kept for
+// it, and stays repaired even if the check fails. No size or checksum changes.
+pub fn Guarded.repair(edit self, input_id: Int, input: [u8]) fails Damage {
+  for index in 0..@segments.size { @segments[index].repair(input_id, input) }
+
+  @verify()
+}
+
 // Copies the bytes out, and verifies the copy, so that the copying is guarded too.
 pub fn Guarded.to_bytes(self) -> List<u8> fails Damage {
   claim never panics

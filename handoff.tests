@@ -278,3 +278,11 @@ test "a packer keeps only the inputs that have bytes waiting" {
 
   expect packer.waiting.segments.map(segment => segment.input_id) == [5, 7]
 }
+
+test "a repair doesn't mend a checksum, and fails as a check would" {
+  var buffer = three_inputs()
+  flip_bit(edit buffer, 5, 0)
+  buffer.checksum.value ^= u32(1) << each(0, 13, 31)
+  expect buffer.repair(2, "three,") fails Damage { suspects: [1, 2, 3] }
+  expect buffer.unverified_front(buffer.size()) == sentence.bytes
+}

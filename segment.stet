@@ -13,10 +13,35 @@ import ./polynomial { after_zeros }
 // read.
 pub type Segment {
   pub readonly input_id: Int,
-  storage: Frozen<List<u8>>,  // All of the input's bytes, which its segments share.
-  pub readonly start: Size,
+  storage: Frozen<Storage>,
+  pub readonly start: Size,  // Its offset in the input.
   pub readonly checksum: Checksum,
-} where start + checksum.size <= storage.size
+} where storage.start() <= start and start + checksum.size <= storage.start() + storage.bytes().size
+
+// The bytes that an input's segments share. That's all of them, except that a repaired part gets
+// just its own. The box keeps a whole input's storage as small as a list. An offset in every
+// storage or segment made jobs with millions of records slower.
+type Storage = whole(List<u8>) | excerpt(Box<Excerpt>)
+type Excerpt { start: Size, bytes: List<u8> }
+
+fn Storage.of_excerpt(start: Size, take bytes: List<u8>) -> Storage {
+  :excerpt(Box.of(Excerpt { start, bytes }))
+}
+
+// The offset in the input of the first byte that's stored.
+fn Storage.start(self) -> Size {
+  match self {
+    :whole(_) => 0
+    :excerpt(excerpt) => excerpt.start
+  }
+}
+
+fn Storage.bytes(self) -> [u8] {
+  match self {
+    :whole(bytes) => bytes
+    :excerpt(excerpt) => excerpt.bytes
+  }
+}
 
 // Where a byte is in memory: the input that it came in, and its offset there.
 pub spec data Address { input_id: Int, offset: Int }
@@ -28,12 +53,15 @@ pub fn Segment.new(input_id: Int, take bytes: List<u8>, checksum: Checksum) -> S
   claim result.bytes() == old bytes
   claim result.input_id == input_id and result.start == 0 and result.checksum == checksum
 
-  Segment { input_id, storage: Frozen.of(bytes), start: 0, checksum }
+  Segment { input_id, storage: Frozen.of(Storage.whole(bytes)), start: 0, checksum }
 }
 
 pub fn Segment.size(self) -> Size { @checksum.size }
 
-pub fn Segment.bytes(self) -> [u8] { @storage.value[@start..@start + @size()] }
+pub fn Segment.bytes(self) -> [u8] {
+  at = @start - @storage.start()
+  @storage.bytes()[at..at + @size()]
+}
 
 pub fn Segment.is_intact(self) -> Bool { @matches(@bytes()) }
 
@@ -98,6 +126,15 @@ pub fn Segment.evidence(self) -> Segment? {
   Segment.new(@input_id, [], Checksum { ..@checksum, value: error, size: 0 })
 }
 
+// If the segment is a damaged part of this input, it takes the bytes at its own offsets, provided
+// that they match its checksum. It copies them, since inputs with one id may have parts at the same
+// offsets, and those mustn't come to share memory.
+pub fn Segment.repair(edit self, input_id: Int, input: [u8]) {
+  if @input_id != input_id or @is_intact() { return }
+  fresh = input.slice(@start, @start + @size()) else return
+  if @matches(fresh) { @storage = Frozen.of(Storage.of_excerpt(@start, fresh)) }
+}
+
 // The segment as it would be if faulty memory flipped a bit of its byte at `at`.
 pub fn Segment.with_bit_flipped(self, at: Size, bit: Int) -> Segment {
   require at < @size(), 0 <= bit < 8
@@ -106,9 +143,9 @@ pub fn Segment.with_bit_flipped(self, at: Size, bit: Int) -> Segment {
   claim result.bytes()[at] != @bytes()[at]
   claim result.input_id == @input_id and result.start == @start and result.checksum == @checksum
 
-  var bytes = copy @storage.value
-  bytes[@start + at] ^= u8(1) << bit
-  Segment { ..self, storage: Frozen.of(bytes) }
+  var bytes = copy @storage.bytes()
+  bytes[@start - @storage.start() + at] ^= u8(1) << bit
+  Segment { ..self, storage: Frozen.of(Storage.of_excerpt(@storage.start(), bytes)) }
 }
 
 // The segment's input if its bytes don't match its checksum, and otherwise nothing.

@@ -3,22 +3,7 @@ import handoff { Algorithm, Damage, Guarded, Packer, flip_bit, flip_waiting_bit,
 import sim
 import tasks
 import ../plain { from_scratch }
-import ./buffers { adopted, text_of }
-
-fn add_input(edit packer: Packer, input_id: Int, text: Str) -> List<Guarded> {
-  var record = adopted(input_id, text, packer.algorithm())
-  packer.add(edit record)
-}
-
-// Each block's checked bytes, and its checksum.
-fn shown(blocks: [Guarded]) -> List<Text> {
-  blocks.map(block => "{block.to_bytes().utf8_lossy()} {block.checksum.value.hex(8)}")
-}
-
-fn flushed(edit packer: Packer) -> List<Guarded> {
-  block = packer.flush() else return []
-  [block]
-}
+import ./buffers { add_input, adopted, flushed, shown, text_of }
 
 test "an add gives the blocks that it fills, and a flush gives the rest" {
   algorithm = each(Algorithm.all)

@@ -1,0 +1,108 @@
+// What a caller sees who repairs a buffer from an input that was fetched again.
+import handoff { Algorithm, Damage, Guarded, Packer, flip_bit, flip_waiting_bit, join, reblock }
+import ./buffers { add_input, adopted, flushed, shown, text_of }
+
+test "a refused record can be repaired, and then added" {
+  var packer = Packer.new(4), record = adopted(7, "1250.00;")
+  _ = add_input(edit packer, 1, "ab")
+  flip_bit(edit record, 0, 3)
+  expect packer.add(edit record) fails Damage { suspects: [7] }
+  expect packer.waiting_size() == 2
+  expect text_of(record) == "9250.00;" and record.checksum.value == 0x2c35_3eda
+  expect record.verify() fails Damage { suspects: [7] }
+
+  expect record.repair(7, "1250.00;") succeeds
+  expect shown(packer.add(edit record)) == ["ab12 02db3061", "50.0 fa14cb9d"]
+  expect shown(flushed(edit packer)) == ["0; 184587db"]
+}
+
+test "a block is repaired only by its own input's right bytes, and can be repaired again" {
+  var packer = Packer.new(8)
+  _ = add_input(edit packer, 1, "one;1250.00;")
+  flip_waiting_bit(edit packer, 1, 0)
+  var blocks = add_input(edit packer, 2, "two;six;ten;"), block = blocks.remove(0)
+  block.prepend(Guarded.seal(0, "H:".bytes))
+
+  for (input_id, text) in [(1, "one;1250.99;"), (1, "one;1250"), (2, "two;six;ten;")] {
+    expect block.repair(input_id, text) fails Damage { suspects: [1] }
+    expect text_of(block) == "H:.10;two;" and block.checksum.value == 0x51b7_7fb4
+  }
+
+  expect block.repair(1, "one;1250.00;") succeeds
+  expect text_of(block) == "H:.00;two;" and block.checksum.value == 0x51b7_7fb4
+
+  flip_bit(edit block, 2, 0)
+  expect text_of(block) == "H:/00;two;"
+  expect block.repair(1, "one;1250.00;") succeeds
+  expect text_of(block) == "H:.00;two;" and block.checksum.value == 0x51b7_7fb4
+}
+
+test "a repair clears neither damage that a split moved nor a failed drop's evidence" {
+  right = "1250.00;a long trailer"
+  var rest = adopted(7, right), packer = Packer.new(4)
+  flip_bit(edit rest, 0, 3)
+  var amount = rest.split_front(8)
+  expect rest.repair(7, right) fails Damage { suspects: [7] }
+  expect rest.drop_front(14) fails Damage { suspects: [7] }
+  expect rest.size() == 0
+  expect packer.add(edit rest) fails Damage { suspects: [7] }
+  expect rest.repair(7, right) fails Damage { suspects: [7] }
+
+  // The piece that holds the flipped bit matches its own checksum, so it isn't touched either.
+  expect amount.repair(7, right) succeeds
+  expect text_of(amount) == "9250.00;"
+}
+
+test "inputs that share an id are each repaired by their own bytes" {
+  var buffer = join([Guarded.seal(0, "H1".bytes), adopted(5, "abc"), Guarded.seal(0, "H2".bytes)])
+  for offset in [0, 5] { flip_bit(edit buffer, offset, 0) }
+  expect buffer.repair(0, "H1") fails Damage { suspects: [0] }
+  expect text_of(buffer) == "H1abcI2"
+  expect buffer.repair(0, "H2") succeeds
+  expect shown([buffer]) == ["H1abcH2 8db48212"]
+}
+
+test "a repair leaves another input alone, even one with the same bytes" {
+  var buffer = join([adopted(1, "paid;"), adopted(2, "paid;")])
+  for offset in [0, 5] { flip_bit(edit buffer, offset, 0) }
+  expect buffer.repair(2, "paid;") fails Damage { suspects: [1] }
+  expect text_of(buffer) == "qaid;paid;"
+}
+
+test "a copy repairs each part that it has right, whatever its size" {
+  var buffer = join(reblock([adopted(1, "one;two;six;")], 4))
+  for offset in [0, 4, 8] { flip_bit(edit buffer, offset, 0) }
+  expect buffer.repair(1, "") fails Damage { suspects: [1] }
+  expect buffer.repair(1, "ONE;two;six") fails Damage { suspects: [1] }
+  expect text_of(buffer) == "nne;two;rix;"
+  expect buffer.repair(1, "one;TWO;six;and more") succeeds
+  expect text_of(buffer) == "one;two;six;"
+}
+
+test "a sound part stays as it is, even for other bytes with the same checksum" {
+  var buffer = Guarded.seal(1, [0, 0, 0, 0, 0])
+  twin: List<u8> = [0xf1, 0x76, 0xec, 0x05, 0x01]  // This is CRC-32C's polynomial.
+  expect Guarded.seal(1, twin).checksum == buffer.checksum
+  expect buffer.repair(1, twin) succeeds
+  expect buffer.to_bytes() == [0, 0, 0, 0, 0]
+}
+
+test "an input that was adopted with a wrong CRC isn't repaired" {
+  var buffer = Guarded.adopt(1, "123456789".bytes, 0xe306_9282)
+  expect buffer.repair(1, "123456789") fails Damage { suspects: [1] }
+}
+
+test "a repaired part keeps its offsets through splits and packing" {
+  (algorithm, right) = (each(Algorithm.all), "one;two;six;")
+  var buffer = adopted(1, right, algorithm), packer = Packer.new(3, algorithm)
+  buffer.drop_front(2)
+  flip_bit(edit buffer, 9, 7)
+  buffer.repair(1, right)
+  buffer.drop_front(1)
+
+  var blocks = packer.add(edit buffer)
+  (index, offset) = (each(0..3), each(0..3))
+  flip_bit(edit blocks[index], offset, 7)
+  expect blocks[index].repair(1, right) succeeds
+  expect join(blocks, algorithm).to_bytes() == ";two;six;".bytes
+}
