@@ -1,5 +1,5 @@
 // Runs generated jobs through the package's public calls, beside a model made of plain lists.
-import handoff { Algorithm, Checksum, Damage, Guarded, flip_bit, flip_input_bit }
+import handoff { Algorithm, Checksum, Damage, Guarded, Packer, flip_bit, flip_input_bit }
 import random
 import ../plain { from_scratch }
 
@@ -13,6 +13,7 @@ type Step =
   | append(u8, u8)
   | prepend(u8, u8)
   | reblock(u8)
+  | pack(u8)
 
 data TracedByte { value: u8, input_id: Int, offset: Size }
 
@@ -22,6 +23,7 @@ data Job {
   pieces: List<Guarded> = [],
   model: List<List<TracedByte>> = [],
   input_count: Int = 0,
+  inputs: Map<Int, List<u8>> = Map(),
   failed_drops: List<Damage> = [],
 }
 
@@ -35,6 +37,7 @@ fn Job.add(edit self, bytes: [u8]) { @adopt(bytes, from_scratch(bytes, @algorith
 
 fn Job.adopt(edit self, bytes: [u8], crc: u32) {
   @input_count += 1
+  @inputs[@input_count] = bytes
   @pieces.push(Guarded.adopt(@input_count, bytes, crc, @algorithm))
   @model.push(List.filled_by(bytes.size, offset => TracedByte {
     value: bytes[offset],
@@ -96,7 +99,34 @@ fn Job.run(edit self, step: Step) {
         bytes.chunks(block_size).map(block => copy block)
       }
     }
+    :pack(size) => @pack(1 + Int(size) % 40)
   }
+}
+
+// Adds each piece to a packer, and keeps those that it refuses. An empty piece goes last, in case
+// no other is left.
+fn Job.pack(edit self, block_size: Size) {
+  var packer = Packer.new(block_size, @algorithm), blocks = List<Guarded>()
+  var accepted = List<TracedByte>(), records = @pieces.take(), models = @model.take()
+  while not records.is_empty() {
+    var record = records.remove(0)
+    bytes = models.remove(0)
+    record.verify() catch expected {
+      expect packer.add(edit record) fails Damage(damage) and damage == expected
+      @pieces.push(record)
+      @model.push(bytes)
+      continue
+    }
+
+    blocks.append(packer.add(edit record))
+    accepted += bytes
+  }
+
+  if packer.flush() is some(block) { blocks.push(block) }
+  blocks.push(Guarded.empty(@algorithm))
+  @pieces.append(blocks)
+  @model += accepted.chunks(block_size).map(block => copy block)
+  @model.push([])
 }
 
 // Verifies each piece, and returns the failures.
@@ -136,6 +166,7 @@ type Memory = one_piece | whole_input
 
 // Flips one bit between the two lists of steps. Exactly one piece has to fail its check, and name
 // just the input that the bit came from. Exactly one has to show a checksum that doesn't match.
+// Then it tries to repair them.
 fn expect_flip_is_caught(
   before: [Step],
   bit: u16,
@@ -171,6 +202,27 @@ fn expect_flip_is_caught(
   }
 
   expect mismatches == 1
+  job.expect_repairs_hide_nothing(culprit.input_id)
+}
+
+// Repairs each piece from each input's right bytes. Then either all the pieces pass and hold the
+// right bytes, or nothing has changed and the damaged input is still named.
+fn Job.expect_repairs_hide_nothing(edit self, damaged: Int) {
+  checksums = @pieces.map(piece => piece.checksum)
+  for edit piece in @pieces {
+    for input_id, bytes in @inputs {
+      piece.repair(input_id, bytes) catch Damage(_) {}
+    }
+  }
+
+  expect @pieces.map(piece => piece.checksum) == checksums
+  is_repaired = @failed_checks().is_empty()
+  if not is_repaired { @expect_damage([damaged]) }
+  for at, piece in @pieces {
+    expect piece.unverified_front(piece.size()) == @model[at].map(byte => {
+      if is_repaired { @inputs[byte.input_id][byte.offset] } else { byte.value }
+    })
+  }
 }
 
 test "every derived checksum equals one from scratch" (
@@ -248,7 +300,7 @@ test "both rules hold in long jobs" (seed: u32, algorithm: Algorithm) {
 
 fn random_step(edit rng: random.Rng) -> Step {
   (first, second) = (u8(rng.below(256)), u8(rng.below(256)))
-  match rng.below(9) {
+  match rng.below(10) {
     0 => :split_front(first, second)
     1 => :split_back(first, second)
     2 => :drop_front(first, second)
@@ -256,6 +308,7 @@ fn random_step(edit rng: random.Rng) -> Step {
     4 => :append(first, second)
     5 => :prepend(first, second)
     6 => :reblock(first)
+    7 => :pack(first)
     else => :add(List.filled_by(first % 64, _ => u8(rng.below(256))))
   }
 }
