@@ -1,0 +1,51 @@
+// A job that writes each block as soon as it's full, and repairs what's damaged on the way. Here a
+// list stands in for the system that holds the claims, and printing stands in for writing.
+import handoff { Checksum, Damage, Guarded, Packer }
+
+const block_size = 32
+
+const claims: List<Text> = [
+  "Okafor,hail,1250.00;",
+  "Lindqvist,flood,18400.00;",
+  "Marsh,theft,640.50;",
+  "Ito,fire,7300.00;",
+]
+
+fn fetch(id: Int) -> List<u8> { claims[id].bytes }
+
+// Fetches each suspect again. A repair fails while any damage is left, so only the next check
+// counts.
+fn mend(edit buffer: Guarded, damage: Damage) {
+  Console.print("Fetching these claims again: {damage.suspects}")
+  for id in damage.suspects {
+    buffer.repair(id, fetch(id)) catch Damage(_) {}
+  }
+}
+
+fn write(take block: Guarded) {
+  bytes = block.to_bytes() catch damage {
+    mend(edit block, damage)
+    block.to_bytes()
+  }
+
+  Console.print("{block.checksum.value.hex(8)} {bytes.utf8_lossy()}")
+}
+
+fn main() {
+  var packer = Packer.new(block_size)
+  for id in 0..claims.size {
+    var bytes = fetch(id)
+    crc = Checksum.of(bytes).value
+    if id == 1 { bytes[16] ^= 0x08 }  // Faulty memory turns 18400.00 into 98400.00.
+
+    var record = Guarded.adopt(id, bytes, crc)
+    blocks = packer.add(edit record) catch damage {
+      mend(edit record, damage)
+      packer.add(edit record)
+    }
+
+    for block in take blocks { write(block) }
+  }
+
+  if packer.flush() is some(block) { write(block) }
+}
