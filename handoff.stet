@@ -7,8 +7,8 @@ part flip, packer
 
 import ./checksum as checksums
 import ./segment {
-  Segment, a_change_is_one_fault, add_up_to, addresses_of, bytes_of, cutting_recuts, faults_decide,
-  faults_of, is_recut, row_of_one, rows_join, sums_join,
+  Segment, a_change_is_one_fault, add_up_to, addresses_of, are_repairs, bytes_of, cutting_recuts,
+  faults_decide, faults_of, is_recut, repairs_keep_the_row, row_of_one, rows_join, sums_join,
 }
 
 pub type Address = segment.Address
@@ -476,8 +476,28 @@ pub fn verify_all(pieces: [Guarded]) fails Damage {
 // buffer. A part takes the bytes at its own offsets only if they match the checksum that's kept for
 // it, and stays repaired even if the check fails. No size or checksum changes.
 pub fn Guarded.repair(edit self, input_id: Int, input: [u8]) fails Damage {
-  for index in 0..@segments.size { @segments[index].repair(input_id, input) }
+  claim never panics
+  claim terminates
+  claim @is_repair_of(old self, input_id, input)
+  claim @checksum == old @checksum and @addresses() == (old self).addresses()
+  claim succeeds == (@faults() == [])
+  claim if fails Damage(damage) { damage.names(@faults()) }
 
+  spec original = @segments.items()
+  for index in 0..@segments.size {
+    invariant @segments.size == original.size
+    invariant every done in 0..index {
+      @segments.items()[done].is_repair_of(original[done], input_id, input)
+    }
+
+    invariant every later in index..original.size {
+      identical(@segments.items()[later], original[later])
+    }
+
+    @segments[index].repair(input_id, input)
+  }
+
+  proof repairs_keep_the_row(@segments.items(), original, input_id, input)
   @verify()
 }
 
@@ -669,6 +689,12 @@ pub spec fn Guarded.is_made_of(self, front: Guarded, back: Guarded) -> Bool {
     and @addresses() == front.addresses() + back.addresses()
     and @faults() == front.faults() + back.faults()
     and checksums.are_joined(front.checksum, back.checksum, @checksum)
+}
+
+// Whether each damaged part of the input has taken the bytes at its offsets, if those match its
+// checksum, and nothing else has changed.
+pub spec fn Guarded.is_repair_of(self, original: Guarded, input_id: Int, input: [u8]) -> Bool {
+  are_repairs(@segments.items(), original.segments.items(), input_id, input)
 }
 
 // Whether the suspects are in ascending order, and exactly the inputs that have faults, if any do.

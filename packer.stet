@@ -7,24 +7,66 @@
 
 part of handoff
 
-// Fewer bytes than a block are left waiting between adds.
+// Fewer bytes than a block are left waiting between adds, and it keeps no input that has none.
 pub unique type Packer { pub readonly block_size: Size, waiting: Guarded }
-  claim @waiting.size() < @block_size
+  claim @waiting.size() < @block_size and @waiting.has_no_empty_segment()
 
 pub fn Packer.new(block_size: Size, algorithm: Algorithm = :crc32c) -> Packer {
   require block_size >= 1
+
+  claim never panics
+  claim terminates
+  claim result.block_size == block_size and result.algorithm() == algorithm
+  claim result.contents() == [] and result.addresses() == [] and result.faults() == []
 
   Packer { block_size, waiting: Guarded.empty(algorithm) }
 }
 
 pub fn Packer.algorithm(self) -> Algorithm { @waiting.checksum.algorithm }
 
-pub fn Packer.waiting_size(self) -> Size { @waiting.size() }
+pub fn Packer.waiting_size(self) -> Size {
+  claim result == @contents().size and result < @block_size
+
+  @waiting.size()
+}
 
 // Checks a record, takes its bytes, and returns the blocks that it fills. The record is left empty.
 // One that would fail its own check is refused with the same suspects, and then nothing changes.
 pub fn Packer.add(edit self, edit record: Guarded) -> List<Guarded> fails Damage {
   require record.checksum.algorithm == @algorithm()
+
+  claim never panics
+  claim terminates
+  claim succeeds == ((old record).faults() == [])
+  claim if fails Damage(damage) { damage.names((old record).faults()) }
+  claim if fails { identical(self, old self) and identical(record, old record) }
+  claim @block_size == old @block_size and @algorithm() == (old self).algorithm()
+  claim if succeeds {
+    all_contents(result) + @contents() == (old self).contents() + (old record).contents()
+      and all_addresses(result) + @addresses() == (old self).addresses() + (old record).addresses()
+      and record.size() == 0
+      and record.faults() == []
+  }
+
+  claim if succeeds {
+    every block in result {
+      block.size() == @block_size and block.checksum.algorithm == @algorithm()
+    }
+  }
+
+  // Damage to the waiting bytes goes with them into the first block, and nowhere else.
+  claim if succeeds and result.is_empty() { @faults() == (old self).faults() }
+  claim if succeeds and not result.is_empty() {
+    result[0].faults() == (old self).faults()
+      and @faults() == []
+      and every index in 1..result.size { result[index].faults() == [] }
+  }
+
+  // Unless it refuses the record, all that it reads is one pass over that.
+  claim never uses Segment.bytes except [Cutter.check_and_cut, Guarded.suspects]
+  claim if succeeds { Guarded.suspects never called }
+  claim Cutter.check_and_cut.calls.size <= 1
+  claim before Cutter.check_and_cut(_, checked) { identical(checked, old record) }
 
   var cutter = Cutter.new(@block_size - @waiting.size(), @block_size, @algorithm())
   if not cutter.check_and_cut(record) { fail Damage.of(record.suspects()) }
@@ -34,7 +76,11 @@ pub fn Packer.add(edit self, edit record: Guarded) -> List<Guarded> fails Damage
   if blocks.is_empty() {
     @waiting.append(take cutter.rest)
   } else {
+    spec cut = blocks
     blocks[0].prepend(replace(edit @waiting, take cutter.rest))
+    proof first_piece_apart(cut)
+    proof first_piece_apart(blocks)
+    prove identical(blocks[1..], cut[1..])
   }
 
   blocks
@@ -42,6 +88,22 @@ pub fn Packer.add(edit self, edit record: Guarded) -> List<Guarded> fails Damage
 
 // Returns the waiting bytes as a short block, or none if no bytes wait.
 pub fn Packer.flush(edit self) -> Guarded? {
+  claim never panics
+  claim terminates
+  claim (result is none) == ((old self).contents() == [])
+  claim if result is some(block) {
+    block.contents() == (old self).contents()
+      and block.addresses() == (old self).addresses()
+      and block.faults() == (old self).faults()
+      and block.checksum.algorithm == @algorithm()
+  } else {
+    (old self).faults() == []
+  }
+
+  claim @contents() == [] and @addresses() == [] and @faults() == []
+  claim @block_size == old @block_size and @algorithm() == (old self).algorithm()
+  claim never uses Segment.bytes
+
   if @waiting.size() == 0 { return none }
   replace(edit @waiting, Guarded.empty(@algorithm()))
 }
@@ -49,8 +111,17 @@ pub fn Packer.flush(edit self) -> Guarded? {
 // The bytes that an add has read so far, cut where the blocks will end. They're kept apart from the
 // packer until the whole record has passed. The first piece leaves room for the waiting bytes.
 type Cutter { first_size: Size, block_size: Size, full: List<Guarded>, rest: Guarded }
+  claim @block_size >= 1 and @rest.size() < if @full.is_empty() { @first_size } else { @block_size }
+  claim @rest.faults() == [] and @rest.has_no_empty_segment()
+  claim every index, piece in @full {
+    piece.size() == (if index == 0 { @first_size } else { @block_size })
+      and piece.faults() == []
+      and piece.checksum.algorithm == @rest.checksum.algorithm
+  }
 
 fn Cutter.new(first_size: Size, block_size: Size, algorithm: Algorithm) -> Cutter {
+  require 1 <= first_size <= block_size
+
   Cutter { first_size, block_size, full: [], rest: Guarded.empty(algorithm) }
 }
 
@@ -62,8 +133,29 @@ fn Cutter.room(self) -> Size {
 // Makes the check that `is_intact` makes, from the same scans that give the pieces their checksums.
 // Checking first and scanning again would bless a bit that flipped in between.
 fn Cutter.check_and_cut(edit self, record: Guarded) -> Bool {
+  require record.checksum.algorithm == @rest.checksum.algorithm
+
+  claim never panics
+  claim terminates
+  claim result == (record.faults() == [])
+  claim if result { @continues(old self, record.contents(), record.addresses()) }
+
+  // It reads each of the record's segments at most once, and nothing else.
+  claim never uses Segment.bytes except [Cutter.cut]
+  claim before Cutter.cut(_, segment) {
+    Cutter.cut.calls.size < record.segments.size
+      and identical(segment, record.segments[Cutter.cut.calls.size])
+  }
+
   var scanned = Checksum.empty(record.checksum.algorithm)
-  for segment in record.segments {
+  for index, segment in record.segments {
+    spec done = record.segments.items()[..index]
+
+    invariant add_up_to(done, scanned) and faults_of(done) == []
+    invariant @continues(old self, bytes_of(done), addresses_of(done))
+    invariant Cutter.cut.calls.size == index
+
+    proof rows_join(record.segments.items()[..index + 1], record.segments.items()[index + 1..])
     if @cut(segment) != segment.checksum { return false }
     scanned = scanned.followed_by(segment.checksum)
   }
@@ -73,8 +165,31 @@ fn Cutter.check_and_cut(edit self, record: Guarded) -> Bool {
 
 // Adds a segment's bytes to the pieces, and returns the checksum of what it read.
 fn Cutter.cut(edit self, segment: Segment) -> Checksum {
+  require segment.checksum.algorithm == @rest.checksum.algorithm
+
+  claim never panics
+  claim terminates
+  claim result.describes(segment.bytes()) and result.algorithm == segment.checksum.algorithm
+  claim @continues(old self, segment.bytes(), segment.addresses())
+
+  // Each scan is of this segment, and starts after the earlier ones end.
+  claim never uses Segment.bytes except [Segment.scanned_part]
+  claim before Segment.scanned_part(source, at, _) {
+    identical(source, segment) and scans_end_by(at)
+  }
+
   var scanned = Checksum.empty(segment.checksum.algorithm)
   while scanned.size < segment.size() {
+    decreases segment.size() - scanned.size
+    invariant scanned.size <= segment.size() and scanned.algorithm == segment.checksum.algorithm
+    invariant scanned.describes(segment.bytes()[..scanned.size])
+    invariant @continues(
+      old self,
+      segment.bytes()[..scanned.size],
+      segment.addresses()[..scanned.size],
+    )
+    invariant scans_end_by(scanned.size)
+
     part = segment.scanned_part(scanned.size, min(@room(), segment.size() - scanned.size))
     scanned = scanned.followed_by(part.checksum)
     @push(part)
@@ -84,7 +199,50 @@ fn Cutter.cut(edit self, segment: Segment) -> Checksum {
 }
 
 fn Cutter.push(edit self, take part: Segment) {
-  empty = Guarded.empty(part.checksum.algorithm)
+  require 1 <= part.size() <= @room(), part.checksum.algorithm == @rest.checksum.algorithm
+  proved require part.faults() == []
+
+  claim never panics
+  claim @continues(old self, (old part).bytes(), (old part).addresses())
+
+  fills_piece = part.size() == @room()
   @rest.append(Guarded.of(part))
-  if @room() == 0 { @full.push(replace(edit @rest, empty)) }
+  if fills_piece {
+    @full.push(replace(edit @rest, Guarded.empty(@rest.checksum.algorithm)))
+  }
+}
+
+// The claims above are written in these terms. A packer's are those of its waiting bytes.
+
+pub spec fn Packer.contents(self) -> [u8] { @waiting.contents() }
+
+pub spec fn Packer.addresses(self) -> [Address] { @waiting.addresses() }
+
+pub spec fn Packer.faults(self) -> [Int] { @waiting.faults() }
+
+// Whether this call's scans so far have all ended at or before this offset.
+spec fn scans_end_by(end: Int) -> Bool {
+  every Segment.scanned_part(_, at, size) returned _ { at + size <= end }
+}
+
+spec fn Guarded.has_no_empty_segment(self) -> Bool {
+  every segment in @segments.items() { segment.size() > 0 }
+}
+
+// Whether this is the earlier cutter with just these bytes added.
+spec fn Cutter.continues(self, earlier: Cutter, bytes: [u8], addresses: [Address]) -> Bool {
+  @first_size == earlier.first_size
+    and @block_size == earlier.block_size
+    and @rest.checksum.algorithm == earlier.rest.checksum.algorithm
+    and all_contents(@full) + @rest.contents()
+      == all_contents(earlier.full) + earlier.rest.contents() + bytes
+    and all_addresses(@full) + @rest.addresses()
+      == all_addresses(earlier.full) + earlier.rest.addresses() + addresses
+}
+
+proof fn first_piece_apart(pieces: [Guarded]) {
+  require pieces.size > 0
+
+  claim all_contents(pieces) == pieces[0].contents() + all_contents(pieces[1..])
+  claim all_addresses(pieces) == pieces[0].addresses() + all_addresses(pieces[1..])
 }

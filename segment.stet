@@ -16,7 +16,9 @@ pub type Segment {
   storage: Frozen<Storage>,
   pub readonly start: Size,  // Its offset in the input.
   pub readonly checksum: Checksum,
-} where storage.start() <= start and start + checksum.size <= storage.start() + storage.bytes().size
+}
+  where storage.start() <= start
+    and start + checksum.size <= storage.start() + storage.bytes().size <= Size.largest()
 
 // The bytes that an input's segments share. That's all of them, except that a repaired part gets
 // just its own. The box keeps a whole input's storage as small as a list. An offset in every
@@ -59,6 +61,9 @@ pub fn Segment.new(input_id: Int, take bytes: List<u8>, checksum: Checksum) -> S
 pub fn Segment.size(self) -> Size { @checksum.size }
 
 pub fn Segment.bytes(self) -> [u8] {
+  claim never panics
+  claim result.size == @size()
+
   at = @start - @storage.start()
   @storage.bytes()[at..at + @size()]
 }
@@ -105,6 +110,14 @@ pub fn Segment.split(self, at: Size) -> (Segment, Segment) {
 pub fn Segment.scanned_part(self, at: Size, size: Size) -> Segment {
   require at + size <= @size()
 
+  claim result.size() == size and result.checksum.algorithm == @checksum.algorithm
+  claim result.bytes() == @bytes()[at..at + size] and result.faults() == []
+  claim result.addresses() == @addresses()[at..at + size]
+
+  // Its callers count what it reads by these calls, so don't read the bytes in any other way.
+  claim Checksum.extended.calls.size == 1
+  claim before Checksum.extended(_, bytes) { bytes == @bytes()[at..at + size] }
+
   checksum = Checksum.of(@bytes()[at..at + size], @checksum.algorithm)
   Segment { ..self, start: @start + at, checksum }
 }
@@ -130,6 +143,9 @@ pub fn Segment.evidence(self) -> Segment? {
 // that they match its checksum. It copies them, since inputs with one id may have parts at the same
 // offsets, and those mustn't come to share memory.
 pub fn Segment.repair(edit self, input_id: Int, input: [u8]) {
+  claim never panics
+  claim @is_repair_of(old self, input_id, input)
+
   if @input_id != input_id or @is_intact() { return }
   fresh = input.slice(@start, @start + @size()) else return
   if @matches(fresh) { @storage = Frozen.of(Storage.of_excerpt(@start, fresh)) }
@@ -151,6 +167,30 @@ pub fn Segment.with_bit_flipped(self, at: Size, bit: Int) -> Segment {
 // The segment's input if its bytes don't match its checksum, and otherwise nothing.
 pub spec fn Segment.faults(self) -> [Int] {
   if @checksum.describes(@bytes()) { [] } else { [@input_id] }
+}
+
+// Whether only the bytes differ from the original's, and they're as a repair should leave them.
+pub spec fn Segment.is_repair_of(self, original: Segment, input_id: Int, input: [u8]) -> Bool {
+  @input_id == original.input_id
+    and @start == original.start
+    and @checksum == original.checksum
+    and @bytes()
+      == if original.faults() == [input_id] and original.is_matched_in(input) {
+        input[@start..@start + @size()]
+      } else {
+        original.bytes()
+      }
+}
+
+// Whether the input has bytes at the segment's offsets, and they match its checksum.
+pub spec fn Segment.is_matched_in(self, input: [u8]) -> Bool {
+  @start + @size() <= input.size and @checksum.describes(input[@start..@start + @size()])
+}
+
+// Whether each segment of a row is a repair of the original's.
+pub spec fn are_repairs(row: [Segment], original: [Segment], input_id: Int, input: [u8]) -> Bool {
+  row.size == original.size
+    and every index in 0..row.size { row[index].is_repair_of(original[index], input_id, input) }
 }
 
 // The address of each of the segment's bytes.
