@@ -14,6 +14,7 @@ internal fn Guarded.flip_bit(edit self, offset: Size, bit: Int) {
   claim @contents() == before.with_item_at(offset, before[offset] ^ (u8(1) << bit))
   claim @checksum == old @checksum and @addresses() == (old self).addresses()
   claim if (old self).faults() == [] { @faults() == [(old self).addresses()[offset].input_id] }
+  claim if (old self).has_no_empty_segment() { @has_no_empty_segment() }
 
   (index, at) = @locate(offset)
   spec front = @segments.items()[..index]
@@ -30,6 +31,14 @@ internal fn Guarded.flip_bit(edit self, offset: Size, bit: Int) {
 // Flips one bit of the waiting byte at `offset`.
 internal fn Packer.flip_bit(edit self, offset: Size, bit: Int) {
   require offset < @waiting_size(), 0 <= bit < 8
+
+  spec before = (old self).contents()
+
+  claim never panics
+  claim terminates
+  claim @contents() == before.with_item_at(offset, before[offset] ^ (u8(1) << bit))
+  claim @block_size == old @block_size and @algorithm() == (old self).algorithm()
+  claim if (old self).faults() == [] { @faults() == [(old self).addresses()[offset].input_id] }
 
   @waiting.flip_bit(offset, bit)
 }

@@ -1,7 +1,10 @@
 // SPEC.md's two promises, as laws about any series of calls, and the laws that they rest on. This
 // file is only here for its proofs.
+
+part proved_packer
+
 import ./handoff {
-  Address, Algorithm, Damage, Guarded, OutOfRange, all_addresses, all_contents, all_faults,
+  Address, Algorithm, Damage, Guarded, OutOfRange, Packer, all_addresses, all_contents, all_faults,
 }
 
 pub type BlockSize = Size where it >= 1
@@ -10,7 +13,15 @@ pub type BlockSize = Size where it >= 1
 // can split, join and drop in any order. A header is sealed, and then joined to a piece.
 pub type Step = seal(Int, List<u8>, Algorithm) | pick(Size) | drop(Drop) | recut(Recut)
 pub type Drop = front(Int) | back(Int)
-pub type Recut = split_front(Int) | split_back(Int) | append | prepend | join | reblock(BlockSize)
+
+pub type Recut =
+  | split_front(Int)
+  | split_back(Int)
+  | append
+  | prepend
+  | join
+  | reblock(BlockSize)
+  | pack(BlockSize)
 
 spec fn Step.seals(self, input_id: Int) -> Bool { self is :seal(id, _, _) and id == input_id }
 
@@ -231,7 +242,26 @@ fn run_recut(edit pieces: List<Guarded>, recut: Recut) {
     :reblock(block_size) => if joining_algorithm(pieces) is some(algorithm) {
       pieces = a_valid_reblocking_returns(pieces.take(), block_size, algorithm)
     }
+    :pack(block_size) => pack_last(edit pieces, block_size)
   }
+}
+
+// Replaces the last piece with a new packer's blocks, unless the packer refuses it.
+fn pack_last(edit pieces: List<Guarded>, block_size: BlockSize) {
+  claim never panics
+  claim is_recut(pieces, old pieces)
+
+  var record = pieces.pop() else return
+  var packer = Packer.new(block_size, record.checksum.algorithm)
+  var blocks = packer.add(edit record) catch _ {
+    pieces.push(record)
+    return
+  }
+
+  prove every block in blocks { block.faults() == [] }
+  if packer.flush() is some(last) { blocks.push(last) }
+  prove all_faults(blocks) == []
+  pieces.append(blocks)
 }
 
 fn split_last(edit pieces: List<Guarded>, size: Int, from_front: Bool) {
