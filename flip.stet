@@ -15,6 +15,9 @@ internal fn Guarded.flip_bit(edit self, offset: Size, bit: Int) {
   claim @checksum == old @checksum and @addresses() == (old self).addresses()
   claim if (old self).faults() == [] { @faults() == [(old self).addresses()[offset].input_id] }
   claim if (old self).has_no_empty_segment() { @has_no_empty_segment() }
+  claim every input_id: Int, right: [u8] {
+    if (old self).fits(input_id, right) { @fits(input_id, right) }
+  }
 
   (index, at) = @locate(offset)
   spec front = @segments.items()[..index]

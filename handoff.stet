@@ -7,7 +7,8 @@ part flip, packer
 
 import ./checksum as checksums
 import ./segment {
-  Segment, a_change_is_one_fault, add_up_to, addresses_of, are_repairs, bytes_of, cutting_recuts,
+  Segment, a_change_is_one_fault, a_fitting_repair_passes, checksums_fit, repairs_only_mend,
+  right_bytes_fit, wrong_count, add_up_to, addresses_of, are_repairs, bytes_of, cutting_recuts,
   faults_decide, faults_of, is_recut, repairs_keep_the_row, row_of_one, rows_join, sums_join,
 }
 
@@ -483,6 +484,13 @@ pub fn Guarded.repair(edit self, input_id: Int, input: [u8]) fails Damage {
   claim succeeds == (@faults() == [])
   claim if fails Damage(damage) { damage.names(@faults()) }
 
+  // With the right bytes, it mends an input whose checksums are right.
+  claim if (old self).fits(input_id, input) and (old self).faults().all(id => id == input_id) {
+    succeeds
+  } by {
+    a_fitting_repair_passes(@segments.items(), old @segments.items(), input_id, input)
+  }
+
   spec original = @segments.items()
   for index in 0..@segments.size {
     invariant @segments.size == original.size
@@ -697,6 +705,16 @@ pub spec fn Guarded.is_repair_of(self, original: Guarded, input_id: Int, input: 
   are_repairs(@segments.items(), original.segments.items(), input_id, input)
 }
 
+// How many of its bytes came from this input, but aren't the input's right bytes.
+pub spec fn Guarded.wrong_bytes(self, input_id: Int, right: [u8]) -> Int {
+  wrong_count(@contents(), @addresses(), input_id, right)
+}
+
+// Whether the checksums that it keeps for this input are those of the right bytes.
+pub spec fn Guarded.fits(self, input_id: Int, right: [u8]) -> Bool {
+  checksums_fit(@segments.items(), input_id, right)
+}
+
 // Whether the suspects are in ascending order, and exactly the inputs that have faults, if any do.
 pub spec fn Damage.names(self, faults: [Int]) -> Bool {
   (every index in 1..@suspects.size { @suspects[index - 1] < @suspects[index] })
@@ -732,4 +750,38 @@ proof fn one_fault_shows(buffer: Guarded) {
   claim if buffer.faults().size == 1 { not buffer.checksum.describes(buffer.contents()) }
 
   faults_decide(buffer.segments.items(), buffer.checksum)
+}
+
+pub proof fn a_repair_only_mends(
+  buffer: Guarded,
+  original: Guarded,
+  input_id: Int,
+  input: [u8],
+  watched: Int,
+  right: [u8],
+) {
+  require buffer.is_repair_of(original, input_id, input), input_id != watched or input == right
+
+  claim buffer.wrong_bytes(watched, right) <= original.wrong_bytes(watched, right)
+  claim if buffer.wrong_bytes(watched, right) == original.wrong_bytes(watched, right)
+      and original.faults().has(watched) {
+    buffer.faults().has(watched)
+  }
+
+  repairs_only_mend(
+    buffer.segments.items(),
+    original.segments.items(),
+    input_id,
+    input,
+    watched,
+    right,
+  )
+}
+
+pub proof fn a_right_buffer_fits(buffer: Guarded, input_id: Int, right: [u8]) {
+  require buffer.faults() == [], buffer.wrong_bytes(input_id, right) == 0
+
+  claim buffer.fits(input_id, right)
+
+  right_bytes_fit(buffer.segments.items(), input_id, right)
 }

@@ -1,11 +1,12 @@
 // SPEC.md's two promises, as laws about any series of calls, and the laws that they rest on. This
 // file is only here for its proofs.
 
-part proved_packer
+part proved_packer, proved_repair
 
 import ./handoff {
   Address, Algorithm, Damage, Guarded, OutOfRange, Packer, all_addresses, all_contents, all_faults,
 }
+import ./segment { are_right, no_wrong_byte, one_change_counts_once, wrong_count, wrong_counts_add }
 
 pub type BlockSize = Size where it >= 1
 

@@ -1,7 +1,7 @@
 // A run of bytes from one input, with a checksum of its own. A guarded buffer is a row of these, so
 // rearranging buffers copies no data, and damage can be traced to the input that it's in.
 
-part proofs/segment
+part proofs/segment, proofs/repair
 
 import crc
 import ./checksum {
@@ -205,6 +205,36 @@ pub spec fn addresses_of(segments: [Segment]) -> [Address] {
 
   last = segments.last() else return []
   addresses_of(segments[..segments.size - 1]) + last.addresses()
+}
+
+// Whether each segment of this input has the checksum of the right bytes at its offsets.
+pub spec fn checksums_fit(row: [Segment], input_id: Int, right: [u8]) -> Bool {
+  every segment in row {
+    if segment.input_id == input_id {
+      segment.is_matched_in(right) or (segment.size() == 0 and segment.checksum.describes([]))
+    }
+  }
+}
+
+// Whether each byte that's at an address of this input is the right byte for it.
+pub spec fn are_right(bytes: [u8], addresses: [Address], input_id: Int, right: [u8]) -> Bool {
+  bytes.size == addresses.size and every at in 0..bytes.size {
+    if addresses[at].input_id == input_id {
+      0 <= addresses[at].offset < right.size and right[addresses[at].offset] == bytes[at]
+    }
+  }
+}
+
+// How many of the bytes are at an address of this input, but aren't the right byte for it.
+pub spec fn wrong_count(bytes: [u8], addresses: [Address], input_id: Int, right: [u8]) -> Int {
+  claim result >= 0
+
+  address = addresses.last() else return 0
+  byte = bytes.last() else return 0
+  is_wrong = address.input_id == input_id
+    and not (0 <= address.offset < right.size and right[address.offset] == byte)
+  wrong_count(bytes[..bytes.size - 1], addresses[..addresses.size - 1], input_id, right)
+    + if is_wrong { 1 } else { 0 }
 }
 
 // The input of each damaged segment, in order.

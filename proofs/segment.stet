@@ -182,17 +182,3 @@ proof fn three_rows_join(
   values_join(front, middle, algorithm)
   values_join(front + middle, back, algorithm)
 }
-
-// A repair moves no byte, and changes no checksum.
-pub proof fn repairs_keep_the_row(row: [Segment], original: [Segment], input_id: Int, input: [u8]) {
-  require are_repairs(row, original, input_id, input)
-  decreases row.size
-
-  claim addresses_of(row) == addresses_of(original)
-  claim every algorithm: Algorithm {
-    joined_value(row, algorithm) == joined_value(original, algorithm)
-  }
-
-  if row.size == 0 { return }
-  repairs_keep_the_row(row[..row.size - 1], original[..row.size - 1], input_id, input)
-}

@@ -1,0 +1,182 @@
+// What a repair does to a row of segments, and to the count of its wrong bytes.
+
+part of segment
+
+// A repair moves no byte, and changes no checksum.
+pub proof fn repairs_keep_the_row(row: [Segment], original: [Segment], input_id: Int, input: [u8]) {
+  require are_repairs(row, original, input_id, input)
+  decreases row.size
+
+  claim addresses_of(row) == addresses_of(original)
+  claim every algorithm: Algorithm {
+    joined_value(row, algorithm) == joined_value(original, algorithm)
+  }
+
+  if row.size == 0 { return }
+  repairs_keep_the_row(row[..row.size - 1], original[..row.size - 1], input_id, input)
+}
+
+pub proof fn wrong_counts_add(
+  front: [u8],
+  front_addresses: [Address],
+  back: [u8],
+  back_addresses: [Address],
+  input_id: Int,
+  right: [u8],
+) {
+  require front.size == front_addresses.size, back.size == back_addresses.size
+  decreases back.size
+
+  claim wrong_count(front + back, front_addresses + back_addresses, input_id, right)
+    == wrong_count(front, front_addresses, input_id, right)
+      + wrong_count(back, back_addresses, input_id, right)
+
+  if back.size == 0 { return }
+  wrong_counts_add(
+    front,
+    front_addresses,
+    back[..back.size - 1],
+    back_addresses[..back.size - 1],
+    input_id,
+    right,
+  )
+}
+
+// A count of 0 means what it should.
+pub proof fn no_wrong_byte(bytes: [u8], addresses: [Address], input_id: Int, right: [u8]) {
+  require bytes.size == addresses.size
+  decreases bytes.size
+
+  claim (wrong_count(bytes, addresses, input_id, right) == 0)
+    == are_right(bytes, addresses, input_id, right)
+
+  if bytes.size == 0 { return }
+  no_wrong_byte(bytes[..bytes.size - 1], addresses[..bytes.size - 1], input_id, right)
+}
+
+// Changing one byte makes at most that one wrong.
+pub proof fn one_change_counts_once(
+  bytes: [u8],
+  addresses: [Address],
+  at: Int,
+  byte: u8,
+  input_id: Int,
+  right: [u8],
+) {
+  require bytes.size == addresses.size, 0 <= at < bytes.size
+  decreases bytes.size
+
+  claim wrong_count(bytes.with_item_at(at, byte), addresses, input_id, right)
+    <= wrong_count(bytes, addresses, input_id, right)
+      + if addresses[at].input_id == input_id { 1 } else { 0 }
+
+  last = bytes.size - 1
+  if at == last {
+    prove bytes.with_item_at(at, byte)[..last] == bytes[..last]
+    return
+  }
+
+  prove bytes.with_item_at(at, byte)[..last] == bytes[..last].with_item_at(at, byte)
+  one_change_counts_once(bytes[..last], addresses[..last], at, byte, input_id, right)
+}
+
+// A segment has no wrong byte if it's of another input, or has the right bytes at its offsets.
+proof fn a_right_segment(segment: Segment, input_id: Int, right: [u8]) {
+  spec end = segment.start + segment.size()
+
+  claim (wrong_count(segment.bytes(), segment.addresses(), input_id, right) == 0)
+    == (segment.input_id != input_id
+      or segment.size() == 0
+      or (end <= right.size and segment.bytes() == right[segment.start..end]))
+
+  no_wrong_byte(segment.bytes(), segment.addresses(), input_id, right)
+  prove every at in 0..segment.size() {
+    segment.addresses()[at] == Address { input_id: segment.input_id, offset: segment.start + at }
+  }
+
+  if segment.size() > 0 {
+    prove segment.addresses()[segment.size() - 1].offset == end - 1
+  }
+}
+
+spec fn wrong_count_of(row: [Segment], input_id: Int, right: [u8]) -> Int {
+  wrong_count(bytes_of(row), addresses_of(row), input_id, right)
+}
+
+proof fn last_segment_apart(row: [Segment], input_id: Int, right: [u8]) {
+  require row.size > 0
+
+  spec earlier = row[..row.size - 1]
+  spec last = row[row.size - 1]
+
+  claim wrong_count_of(row, input_id, right)
+    == wrong_count_of(earlier, input_id, right)
+      + wrong_count(last.bytes(), last.addresses(), input_id, right)
+
+  wrong_counts_add(
+    bytes_of(earlier),
+    addresses_of(earlier),
+    last.bytes(),
+    last.addresses(),
+    input_id,
+    right,
+  )
+}
+
+// A repair from the right bytes, or of another input, makes none of the watched input's bytes
+// wrong. It can only clear that input's faults by putting a wrong byte right.
+pub proof fn repairs_only_mend(
+  row: [Segment],
+  original: [Segment],
+  input_id: Int,
+  input: [u8],
+  watched: Int,
+  right: [u8],
+) {
+  require are_repairs(row, original, input_id, input), input_id != watched or input == right
+  decreases row.size
+
+  spec before = wrong_count(bytes_of(original), addresses_of(original), watched, right)
+  spec after = wrong_count(bytes_of(row), addresses_of(row), watched, right)
+
+  claim after <= before
+  claim if after == before and faults_of(original).has(watched) { faults_of(row).has(watched) }
+
+  if row.size == 0 { return }
+  last = row.size - 1
+  repairs_only_mend(row[..last], original[..last], input_id, input, watched, right)
+  last_segment_apart(row, watched, right)
+  last_segment_apart(original, watched, right)
+  a_right_segment(row[last], watched, right)
+  a_right_segment(original[last], watched, right)
+}
+
+// A sound row that has an input's right bytes has their checksums too.
+pub proof fn right_bytes_fit(row: [Segment], input_id: Int, right: [u8]) {
+  require faults_of(row) == [], wrong_count(bytes_of(row), addresses_of(row), input_id, right) == 0
+  decreases row.size
+
+  claim checksums_fit(row, input_id, right)
+
+  if row.size == 0 { return }
+  last_segment_apart(row, input_id, right)
+  a_right_segment(row[row.size - 1], input_id, right)
+  right_bytes_fit(row[..row.size - 1], input_id, right)
+}
+
+// If the checksums fit an input, and no other is damaged, a repair from it leaves no fault.
+pub proof fn a_fitting_repair_passes(
+  row: [Segment],
+  original: [Segment],
+  input_id: Int,
+  right: [u8],
+) {
+  require are_repairs(row, original, input_id, right), checksums_fit(original, input_id, right)
+  require every id in faults_of(original) { id == input_id }
+  decreases row.size
+
+  claim faults_of(row) == []
+
+  if row.size == 0 { return }
+  a_fitting_repair_passes(row[..row.size - 1], original[..row.size - 1], input_id, right)
+}
