@@ -167,14 +167,35 @@ fn run_step(edit pieces: List<Guarded>, step: Step) fails Damage {
       <= holders(old pieces, address) + if step.seals(address.input_id) { 1 } else { 0 }
   }
 
+  claim every input_id: Int, right: [u8] {
+    if not step.seals(input_id) {
+      wrong_bytes(pieces, input_id, right) <= wrong_bytes(old pieces, input_id, right)
+    }
+  }
+
   match step {
     :seal(input_id, bytes, algorithm) => {
       proof a_new_input_shares_nothing(input_id, bytes.size)
-      pieces.push(Guarded.seal(input_id, bytes, algorithm))
+      header = Guarded.seal(input_id, bytes, algorithm)
+      prove every other: Int, right: [u8] {
+        if other != input_id { header.wrong_bytes(other, right) == 0 }
+      } by {
+        no_wrong_byte(header.contents(), header.addresses(), other, right)
+      }
+
+      pieces.push(header)
     }
     :pick(index) => if index < pieces.size { pick(edit pieces, index) }
     :drop(drop) => run_drop(edit pieces, drop)
-    :recut(recut) => run_recut(edit pieces, recut)
+    :recut(recut) => {
+      run_recut(edit pieces, recut)
+      prove every input_id: Int, right: [u8] {
+        wrong_bytes(pieces, input_id, right) == wrong_bytes(old pieces, input_id, right)
+      } by {
+        wrong_bytes_of_all(pieces, input_id, right)
+        wrong_bytes_of_all(old pieces, input_id, right)
+      }
+    }
   }
 }
 
@@ -183,6 +204,7 @@ fn pick(edit pieces: List<Guarded>, index: Size) {
 
   claim every address: Address { holders(pieces, address) <= holders(old pieces, address) }
   claim has_same_faults(pieces, old pieces)
+  claim has_no_new_wrong_byte(pieces, old pieces)
 
   proof one_piece_apart(pieces, index)
   picked = pieces.remove(index)
@@ -201,6 +223,7 @@ fn run_drop(edit pieces: List<Guarded>, drop: Drop) fails Damage {
   claim every address: Address { holders(pieces, address) <= holders(old pieces, address) }
   claim has_same_faults(pieces, old pieces)
   claim if fails Damage(damage) { damage.names_some_of(all_faults(old pieces)) }
+  claim has_no_new_wrong_byte(pieces, old pieces)
 
   var last = pieces.pop() else return
   proof one_more_piece(pieces, last)  // The other pieces don't change, so only this one matters.
@@ -222,6 +245,11 @@ fn drop_from(edit piece: Guarded, drop: Drop) fails Damage {
 
   claim piece.faults() == (old piece).faults()
   claim if fails Damage(damage) { damage.names_some_of((old piece).faults()) }
+  claim every input_id: Int, right: [u8] {
+    piece.wrong_bytes(input_id, right) <= (old piece).wrong_bytes(input_id, right)
+  } by {
+    either_end_has_fewer(old piece, piece.size(), input_id, right)
+  }
 
   match drop {
     :front(size) => piece.drop_front(size) catch OutOfRange(_) {}

@@ -30,6 +30,73 @@ pub fn a_flipped_bit_can_be_repaired(
   proof no_wrong_byte(block.contents(), block.addresses(), input_id, right)
 }
 
+// A repair works on the last piece, as the other steps do.
+pub type Action = step(Step) | repair(Int, List<u8>)
+
+// Whether it leaves the input its own id, and only repairs that input from its right bytes.
+pub spec fn Action.is_true_to(self, input_id: Int, right: [u8]) -> Bool {
+  match self {
+    :step(step) => not step.seals(input_id)
+    :repair(id, bytes) => id != input_id or bytes == right
+  }
+}
+
+// Flip any bit of any sound piece, and run any steps and repairs. If all the pieces then pass, they
+// hold the input's right bytes.
+pub fn a_repair_hides_nothing(
+  edit pieces: List<Guarded>,
+  index: Size,
+  offset: Size,
+  bit: Int,
+  actions: [Action],
+  input_id: Int,
+  right: [u8],
+) fails Damage {
+  require index < pieces.size, offset < pieces[index].size(), 0 <= bit < 8
+  proved require all_faults(pieces) == []
+  proved require are_right(all_contents(pieces), all_addresses(pieces), input_id, right)
+  proved require every action in actions { action.is_true_to(input_id, right) }
+
+  claim never panics
+  claim terminates
+  claim if succeeds {
+    are_right(all_contents(pieces), all_addresses(pieces), input_id, right)
+  }
+
+  proof wrong_bytes_of_all(pieces, input_id, right)
+  proof no_wrong_byte(all_contents(pieces), all_addresses(pieces), input_id, right)
+  proof one_piece_apart(pieces, index)
+  var damaged = pieces.remove(index)
+  flip_one(edit damaged, offset, bit, input_id, right)
+  pieces.push(damaged)
+
+  for action in actions {
+    invariant is_accounted_for(pieces, input_id, right)
+
+    match action {
+      :step(step) => run_step(edit pieces, step) catch _ {}
+      :repair(id, bytes) => repair_last(edit pieces, id, bytes, input_id, right)
+    }
+  }
+
+  handoff.verify_all(pieces)
+  proof wrong_bytes_of_all(pieces, input_id, right)
+  proof no_wrong_byte(all_contents(pieces), all_addresses(pieces), input_id, right)
+}
+
+// It carries on if the repair's check fails.
+fn repair_last(edit pieces: List<Guarded>, id: Int, bytes: [u8], input_id: Int, right: [u8]) {
+  proved require is_accounted_for(pieces, input_id, right) and (id != input_id or bytes == right)
+
+  claim is_accounted_for(pieces, input_id, right)
+
+  var last = pieces.pop() else return
+  spec original = last
+  last.repair(id, bytes) catch _ {}
+  proof handoff.a_repair_only_mends(last, original, id, bytes, input_id, right)
+  pieces.push(last)
+}
+
 fn flip_one(edit piece: Guarded, offset: Size, bit: Int, input_id: Int, right: [u8]) {
   require offset < piece.size(), 0 <= bit < 8
   proved require piece.faults() == []
@@ -50,4 +117,66 @@ fn flip_one(edit piece: Guarded, offset: Size, bit: Int, input_id: Int, right: [
     input_id,
     right,
   )
+}
+
+// Whether at most one of the input's bytes is wrong, and then only if the input has a fault.
+spec fn is_accounted_for(pieces: [Guarded], input_id: Int, right: [u8]) -> Bool {
+  wrong_bytes(pieces, input_id, right) <= if all_faults(pieces).has(input_id) { 1 } else { 0 }
+}
+
+spec fn wrong_bytes(pieces: [Guarded], input_id: Int, right: [u8]) -> Int {
+  claim result >= 0
+
+  pieces.sum(piece => piece.wrong_bytes(input_id, right))
+}
+
+spec fn has_no_new_wrong_byte(pieces: [Guarded], earlier: [Guarded]) -> Bool {
+  every input_id: Int, right: [u8] {
+    wrong_bytes(pieces, input_id, right) <= wrong_bytes(earlier, input_id, right)
+  }
+}
+
+proof fn wrong_bytes_of_all(pieces: [Guarded], input_id: Int, right: [u8]) {
+  decreases pieces.size
+
+  claim all_contents(pieces).size == all_addresses(pieces).size
+  claim wrong_bytes(pieces, input_id, right)
+    == wrong_count(all_contents(pieces), all_addresses(pieces), input_id, right)
+
+  if pieces.size == 0 { return }
+  others = pieces[..pieces.size - 1]
+  last = pieces[pieces.size - 1]
+  wrong_bytes_of_all(others, input_id, right)
+  wrong_counts_add(
+    all_contents(others),
+    all_addresses(others),
+    last.contents(),
+    last.addresses(),
+    input_id,
+    right,
+  )
+}
+
+// What's left after a drop has no more wrong bytes than the whole piece had.
+proof fn either_end_has_fewer(piece: Guarded, size: Int, input_id: Int, right: [u8]) {
+  require 0 <= size <= piece.size()
+
+  spec bytes = piece.contents()
+  spec addresses = piece.addresses()
+  spec at = piece.size() - size
+
+  claim wrong_count(bytes[..size], addresses[..size], input_id, right)
+    <= piece.wrong_bytes(input_id, right)
+  claim wrong_count(bytes[at..], addresses[at..], input_id, right)
+    <= piece.wrong_bytes(input_id, right)
+
+  wrong_counts_add(
+    bytes[..size],
+    addresses[..size],
+    bytes[size..],
+    addresses[size..],
+    input_id,
+    right,
+  )
+  wrong_counts_add(bytes[..at], addresses[..at], bytes[at..], addresses[at..], input_id, right)
 }
