@@ -134,7 +134,9 @@ pub fn Segment.evidence(self) -> Segment? {
     @faults() == []
   }
 
-  error = @checksum.value ^ Checksum.of(@bytes(), @checksum.algorithm).value
+  scanned = Checksum.of(@bytes(), @checksum.algorithm)
+  error = @checksum.value ^ scanned.value
+  prove (error == 0) == (scanned.value == @checksum.value) by bits  // This keeps the proof quick.
   if error == 0 { return none }
   Segment.new(@input_id, [], Checksum { ..@checksum, value: error, size: 0 })
 }
