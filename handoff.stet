@@ -493,7 +493,6 @@ pub fn Guarded.repair(edit self, input_id: Int, input: [u8]) fails Damage {
 
   spec original = @segments.items()
   for index in 0..@segments.size {
-    invariant @segments.size == original.size
     invariant every done in 0..index {
       @segments.items()[done].is_repair_of(original[done], input_id, input)
     }

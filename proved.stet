@@ -11,7 +11,7 @@ import ./segment { are_right, no_wrong_byte, one_change_counts_once, wrong_count
 pub type BlockSize = Size where it >= 1
 
 // The steps work on the last pieces of a list. `pick` moves any piece there, so between them they
-// can split, join and drop in any order. A header is sealed, and then joined to a piece.
+// can split, join, pack and drop in any order. A header is sealed, and then joined to a piece.
 pub type Step = seal(Int, List<u8>, Algorithm) | pick(Size) | drop(Drop) | recut(Recut)
 pub type Drop = front(Int) | back(Int)
 
@@ -179,8 +179,6 @@ fn run_step(edit pieces: List<Guarded>, step: Step) fails Damage {
       header = Guarded.seal(input_id, bytes, algorithm)
       prove every other: Int, right: [u8] {
         if other != input_id { header.wrong_bytes(other, right) == 0 }
-      } by {
-        no_wrong_byte(header.contents(), header.addresses(), other, right)
       }
 
       pieces.push(header)

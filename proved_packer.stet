@@ -93,7 +93,6 @@ fn pack_all(take packer: Packer, take steps: List<PackerStep>) -> List<Guarded> 
 
   var blocks = List<Guarded>()
   for index, step in take steps {
-    invariant packer.algorithm() == (old packer).algorithm()
     invariant all_contents(blocks) + packer.contents()
       == (old packer).contents() + sound_bytes((old steps)[..index])
     invariant is_held(blocks, packer, size, faults)

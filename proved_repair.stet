@@ -27,7 +27,6 @@ pub fn a_flipped_bit_can_be_repaired(
   spec flipped = block
   block.repair(input_id, right)
   proof handoff.a_repair_only_mends(block, flipped, input_id, right, input_id, right)
-  proof no_wrong_byte(block.contents(), block.addresses(), input_id, right)
 }
 
 // A repair works on the last piece, as the other steps do.
@@ -65,12 +64,12 @@ pub fn a_repair_hides_nothing(
 
   proof wrong_bytes_of_all(pieces, input_id, right)
   proof no_wrong_byte(all_contents(pieces), all_addresses(pieces), input_id, right)
-  proof one_piece_apart(pieces, index)
   var damaged = pieces.remove(index)
   flip_one(edit damaged, offset, bit, input_id, right)
   pieces.push(damaged)
 
   for action in actions {
+    // Only a repair clears a fault, and only by putting the one wrong byte right.
     invariant is_accounted_for(pieces, input_id, right)
 
     match action {
@@ -81,7 +80,6 @@ pub fn a_repair_hides_nothing(
 
   handoff.verify_all(pieces)
   proof wrong_bytes_of_all(pieces, input_id, right)
-  proof no_wrong_byte(all_contents(pieces), all_addresses(pieces), input_id, right)
 }
 
 // It carries on if the repair's check fails.
@@ -169,14 +167,4 @@ proof fn either_end_has_fewer(piece: Guarded, size: Int, input_id: Int, right: [
     <= piece.wrong_bytes(input_id, right)
   claim wrong_count(bytes[at..], addresses[at..], input_id, right)
     <= piece.wrong_bytes(input_id, right)
-
-  wrong_counts_add(
-    bytes[..size],
-    addresses[..size],
-    bytes[size..],
-    addresses[size..],
-    input_id,
-    right,
-  )
-  wrong_counts_add(bytes[..at], addresses[..at], bytes[at..], addresses[at..], input_id, right)
 }

@@ -71,12 +71,8 @@ pub proof fn one_change_counts_once(
       + if addresses[at].input_id == input_id { 1 } else { 0 }
 
   last = bytes.size - 1
-  if at == last {
-    prove bytes.with_item_at(at, byte)[..last] == bytes[..last]
-    return
-  }
+  if at == last { return }
 
-  prove bytes.with_item_at(at, byte)[..last] == bytes[..last].with_item_at(at, byte)
   one_change_counts_once(bytes[..last], addresses[..last], at, byte, input_id, right)
 }
 
@@ -90,13 +86,6 @@ proof fn a_right_segment(segment: Segment, input_id: Int, right: [u8]) {
       or (end <= right.size and segment.bytes() == right[segment.start..end]))
 
   no_wrong_byte(segment.bytes(), segment.addresses(), input_id, right)
-  prove every at in 0..segment.size() {
-    segment.addresses()[at] == Address { input_id: segment.input_id, offset: segment.start + at }
-  }
-
-  if segment.size() > 0 {
-    prove segment.addresses()[segment.size() - 1].offset == end - 1
-  }
 }
 
 spec fn wrong_count_of(row: [Segment], input_id: Int, right: [u8]) -> Int {
