@@ -30,6 +30,48 @@ fn main() {
 
 examples/nightly.stet is a whole job, run with and without a fault. Build it with `stet build examples/nightly.stet -o tmp/nightly`.
 
+## Writing blocks as you go
+A `Packer` makes blocks that can each be trusted alone, so you can write one and forget it. If a bit flips in a record, the record is refused. If it flips once the record is accepted, only the block that holds it fails. Either way, fetch the input again and `repair` the buffer. In this job, `fetch`, `crc_of` and `save` are your own:
+
+```stet
+import jobs/handoff { Damage, Guarded, Packer }
+
+fn pack(ids: [Int]) {
+  var packer = Packer.new(4096)
+  for id in ids {
+    var record = Guarded.adopt(id, fetch(id), crc_of(id))
+    blocks = packer.add(edit record) catch damage {
+      mend(edit record, damage)
+      packer.add(edit record)
+    }
+
+    for block in take blocks { write(block) }
+  }
+
+  if packer.flush() is some(block) { write(block) }
+}
+
+fn write(take block: Guarded) {
+  bytes = block.to_bytes() catch damage {
+    mend(edit block, damage)
+    block.to_bytes()
+  }
+
+  save(bytes, block.checksum.value)
+}
+
+// A repair fails while any damage is left, so only the check after the last one counts.
+fn mend(edit buffer: Guarded, damage: Damage) {
+  for id in damage.suspects { buffer.repair(id, fetch(id)) catch Damage(_) {} }
+}
+```
+
+examples/packing.stet runs that job with a fault.
+
+**Add whole inputs.** A piece of a split is taken on its own check, so its blocks can only be trusted once you've verified its other pieces too.
+
+**A repair has limits.** A damaged part takes the fresh bytes only if they match the checksum that's kept for that part, and no checksum ever changes. So a copy that's too short repairs nothing where it's short, and a wrong CRC or a flipped checksum stays wrong. **Neither the evidence of a failed drop nor damage that a split moved from another piece is cleared.** For those, discard all of that input's pieces and adopt it again. One flipped bit of data in a packer's block can always be repaired, if its records were whole inputs.
+
 ## Calls
 | Call | What it does | Data that it reads |
 |-|-|-|
@@ -42,15 +84,20 @@ examples/nightly.stet is a whole job, run with and without a fault. Build it wit
 | `reblock(pieces, block_size)` | Recuts pieces into blocks, of which the last may be short | At most their total size |
 | `verify()`, `verify_all(pieces)` | Checks each input's bytes, and fails with `Damage { suspects }` on a mismatch | All of it |
 | `to_bytes()` | Copies the bytes out, and verifies the copy | All of it |
+| `Packer.new(block_size)`, `waiting_size()` | Makes a packer, and says how many bytes wait in it, which is fewer than a block | None |
+| `packer.add(edit record)` | Checks the record, leaves it empty, and returns the blocks that it fills. If it fails with `Damage`, neither the record nor the packer changes | The record, once, or up to twice if it's refused |
+| `packer.flush()` | Returns the waiting bytes as a short block, or none. You can go on adding | None |
+| `repair(id, bytes)` | Mends that input's damaged parts from all of its bytes, and then verifies the buffer. Repaired parts stay so, even if that fails | That input's parts, the fresh bytes for the damaged ones, and what `verify` reads |
 | `unverified_front(n)`, `unverified_back(n)`, `unverified_chunks()` | Shows bytes with no check, as for finding where to cut | What you ask for |
 
 - A size that a buffer doesn't have fails with `OutOfRange`, and changes nothing.
-- CRC-32C is the default. For CRC-32, pass `:crc32` last to `adopt`, `seal`, `empty` and `join`. Mixing the two panics, as does a block size of 0 or a total of over 2^56 bytes.
+- The suspects are the damaged inputs. A flip in a stored checksum may put sound inputs among them too.
+- CRC-32C is the default. For CRC-32, pass `:crc32` last to `adopt`, `seal`, `empty`, `join` and `Packer.new`. Mixing the two panics, as does a block size of 0 or a total of over 2^56 bytes.
 - If you keep the bytes yourself, `Checksum` has the algebra alone: `of`, `extended`, `followed_by`, `without_prefix` and `without_suffix`. Removing more bytes than a `Checksum` covers panics.
-- Your tests can inject a fault with `handoff.flip_bit(edit buffer, offset, bit)`. To have every piece of an input see it, use `handoff.flip_input_bit(edit pieces, id, offset, bit)`.
+- Your tests can inject a fault with `handoff.flip_bit(edit buffer, offset, bit)`. To have every piece of an input see it, use `handoff.flip_input_bit(edit pieces, id, offset, bit)`. For a byte that waits in a packer, use `handoff.flip_waiting_bit(edit packer, offset, bit)`.
 
 ## Speed
-Splits and joins copy no data. Pieces share their input's memory, which is freed when the last of them goes. On one core of a Xeon with AVX-512, examples/benchmark.stet took these times for about 1 GB, where one plain scan takes 130 ms:
+Splits, joins and adds copy no data, and a repair copies just the parts that it mends. Pieces share their input's memory, which is freed when the last of them goes. On one core of a Xeon with AVX-512, examples/benchmark.stet took these times for about 1 GB, where one plain scan takes 130 ms:
 
 | Records | Block size | Reblock | Add headers | Join | Verify |
 |-|-:|-:|-:|-:|-:|
@@ -60,12 +107,14 @@ Splits and joins copy no data. Pieces share their input's memory, which is freed
 
 `to_bytes` took another 0.5 to 0.7 s, and a second gigabyte.
 
+A packer keeps only the inputs that have bytes waiting. Making 5 million records of 200 bytes, packing them in blocks of 4,096 and copying each block out took 1.5 s and 14 MB.
+
 A split or a join also takes time for each input and earlier cut on its smaller side. So add many headers as the example does, and not by splitting one large buffer and joining it again for each.
 
 A drop also takes time for each earlier fault whose evidence is still at its end. Dropping 20,000 damaged records in a row, with no split between, took 18 s, and twice as many take four times as long. To skip that many, split each one off and append it to a buffer of rejects, which you verify with the other pieces.
 
 ## What's proved
-These hold for both CRCs and any size. "From scratch" means std's bit-at-a-time definition. A *series* is any number of splits, joins, reblockings, drops and newly sealed headers, in any order. It carries on after a drop that fails. proved.stet has the laws about one.
+These hold for both CRCs and any size. "From scratch" means std's bit-at-a-time definition. A *series* is any number of splits, joins, reblockings, drops, newly sealed headers and packings of one piece, in any order. It carries on after a drop or an add that fails. proved.stet and its parts have the laws.
 - **Sound data stays sound.** After any series on undamaged data, no check fails, and every derived checksum equals one computed from scratch.
 - **A flipped bit is caught.** Start with sound pieces, flip any one bit of their data, and run any series. `verify_all` of all the pieces fails, and the only suspect is the input that the bit came from.
 - **One damaged input can't hide another.** If any number of inputs don't match their checksums, then after any series `verify_all` of all the pieces names every one, and no sound input. A drop that fails on the way names only damaged inputs.
@@ -73,7 +122,12 @@ These hold for both CRCs and any size. "From scratch" means std's bit-at-a-time 
 - **No two pieces share a byte of memory,** so one flip can't show up twice. Each byte is traced by its input's id and its offset there. If several inputs share an id, the proof only says that no more pieces hold an offset than there are such inputs.
 - **No byte is lost, repeated or reordered** by a split, a join or a reblocking. Every block but the last is full, and none is empty unless all the pieces were. A drop removes just the bytes that you name, and the `unverified_` calls show just the buffer's bytes.
 - **A check passes exactly when each part of each input matches the checksum that's kept for it,** and then the bytes match the buffer's checksum too. Otherwise it names each input with a mismatch, and no other, in ascending order. `to_bytes` checks the very copy that it returns.
-- **A valid call returns,** with no panic and no endless loop, unless memory runs out. That covers guarding, splitting, joining, reblocking, dropping, verifying, `to_bytes` and the `Checksum` calls. A join is valid if its pieces use one CRC and total at most 2^56 bytes.
+- **A packer refuses exactly the records that would fail a check,** with the same suspects, and then nothing changes. After any adds and flushes, its blocks hold each accepted record's bytes once and in order, and nothing else. Each block from an add is full, and the packer keeps no input that has no bytes waiting.
+- **A flipped bit spoils only its own block.** If a bit of data flips in a sound record before its add, the record is refused. If it flips while it waits, then after any adds and flushes just the block that holds it fails, and names its input. If it flips in a block, that block fails.
+- **An accepted add scans no byte of the record twice, and reads nothing else.** Like the proof about splits below, this one rules out other reads except inside segment.stet.
+- **A repair changes just the damaged parts of that input whose fresh bytes match their checksums,** and changes no size or checksum. It fails exactly when a check then would, with the same suspects.
+- **A repair hides nothing.** Start with sound pieces that hold an input's right bytes, and flip any one bit. Run any series, with any repairs among its steps, giving that input's repairs its right bytes. If all the pieces then pass, they hold its right bytes. If instead you repair that input straight after one of its bits flips, the repair passes and the bit is right again. These two laws are for an input with an id of its own.
+- **A valid call returns,** with no panic and no endless loop, unless memory runs out. That covers guarding, splitting, joining, reblocking, dropping, packing, repairing, verifying, `to_bytes` and the `Checksum` calls. A join is valid if its pieces use one CRC and total at most 2^56 bytes.
 - **A split scans at most once, and no more bytes than its smaller side holds. A join reads no data.** A reblocking scans at most one block's size for each cut. The proof counts the bytes that are given to `Checksum.extended`, and rules out other reads except inside segment.stet.
 
 The proofs assume std's claims about its own CRC code.
@@ -84,7 +138,10 @@ The proofs assume std's claims about its own CRC code.
 - Who is blamed for a flip in the outgoing copy. It's proved that a copy which doesn't match is refused.
 - That a failed drop names the same suspects as a check of its bytes would, and leaves the evidence at its own end. It's proved that a split hands each fault to just one piece.
 - That a split between two inputs scans nothing, and that large jobs like the benchmark's run in linear time.
-- Generated jobs are also compared with plain lists and a separate CRC: undamaged, with a bit flipped in one piece, with one flipped in the memory that an input's pieces share, with flips in many inputs, and with two wrong CRCs that cancel in a join.
+- Repairs of inputs that share an id, and that a flip among the waiting bytes can be repaired once its block comes out.
+- Generated jobs are also compared with plain lists and a separate CRC: undamaged, with a bit flipped in one piece, with one flipped in the memory that an input's pieces share, with flips in many inputs, and with two wrong CRCs that cancel in a join. They include packing and repairing.
+
+A flip in the middle of an add is neither modeled nor injected. Since each byte is read once, it has the effect of a flip before the add or of one after it, and those are proved.
 
 Your calls are checked at run time for mixed CRCs, a block size of 0 and too large a total. Nothing checks that you verify every piece.
 
