@@ -1,7 +1,7 @@
 # Notes
 
 ## Open questions
-None.
+- Is it right that a damaged buffer isn't switched? The ticket asks for a switch of any buffer, which then shows the new CRC of its bytes. For damaged bytes, that would hide the damage (rules 2, 4 and 9). Carrying the mismatch over would leave a checksum that the right bytes don't match, so no repair could pass (rule 13). So the switch fails with `Damage`, and you repair first. A buffer that no repair can clear, such as one with a failed drop's evidence, keeps its CRC for as long as it holds that damage.
 
 ## Rules that must always hold
 1. If my data is undamaged, every checksum that I'm given equals one computed from scratch.
@@ -17,6 +17,10 @@ None.
 11. An add that's accepted reads each of the record's bytes once, reads no waiting bytes, and copies no data. The packer keeps only the inputs that have bytes waiting.
 12. A repair never hides a flipped bit. If I repair from the right bytes and every piece then passes, they all hold the right bytes.
 13. One flipped bit of data in a packer's block can always be repaired, if its records were whole inputs.
+14. A switch changes no byte, and no byte's input or offset.
+15. If I switch a buffer and switch it back, it shows the checksum that it had at first.
+16. A switch never hides damage or puts it beyond repair, even if a bit flips in the middle of it. So the rules above hold with switches among the steps.
+17. A switch copies no data, and its time grows only in step with the buffer's bytes and parts. Naming the CRC that the buffer already has changes nothing, and reads nothing.
 
 ## Other rules
 - Inputs may share an id, as headers usually do. Suspects are in ascending order, with no repeats.
@@ -29,3 +33,4 @@ None.
 - A packer that accepts an empty input forgets it, so no block ever names it.
 - A record with the other CRC panics even if it's empty or damaged.
 - A repair judges each part alone. So a copy that's too short, too long or wrong elsewhere still repairs each part that it has right, and an id that the buffer doesn't have makes the repair just a check.
+- Naming the CRC that a buffer already has passes even if the buffer is damaged, so a switch is no substitute for a check.
