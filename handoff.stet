@@ -508,6 +508,26 @@ pub fn Guarded.repair(edit self, input_id: Int, input: [u8]) fails Damage {
   @verify()
 }
 
+// Puts the buffer under another CRC, and copies no data. One that would fail its own check is
+// refused with the same suspects, and keeps its old checksums, which a repair needs. If it already
+// has this CRC, nothing is read or checked.
+pub fn Guarded.switch_to(edit self, algorithm: Algorithm) fails Damage {
+  if algorithm == @checksum.algorithm { return }
+
+  // The check comes last. Checking first would bless a bit that flipped between the two scans.
+  switched = @rescanned(algorithm)
+  @verify()
+  self = switched
+}
+
+// The same segments, under the checksums that this CRC gives them now, even if they're damaged.
+fn Guarded.rescanned(self, algorithm: Algorithm) -> Guarded {
+  var rescanned = Guarded.empty(algorithm)
+  for segment in @segments { rescanned.append(Guarded.of(segment.rescanned(algorithm))) }
+
+  rescanned
+}
+
 // Copies the bytes out, and verifies the copy, so that the copying is guarded too.
 pub fn Guarded.to_bytes(self) -> List<u8> fails Damage {
   claim never panics

@@ -286,3 +286,18 @@ test "a repair doesn't mend a checksum, and fails as a check would" {
   expect buffer.repair(2, "three,") fails Damage { suspects: [1, 2, 3] }
   expect buffer.unverified_front(buffer.size()) == sentence.bytes
 }
+
+test "a switch refuses a buffer whose own checksum has flipped, as its check would" {
+  var buffer = three_inputs()
+  buffer.checksum.value ^= u32(1) << each(0, 13, 31)
+  expect buffer.switch_to(:crc32) fails Damage { suspects: [1, 2, 3] }
+  expect buffer.verify() fails Damage { suspects: [1, 2, 3] }
+}
+
+test "a switch refuses a buffer if the checksum that's kept for an input has flipped" {
+  var buffer = three_inputs(), kept = Checksum.of("three,")
+  kept.value ^= u32(1) << each(0, 13, 31)
+  buffer.segments[1] = Segment.new(2, "three,".bytes, kept)
+  expect buffer.switch_to(:crc32) fails Damage { suspects: [2] }
+  expect buffer.verify() fails Damage { suspects: [2] }
+}

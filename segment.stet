@@ -122,6 +122,12 @@ pub fn Segment.scanned_part(self, at: Size, size: Size) -> Segment {
   Segment { ..self, start: @start + at, checksum }
 }
 
+// The same memory, under the checksum that this CRC gives it now, even if it's damaged. So it can't
+// be trusted until the segment has passed a later check.
+pub fn Segment.rescanned(self, algorithm: Algorithm) -> Segment {
+  Segment { ..self, checksum: Checksum.of(@bytes(), algorithm) }
+}
+
 // What has to be kept if a damaged segment's bytes are discarded, or none if it's sound. That's a
 // segment with no bytes, whose checksum is the error in this one's, so it can never pass. It has
 // storage of its own, so that the input's can be freed.

@@ -22,3 +22,7 @@ pub fn flushed(edit packer: Packer) -> List<Guarded> {
   block = packer.flush() else return []
   [block]
 }
+
+pub fn other_than(algorithm: Algorithm) -> Algorithm {
+  if algorithm is :crc32c { :crc32 } else { :crc32c }
+}
