@@ -2,6 +2,7 @@
 import handoff { Algorithm, Checksum, Damage, Guarded, Packer, flip_bit, flip_input_bit }
 import random
 import ../plain { from_scratch }
+import ./buffers { other_than }
 
 // A step's numbers are reduced to fit the pieces that there are.
 type Step =
@@ -14,6 +15,7 @@ type Step =
   | prepend(u8, u8)
   | reblock(u8)
   | pack(u8)
+  | switch
 
 data TracedByte { value: u8, input_id: Int, offset: Size }
 
@@ -100,6 +102,7 @@ fn Job.run(edit self, step: Step) {
       }
     }
     :pack(size) => @pack(1 + Int(size) % 40)
+    :switch => @switch()
   }
 }
 
@@ -129,6 +132,30 @@ fn Job.pack(edit self, block_size: Size) {
   @model.push([])
 }
 
+// Switches each piece to the other CRC. If any is refused, the rest are switched back, so that
+// later steps can join them.
+fn Job.switch(edit self) {
+  (checksums, failures) = (@pieces.map(piece => piece.checksum), @failed_checks())
+  var refusals = List<Damage>()
+  for index in 0..@pieces.size {
+    @pieces[index].switch_to(other_than(@algorithm)) catch damage {
+      refusals.push(damage)
+      continue
+    }
+
+    bytes = @model[index].map(byte => byte.value)
+    expect @pieces[index].checksum == from_scratch(bytes, other_than(@algorithm))
+  }
+
+  expect refusals == failures and @failed_checks() == failures
+  if refusals.is_empty() {
+    @algorithm = other_than(@algorithm)
+  } else {
+    for edit piece in @pieces { piece.switch_to(@algorithm) }
+    expect @pieces.map(piece => piece.checksum) == checksums
+  }
+}
+
 // Verifies each piece, and returns the failures.
 fn Job.failed_checks(self) -> List<Damage> {
   var failures = List<Damage>()
@@ -155,7 +182,7 @@ fn expect_exact_checksums(first_input: [u8], steps: [Step], algorithm: Algorithm
     expect handoff.verify_all(job.pieces) succeeds
     for index, piece in job.pieces {
       bytes = job.model[index].map(byte => byte.value)
-      expect piece.checksum == from_scratch(bytes, algorithm)
+      expect piece.checksum == from_scratch(bytes, job.algorithm)
       expect piece.to_bytes() == bytes
     }
   }
@@ -198,7 +225,7 @@ fn expect_flip_is_caught(
   for at, piece in job.pieces {
     bytes = job.model[at].map(byte => byte.value)
     expect piece.unverified_front(piece.size()) == bytes
-    if piece.checksum != from_scratch(bytes, algorithm) { mismatches += 1 }
+    if piece.checksum != from_scratch(bytes, job.algorithm) { mismatches += 1 }
   }
 
   expect mismatches == 1
@@ -279,6 +306,7 @@ test "each damaged input is named, however many drops fail" (
     job.add("paid 100;")
     if flip is some(bit) {
       flip_input_bit(edit job.pieces, job.input_count, bit / 8 % 9, bit % 8)
+      job.model[job.model.size - 1][bit / 8 % 9].value ^= u8(1) << (bit % 8)
       damaged.push(job.input_count)
     }
   }
@@ -300,7 +328,7 @@ test "both rules hold in long jobs" (seed: u32, algorithm: Algorithm) {
 
 fn random_step(edit rng: random.Rng) -> Step {
   (first, second) = (u8(rng.below(256)), u8(rng.below(256)))
-  match rng.below(10) {
+  match rng.below(11) {
     0 => :split_front(first, second)
     1 => :split_back(first, second)
     2 => :drop_front(first, second)
@@ -309,6 +337,7 @@ fn random_step(edit rng: random.Rng) -> Step {
     5 => :prepend(first, second)
     6 => :reblock(first)
     7 => :pack(first)
+    8 => :switch
     else => :add(List.filled_by(first % 64, _ => u8(rng.below(256))))
   }
 }
