@@ -11,7 +11,7 @@ import ./segment { are_right, no_wrong_byte, one_change_counts_once, wrong_count
 pub type BlockSize = Size where it >= 1
 
 // The steps work on the last pieces of a list. `pick` moves any piece there, so between them they
-// can split, join, pack and drop in any order. A header is sealed, and then joined to a piece.
+// can split, join, pack, switch and drop in any order. A header is sealed, and then joined on.
 pub type Step = seal(Int, List<u8>, Algorithm) | pick(Size) | drop(Drop) | recut(Recut)
 pub type Drop = front(Int) | back(Int)
 
@@ -23,6 +23,7 @@ pub type Recut =
   | join
   | reblock(BlockSize)
   | pack(BlockSize)
+  | switch(Algorithm)
 
 spec fn Step.seals(self, input_id: Int) -> Bool { self is :seal(id, _, _) and id == input_id }
 
@@ -105,6 +106,20 @@ pub proof fn a_new_input_shares_nothing(input_id: Int, size: Int) {
     handoff.addresses_in(input_id, size).count(held => held == address)
       <= if address.input_id == input_id { 1 } else { 0 }
   }
+}
+
+// Switch any buffer, and switch it back. The second switch passes even if the first was refused,
+// and the buffer shows the checksum that it had at first.
+pub fn switching_back_restores_the_checksum(edit buffer: Guarded, algorithm: Algorithm)
+    fails Damage {
+  claim never panics
+  claim terminates
+  claim succeeds and buffer.checksum == (old buffer).checksum
+
+  original = buffer.checksum.algorithm
+  proof handoff.no_fault_means_sound(buffer)
+  buffer.switch_to(algorithm) catch _ {}
+  buffer.switch_to(original)
 }
 
 // How many times a byte of memory appears in the pieces.
@@ -270,7 +285,18 @@ fn run_recut(edit pieces: List<Guarded>, recut: Recut) {
       pieces = a_valid_reblocking_returns(pieces.take(), block_size, algorithm)
     }
     :pack(block_size) => pack_last(edit pieces, block_size)
+    :switch(algorithm) => switch_last(edit pieces, algorithm)
   }
+}
+
+// It carries on if the switch is refused.
+fn switch_last(edit pieces: List<Guarded>, algorithm: Algorithm) {
+  claim never panics
+  claim is_recut(pieces, old pieces)
+
+  var last = pieces.pop() else return
+  last.switch_to(algorithm) catch _ {}
+  pieces.push(last)
 }
 
 // Replaces the last piece with a new packer's blocks, unless the packer refuses it.

@@ -125,6 +125,9 @@ pub fn Segment.scanned_part(self, at: Size, size: Size) -> Segment {
 // The same memory, under the checksum that this CRC gives it now, even if it's damaged. So it can't
 // be trusted until the segment has passed a later check.
 pub fn Segment.rescanned(self, algorithm: Algorithm) -> Segment {
+  claim result.bytes() == @bytes() and result.addresses() == @addresses()
+  claim result.checksum.algorithm == algorithm and result.faults() == []
+
   Segment { ..self, checksum: Checksum.of(@bytes(), algorithm) }
 }
 
