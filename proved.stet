@@ -117,7 +117,6 @@ pub fn switching_back_restores_the_checksum(edit buffer: Guarded, algorithm: Alg
   claim succeeds and buffer.checksum == (old buffer).checksum
 
   original = buffer.checksum.algorithm
-  proof handoff.no_fault_means_sound(buffer)
   buffer.switch_to(algorithm) catch _ {}
   buffer.switch_to(original)
 }
