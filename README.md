@@ -72,6 +72,11 @@ examples/packing.stet runs that job with a fault.
 
 **A repair has limits.** A damaged part takes the fresh bytes only if they match the checksum that's kept for that part, and no checksum ever changes. So a copy that's too short repairs nothing where it's short, and a wrong CRC or a flipped checksum stays wrong. **Neither the evidence of a failed drop nor damage that a split moved from another piece is cleared.** For those, discard all of that input's pieces and adopt it again. One flipped bit of data in a packer's block can always be repaired, if its records were whole inputs.
 
+## Switching CRCs
+To join or pack a buffer that has the other CRC, switch it first, as in `record.switch_to(:crc32c)`. Each byte keeps its input and its offset there, and the input's other pieces keep their CRC.
+
+**A damaged buffer isn't switched,** since a fresh checksum would bless the damage. The call fails with `Damage`, as a check would, and changes nothing. Repair the buffer, and switch it again. If a failed drop's evidence is in the way, split it off with the bytes next to it, and the rest can be switched. A piece of a split is taken on its own check, so you still have to verify its other pieces.
+
 ## Calls
 | Call | What it does | Data that it reads |
 |-|-|-|
@@ -88,6 +93,7 @@ examples/packing.stet runs that job with a fault.
 | `packer.add(edit record)` | Checks the record, leaves it empty, and returns the blocks that it fills. If it fails with `Damage`, neither the record nor the packer changes | The record, once, or up to twice if it's refused |
 | `packer.flush()` | Returns the waiting bytes as a short block, or none. You can go on adding | None |
 | `repair(id, bytes)` | Mends that input's damaged parts from all of its bytes, and then verifies the buffer. Repaired parts stay so, even if that fails | That input's parts, the fresh bytes for the damaged ones, and what `verify` reads |
+| `switch_to(algorithm)` | Checks the buffer, and puts it under `:crc32c` or `:crc32`. If it fails with `Damage`, nothing changes. If the buffer already has that CRC, it does nothing | All of it, once with each CRC, or up to three times if it's refused. None if it already has that CRC |
 | `unverified_front(n)`, `unverified_back(n)`, `unverified_chunks()` | Shows bytes with no check, as for finding where to cut | What you ask for |
 
 - A size that a buffer doesn't have fails with `OutOfRange`, and changes nothing.
@@ -97,7 +103,7 @@ examples/packing.stet runs that job with a fault.
 - Your tests can inject a fault with `handoff.flip_bit(edit buffer, offset, bit)`. To have every piece of an input see it, use `handoff.flip_input_bit(edit pieces, id, offset, bit)`. For a byte that waits in a packer, use `handoff.flip_waiting_bit(edit packer, offset, bit)`.
 
 ## Speed
-Splits, joins and adds copy no data, and a repair copies just the parts that it mends. Pieces share their input's memory, which is freed when the last of them goes. On one core of a Xeon with AVX-512, examples/benchmark.stet took these times for about 1 GB, where one plain scan takes 130 ms:
+Splits, joins, adds and switches copy no data, and a repair copies just the parts that it mends. Pieces share their input's memory, which is freed when the last of them goes. On one core of a Xeon with AVX-512, examples/benchmark.stet took these times for about 1 GB, where one plain scan takes 130 ms:
 
 | Records | Block size | Reblock | Add headers | Join | Verify |
 |-|-:|-:|-:|-:|-:|
@@ -109,12 +115,14 @@ Splits, joins and adds copy no data, and a repair copies just the parts that it 
 
 A packer keeps only the inputs that have bytes waiting. Making 5 million records of 200 bytes, packing them in blocks of 4,096 and copying each block out took 1.5 s and 14 MB.
 
+Switching one input of 1 GiB took 0.3 s and no more memory. Switching a join of a million records of 200 bytes took 0.2 s. A switch holds a second list of the buffer's parts until it returns.
+
 A split or a join also takes time for each input and earlier cut on its smaller side. So add many headers as the example does, and not by splitting one large buffer and joining it again for each.
 
 A drop also takes time for each earlier fault whose evidence is still at its end. Dropping 20,000 damaged records in a row, with no split between, took 18 s, and twice as many take four times as long. To skip that many, split each one off and append it to a buffer of rejects, which you verify with the other pieces.
 
 ## What's proved
-These hold for both CRCs and any size. "From scratch" means std's bit-at-a-time definition. A *series* is any number of splits, joins, reblockings, drops, newly sealed headers and packings of one piece, in any order. It carries on after a drop or an add that fails. proved.stet and its parts have the laws.
+These hold for both CRCs and any size. "From scratch" means std's bit-at-a-time definition. A *series* is any number of splits, joins, reblockings, drops, switches, newly sealed headers and packings of one piece, in any order. It carries on after a drop, a switch or an add that fails. proved.stet and its parts have the laws.
 - **Sound data stays sound.** After any series on undamaged data, no check fails, and every derived checksum equals one computed from scratch.
 - **A flipped bit is caught.** Start with sound pieces, flip any one bit of their data, and run any series. `verify_all` of all the pieces fails, and the only suspect is the input that the bit came from.
 - **One damaged input can't hide another.** If any number of inputs don't match their checksums, then after any series `verify_all` of all the pieces names every one, and no sound input. A drop that fails on the way names only damaged inputs.
@@ -127,7 +135,8 @@ These hold for both CRCs and any size. "From scratch" means std's bit-at-a-time 
 - **An accepted add scans no byte of the record twice, and reads nothing else.** Like the proof about splits below, this one rules out other reads except inside segment.stet.
 - **A repair changes just the damaged parts of that input whose fresh bytes match their checksums,** and changes no size or checksum. It fails exactly when a check then would, with the same suspects.
 - **A repair hides nothing.** Start with sound pieces that hold an input's right bytes, and flip any one bit. Run any series, with any repairs among its steps, giving that input's repairs its right bytes. If all the pieces then pass, they hold its right bytes. If instead you repair that input straight after one of its bits flips, the repair passes and the bit is right again. These two laws are for an input with an id of its own.
-- **A valid call returns,** with no panic and no endless loop, unless memory runs out. That covers guarding, splitting, joining, reblocking, dropping, packing, repairing, verifying, `to_bytes` and the `Checksum` calls. A join is valid if its pieces use one CRC and total at most 2^56 bytes.
+- **A switch changes no byte, and no byte's input or offset.** The buffer then shows the new CRC of its bytes, and switching it back gives the checksum that it had at first. It refuses exactly the buffers that would fail a check, with the same suspects, and then nothing changes. Naming the CRC that a buffer already has always passes, changes nothing and reads nothing.
+- **A valid call returns,** with no panic and no endless loop, unless memory runs out. That covers guarding, splitting, joining, reblocking, dropping, packing, repairing, switching, verifying, `to_bytes` and the `Checksum` calls. A join is valid if its pieces use one CRC and total at most 2^56 bytes.
 - **A split scans at most once, and no more bytes than its smaller side holds. A join reads no data.** A reblocking scans at most one block's size for each cut. The proof counts the bytes that are given to `Checksum.extended`, and rules out other reads except inside segment.stet.
 
 The proofs assume std's claims about its own CRC code.
@@ -137,11 +146,13 @@ The proofs assume std's claims about its own CRC code.
 - A flip in a checksum that a buffer holds, whether its own or one that's kept for an input. The proofs only flip bits of data.
 - Who is blamed for a flip in the outgoing copy. It's proved that a copy which doesn't match is refused.
 - That a failed drop names the same suspects as a check of its bytes would, and leaves the evidence at its own end. It's proved that a split hands each fault to just one piece.
-- That a split between two inputs scans nothing, and that large jobs like the benchmark's run in linear time.
+- That a split between two inputs scans nothing, and that large jobs like the benchmark's, and large switches, run in linear time. That a switch copies no data was only measured by hand.
 - Repairs of inputs that share an id, and that a flip among the waiting bytes can be repaired once its block comes out.
-- Generated jobs are also compared with plain lists and a separate CRC: undamaged, with a bit flipped in one piece, with one flipped in the memory that an input's pieces share, with flips in many inputs, and with two wrong CRCs that cancel in a join. They include packing and repairing.
+- Generated jobs are also compared with plain lists and a separate CRC: undamaged, with a bit flipped in one piece, with one flipped in the memory that an input's pieces share, with flips in many inputs, and with two wrong CRCs that cancel in a join. They include packing, repairing and switching.
 
 A flip in the middle of an add is neither modeled nor injected. Since each byte is read once, it has the effect of a flip before the add or of one after it, and those are proved.
+
+Nor is a flip in the middle of a switch. It's proved that a switch makes its new checksums first, and checks the old ones last. So a bit that flips before that check reads it has the switch refused, and one that flips later fails the next check.
 
 Your calls are checked at run time for mixed CRCs, a block size of 0 and too large a total. Nothing checks that you verify every piece.
 

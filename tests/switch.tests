@@ -91,6 +91,17 @@ test "a switch clears neither damage that a split moved nor a failed drop's evid
   expect verify_all([amount, rest]) fails Damage { suspects: [7] }
 }
 
+test "the rest of a buffer can be switched once a failed drop's evidence is split off" {
+  var buffer = join([adopted(1, "HEADER:one;"), adopted(2, "two;")])
+  flip_bit(edit buffer, 0, 0)
+  expect buffer.drop_front(7) fails Damage { suspects: [1] }
+  expect buffer.switch_to(:crc32) fails Damage { suspects: [1] }
+  reject = buffer.split_front(4)
+  expect buffer.switch_to(:crc32) succeeds
+  expect buffer.checksum == from_scratch("two;", :crc32)
+  expect verify_all([reject, buffer]) fails Damage { suspects: [1] }
+}
+
 test "two wrong CRCs that cancel in a join still have it refused" {
   var buffer = join([adopted(1, "one;"), Guarded.adopt(2, [], 5), Guarded.adopt(3, [], 5)])
   expect buffer.checksum == from_scratch("one;", :crc32c)
