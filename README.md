@@ -122,37 +122,59 @@ A split or a join also takes time for each input and earlier cut on its smaller 
 A drop also takes time for each earlier fault whose evidence is still at its end. Dropping 20,000 damaged records in a row, with no split between, took 18 s, and twice as many take four times as long. To skip that many, split each one off and append it to a buffer of rejects, which you verify with the other pieces.
 
 ## What's proved
-These hold for both CRCs and any size. "From scratch" means std's bit-at-a-time definition. A *series* is any number of splits, joins, reblockings, drops, switches, newly sealed headers and packings of one piece, in any order. It carries on after a drop, a switch or an add that fails. proved.stet and its parts have the laws.
+These hold for both CRCs and any size. proved.stet and its parts have the laws.
+
+A *series* is any number of these steps, in any order: a split, a join, a reblocking, a drop, a switch, sealing a header, or putting one piece through a new packer. It carries on after a step that fails. A *part* is a run of one input's bytes, with the checksum that's kept for it.
+
+### Checks, splits, joins and drops
 - **Sound data stays sound.** After any series on undamaged data, no check fails, and every derived checksum equals one computed from scratch.
 - **A flipped bit is caught.** Start with sound pieces, flip any one bit of their data, and run any series. `verify_all` of all the pieces fails, and the only suspect is the input that the bit came from.
 - **One damaged input can't hide another.** If any number of inputs don't match their checksums, then after any series `verify_all` of all the pieces names every one, and no sound input. A drop that fails on the way names only damaged inputs.
-- **A drop never removes evidence,** whether it passes or fails. If the buffer had just one fault, as after one flipped bit, the checksum that it then shows doesn't match its bytes. Several faults can cancel out in that checksum, but they still fail a check.
-- **No two pieces share a byte of memory,** so one flip can't show up twice. Each byte is traced by its input's id and its offset there. If several inputs share an id, the proof only says that no more pieces hold an offset than there are such inputs.
+- **A check passes exactly when every part matches its checksum,** and then the bytes match the buffer's checksum too. Otherwise it names just the inputs with a mismatch, in ascending order. `to_bytes` checks the very copy that it returns. A piece of a split can pass with wrong bytes, and then another piece fails.
+- **A drop never removes evidence,** whether it passes or fails. If just one part was damaged, the buffer's checksum still doesn't match its bytes. Several damaged parts can cancel out in that checksum, but they still fail a check.
 - **No byte is lost, repeated or reordered** by a split, a join or a reblocking. Every block but the last is full, and none is empty unless all the pieces were. A drop removes just the bytes that you name, and the `unverified_` calls show just the buffer's bytes.
-- **A check passes exactly when each part of each input matches the checksum that's kept for it,** and then the bytes match the buffer's checksum too. Otherwise it names each input with a mismatch, and no other, in ascending order. `to_bytes` checks the very copy that it returns.
-- **A packer refuses exactly the records that would fail a check,** with the same suspects, and then nothing changes. After any adds and flushes, its blocks hold each accepted record's bytes once and in order, and nothing else. Each block from an add is full, and the packer keeps no input that has no bytes waiting.
-- **A flipped bit spoils only its own block.** If a bit of data flips in a sound record before its add, the record is refused. If it flips while it waits, then after any adds and flushes just the block that holds it fails, and names its input. If it flips in a block, that block fails.
-- **An accepted add scans no byte of the record twice, and reads nothing else.** Like the proof about splits below, this one rules out other reads except inside segment.stet.
-- **A repair changes just the damaged parts of that input whose fresh bytes match their checksums,** and changes no size or checksum. It fails exactly when a check then would, with the same suspects.
-- **A repair hides nothing.** Start with sound pieces that hold an input's right bytes, and flip any one bit. Run any series, with any repairs among its steps, giving that input's repairs its right bytes. If all the pieces then pass, they hold its right bytes. If instead you repair that input straight after one of its bits flips, the repair passes and the bit is right again. These two laws are for an input with an id of its own.
-- **A switch changes no byte, and no byte's input or offset.** The buffer then shows the new CRC of its bytes, and switching it back gives the checksum that it had at first. It refuses exactly the buffers that would fail a check, with the same suspects, and then nothing changes. Naming the CRC that a buffer already has always passes, changes nothing and reads nothing.
-- **A valid call returns,** with no panic and no endless loop, unless memory runs out. That covers guarding, splitting, joining, reblocking, dropping, packing, repairing, switching, verifying, `to_bytes` and the `Checksum` calls. A join is valid if its pieces use one CRC and total at most 2^56 bytes.
-- **A split scans at most once, and no more bytes than its smaller side holds. A join reads no data.** A reblocking scans at most one block's size for each cut. The proof counts the bytes that are given to `Checksum.extended`, and rules out other reads except inside segment.stet.
+- **No two pieces share a byte of memory,** so one flip can't show up twice. The proof traces a byte by its input's id and its offset. So if three inputs share an id, it only says that each offset is held at most three times.
 
-The proofs assume std's claims about its own CRC code.
+### Packing
+- **A packer refuses exactly the records that would fail a check,** with the same suspects, and then nothing changes.
+- **Its blocks hold each accepted record's bytes once and in order,** and nothing else. Each block from an add is full, and the packer keeps no input that has no bytes waiting.
+- **A flipped bit spoils only its own block.** If a bit flips in a sound record, and you add that record without cutting it, it's refused. If the bit flips while it waits or once it's in a block, just the block that holds it fails, and names its input.
+
+### Repairing
+- **A repair changes just that input's damaged parts,** and only those whose fresh bytes match their checksums. It changes no size or checksum. It fails exactly when a check then would, with the same suspects.
+- **A repair hides nothing.** Start with sound pieces that hold an input's right bytes, and flip any one bit. Run any series with repairs among its steps, always repairing that input from its right bytes. If all the pieces then pass, they hold its right bytes.
+- **One flipped bit can be put right,** if the buffer had the right bytes and passed its check until then, and you repair it before any other step.
+
+The last two are proved for an input with an id of its own.
+
+### Switching
+- **A switch changes no byte, and no byte's input or offset.**
+- **A switch to the other CRC is refused exactly when a check would fail,** with the same suspects, and then nothing changes. Otherwise the buffer shows the new CRC of its bytes, and switching it back gives the checksum that it had at first.
+- **Naming the CRC that a buffer already has changes nothing,** and passes even if the buffer is damaged.
+
+### What a call reads, and that it returns
+- **A split scans at most once, and no more bytes than its smaller side holds.** A reblocking scans at most one block's size for each cut.
+- **An accepted add scans no byte of the record twice,** and reads nothing else.
+- **A join reads no data,** and nor does a switch to the CRC that the buffer already has.
+- **A valid call returns,** with no panic and no endless loop, unless memory runs out. That covers guarding, splitting, joining, reblocking, dropping, packing, repairing, switching, verifying, `to_bytes` and the `Checksum` calls. A join is valid if its pieces use one CRC and total at most 2^56 bytes.
+
+### Limits of the proofs
+- They flip only bits of data, and only between calls.
+- Those about reading would miss an extra read inside segment.stet, which holds the bytes.
+- "From scratch" means std's bit-at-a-time definition, and they assume std's claims about its own CRC code.
 
 ## What's only tested
 - That a user's program can't copy a `Guarded`. The compiler enforces it, and test/unique.sh checks that it does.
-- A flip in a checksum that a buffer holds, whether its own or one that's kept for an input. The proofs only flip bits of data.
+- A flip in a checksum that a buffer holds, whether its own or one that's kept for an input.
 - Who is blamed for a flip in the outgoing copy. It's proved that a copy which doesn't match is refused.
 - That a failed drop names the same suspects as a check of its bytes would, and leaves the evidence at its own end. It's proved that a split hands each fault to just one piece.
 - That a split between two inputs scans nothing, and that large jobs like the benchmark's, and large switches, run in linear time. That a switch copies no data was only measured by hand.
 - Repairs of inputs that share an id, and that a flip among the waiting bytes can be repaired once its block comes out.
 - Generated jobs are also compared with plain lists and a separate CRC: undamaged, with a bit flipped in one piece, with one flipped in the memory that an input's pieces share, with flips in many inputs, and with two wrong CRCs that cancel in a join. They include packing, repairing and switching.
 
-A flip in the middle of an add is neither modeled nor injected. Since each byte is read once, it has the effect of a flip before the add or of one after it, and those are proved.
-
-Nor is a flip in the middle of a switch. It's proved that a switch makes its new checksums first, and checks the old ones last. So a bit that flips before that check reads it has the switch refused, and one that flips later fails the next check.
+No proof or test flips a bit in the middle of an add or a switch, so these rest on reasoning:
+- An add reads each byte once. So a flip during it acts like one before it or one after it, and those are proved.
+- It's proved that a switch makes its new checksums first, and checks the old ones last. So either that check sees the flip and the switch is refused, or the next check fails.
 
 Your calls are checked at run time for mixed CRCs, a block size of 0 and too large a total. Nothing checks that you verify every piece.
 
