@@ -6,7 +6,20 @@ pub fn adopted(input_id: Int, text: Str, algorithm: Algorithm = :crc32c) -> Guar
   Guarded.adopt(input_id, text.bytes, from_scratch(text, algorithm).value, algorithm)
 }
 
-pub fn text_of(buffer: Guarded) -> Text { buffer.unverified_front(buffer.size()).utf8_lossy() }
+// The bytes and then their CRC, low byte first. All such records have the same checksum.
+pub fn with_own_crc(bytes: [u8], algorithm: Algorithm = :crc32c) -> List<u8> {
+  concat([bytes, from_scratch(bytes, algorithm).value.le_bytes()])
+}
+
+expect with_own_crc("H1") == [0x48, 0x31, 0xdc, 0xb8, 0xea, 0x51]
+expect with_own_crc("H2") == [0x48, 0x32, 0x28, 0x4b, 0xba, 0x42]
+expect with_own_crc("H3") == [0x48, 0x33, 0x2b, 0xc8, 0xd1, 0xb0]
+expect with_own_crc("H1", :crc32) == [0x48, 0x31, 0xc8, 0xd7, 0xa7, 0x28]
+expect with_own_crc("H2", :crc32) == [0x48, 0x32, 0x72, 0x86, 0xae, 0xb1]
+
+pub fn bytes_of(buffer: Guarded) -> List<u8> { buffer.unverified_front(buffer.size()) }
+
+pub fn text_of(buffer: Guarded) -> Text { bytes_of(buffer).utf8_lossy() }
 
 pub fn add_input(edit packer: Packer, input_id: Int, text: Str) -> List<Guarded> {
   var record = adopted(input_id, text, packer.algorithm())

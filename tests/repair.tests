@@ -1,6 +1,6 @@
 // What a caller sees who repairs a buffer from an input that was fetched again.
 import handoff { Algorithm, Damage, Guarded, Packer, flip_bit, flip_waiting_bit, join, reblock }
-import ./buffers { add_input, adopted, flushed, shown, text_of }
+import ./buffers { add_input, adopted, bytes_of, flushed, shown, text_of, with_own_crc }
 
 test "a refused record can be repaired, and then added" {
   var packer = Packer.new(4), record = adopted(7, "1250.00;")
@@ -105,4 +105,43 @@ test "a repaired part keeps its offsets through splits and packing" {
   flip_bit(edit blocks[index], offset, 7)
   expect blocks[index].repair(1, right) succeeds
   expect join(blocks, algorithm).to_bytes() == ";two;six;".bytes
+}
+
+test "a header isn't put in the place of another that has its id and its checksum" {
+  (algorithm, crc) = each((Algorithm.crc32c, 0x166c_ffa8), (Algorithm.crc32, 0xfc7a_5c64))
+  (first, second) = (with_own_crc("H1", algorithm), with_own_crc("H2", algorithm))
+  var buffer = Guarded.seal(0, first, algorithm)
+  buffer.append(adopted(5, "abc", algorithm))
+  buffer.append(Guarded.seal(0, second, algorithm))
+  flip_bit(edit buffer, 9, 0)
+  damaged = bytes_of(buffer)
+
+  expect buffer.repair(0, first) fails Damage { suspects: [0] }
+  expect bytes_of(buffer) == damaged and buffer.checksum.value == crc
+  expect buffer.repair(0, second) succeeds
+  expect buffer.to_bytes() == concat([first, "abc", second]) and buffer.checksum.value == crc
+}
+
+test "a record that was amended at its source doesn't get in" {
+  right = concat(["1250.00;", [0xda, 0x3e, 0x35, 0x2c]])
+  amended = concat(["1250.99;", [0xae, 0xc9, 0x93, 0x3f]])
+  var packer = Packer.new(64), record = Guarded.seal(7, right)
+  _ = packer.add(edit record)
+  flip_waiting_bit(edit packer, 0, 3)
+  var block = packer.flush() else panic("the record should be waiting")
+
+  expect block.repair(7, amended) fails Damage { suspects: [7] }
+  expect bytes_of(block) == concat(["9250.00;", right[8..]]) and block.checksum.value == 0x4867_4bc7
+  expect block.repair(7, right) succeeds
+  expect block.to_bytes() == right and block.checksum.value == 0x4867_4bc7
+}
+
+test "damage that a split moved isn't cleared by the header that the flip spells" {
+  var rest = Guarded.seal(0, with_own_crc("H2"))
+  flip_bit(edit rest, 1, 0)
+  expect rest.split_front(2).to_bytes() == "H3".bytes
+  for name in ["H3", "H2"] {
+    expect rest.repair(0, with_own_crc(name)) fails Damage { suspects: [0] }
+    expect bytes_of(rest) == [0x28, 0x4b, 0xba, 0x42]
+  }
 }
