@@ -1,7 +1,44 @@
-// The laws about repairs. Each is about one input, which has an id of its own and whose right bytes
-// are `right`. They hold for any such input, and so for all of them.
+// The laws about repairs.
 
 part of proved
+
+// A plain repair of the piece that's left when some bytes are split off each end of a buffer.
+pub data Attempt { front_size: Int, back_size: Int, input_id: Int, input: List<u8> }
+
+// Flip any bit of a sound buffer of under 256 MiB, whose inputs may share ids. Then split it
+// anywhere, repair a piece from any bytes and join it again, as often as you like. If it then
+// passes, it holds the bytes that it had at first.
+pub fn no_plain_repair_lets_wrong_bytes_pass(
+  edit buffer: Guarded,
+  offset: Size,
+  bit: Int,
+  attempts: [Attempt],
+) fails Damage {
+  require offset < buffer.size() < 1 << 28, 0 <= bit < 8
+  proved require buffer.faults() == []
+
+  claim never panics
+  claim terminates
+  claim if succeeds { buffer.contents() == (old buffer).contents() }
+
+  buffer.flip_bit(offset, bit)
+  for attempt in attempts { run_attempt(edit buffer, attempt) }
+
+  buffer.verify()
+}
+
+// A size that the buffer doesn't have splits nothing off.
+fn run_attempt(edit buffer: Guarded, attempt: Attempt) {
+  algorithm = buffer.checksum.algorithm
+  front = buffer.split_front(attempt.front_size) catch _ { Guarded.empty(algorithm) }
+  back = buffer.split_back(attempt.back_size) catch _ { Guarded.empty(algorithm) }
+  buffer.repair(attempt.input_id, attempt.input) catch _ {}
+  buffer.append(back)
+  buffer.prepend(front)
+}
+
+// Each of the next two laws is about one input, which has an id of its own and whose right bytes
+// are `right`. They hold for any such input, and so for all of them.
 
 // Flip any bit of that input in a sound buffer, such as a packer's block. A repair then passes, and
 // puts the bit right.

@@ -2,7 +2,7 @@
 import handoff { Algorithm, Checksum, Damage, Guarded, Packer, flip_bit, flip_input_bit }
 import random
 import ../plain { from_scratch }
-import ./buffers { other_than }
+import ./buffers { bytes_of, other_than, with_own_crc }
 
 // A step's numbers are reduced to fit the pieces that there are.
 type Step =
@@ -19,9 +19,11 @@ type Step =
 
 data TracedByte { value: u8, input_id: Int, offset: Size }
 
-// There's always at least one piece, and `model` has the bytes that each should hold.
+// There's always at least one piece, and `model` has the bytes that each should hold. The model
+// tells the inputs apart even if the pieces know them all by `shared_id`.
 data Job {
   algorithm: Algorithm,
+  shared_id: Int? = none,
   pieces: List<Guarded> = [],
   model: List<List<TracedByte>> = [],
   input_count: Int = 0,
@@ -40,7 +42,7 @@ fn Job.add(edit self, bytes: [u8]) { @adopt(bytes, from_scratch(bytes, @algorith
 fn Job.adopt(edit self, bytes: [u8], crc: u32) {
   @input_count += 1
   @inputs[@input_count] = bytes
-  @pieces.push(Guarded.adopt(@input_count, bytes, crc, @algorithm))
+  @pieces.push(Guarded.adopt(@shared_id else @input_count, bytes, crc, @algorithm))
   @model.push(List.filled_by(bytes.size, offset => TracedByte {
     value: bytes[offset],
     input_id: @input_count,
@@ -191,6 +193,24 @@ fn expect_exact_checksums(first_input: [u8], steps: [Step], algorithm: Algorithm
 // A bit can be flipped as just one piece sees it, or in the memory that an input's pieces share.
 type Memory = one_piece | whole_input
 
+// Flips a bit of any byte, and returns that byte as it was.
+fn Job.flip(edit self, bit: u16, memory: Memory) -> TracedByte {
+  var index = 0, offset = Int(bit) / 8 % @model.sum(piece => piece.size)
+  while offset >= @model[index].size {
+    offset -= @model[index].size
+    index += 1
+  }
+
+  culprit = @model[index][offset]
+  match memory {
+    :one_piece => flip_bit(edit @pieces[index], offset, bit % 8)
+    :whole_input => flip_input_bit(edit @pieces, culprit.input_id, culprit.offset, bit % 8)
+  }
+
+  @model[index][offset].value ^= u8(1) << (bit % 8)
+  culprit
+}
+
 // Flips one bit between the two lists of steps. Exactly one piece has to fail its check, and name
 // just the input that the bit came from. Exactly one has to show a checksum that doesn't match.
 // Then it tries to repair them.
@@ -205,19 +225,7 @@ fn expect_flip_is_caught(
   for step in before { job.run(step) }
   job.add("so that there's a byte to damage")
 
-  var index = 0, offset = Int(bit) / 8 % job.model.sum(piece => piece.size)
-  while offset >= job.model[index].size {
-    offset -= job.model[index].size
-    index += 1
-  }
-
-  culprit = job.model[index][offset]
-  match memory {
-    :one_piece => flip_bit(edit job.pieces[index], offset, bit % 8)
-    :whole_input => flip_input_bit(edit job.pieces, culprit.input_id, culprit.offset, bit % 8)
-  }
-
-  job.model[index][offset].value ^= u8(1) << (bit % 8)
+  culprit = job.flip(bit, memory)
   for step in after { job.run(step) }
   job.expect_damage([culprit.input_id])
 
@@ -249,6 +257,19 @@ fn Job.expect_repairs_hide_nothing(edit self, damaged: Int) {
     expect piece.unverified_front(piece.size()) == @model[at].map(byte => {
       if is_repaired { @inputs[byte.input_id][byte.offset] } else { byte.value }
     })
+  }
+}
+
+// Repairs each piece from any bytes. If all the pieces then pass, they have to hold the right ones.
+fn Job.expect_no_wrong_byte_passes(edit self, input_id: Int, input: [u8]) {
+  for index in 0..@pieces.size {
+    @pieces[index].repair(input_id, input) catch Damage(_) {}
+    for at, value in bytes_of(@pieces[index]) { @model[index][at].value = value }
+  }
+
+  if not @failed_checks().is_empty() { return }
+  for piece in @model {
+    expect piece.map(byte => byte.value) == piece.map(byte => @inputs[byte.input_id][byte.offset])
   }
 }
 
@@ -323,6 +344,32 @@ test "both rules hold in long jobs" (seed: u32, algorithm: Algorithm) {
   bit = u16(rng.below(1 << 16))
   for memory in Memory.all {
     expect_flip_is_caught(steps[..20], bit, memory, steps[20..], algorithm)
+  }
+}
+
+// The records have one size and end in their own CRC, so a checksum can't tell them apart. A copy
+// is any of them, with a bit changed or none, and then with its CRC made to fit again or not.
+test "after one flipped bit, no plain repair lets wrong bytes pass" (
+  seed: u32,
+  shares_id: Bool,
+  algorithm: Algorithm,
+) {
+  var rng = random.new(seed)
+  for _ in 0..20 {
+    var job = Job { algorithm, shared_id: if shares_id { 0 } else { none } }
+    for name in ["H1", "H2"] { job.add(with_own_crc(name, algorithm)) }
+    for _ in 0..rng.below(4) { job.run(random_step(edit rng)) }
+    job.add(with_own_crc("H3", algorithm))
+    culprit = job.flip(u16(rng.below(1 << 16)), :one_piece)
+
+    for _ in 0..10 {
+      if rng.below(2) == 0 { job.run(random_step(edit rng)) }
+      var input = copy job.inputs[1 + rng.below(job.input_count)]
+      if input.size < 4 { continue }
+      if rng.below(2) == 0 { input[rng.below(input.size)] ^= u8(1) << rng.below(8) }
+      if rng.below(2) == 0 { input = with_own_crc(input[..input.size - 4], job.algorithm) }
+      job.expect_no_wrong_byte_passes(job.shared_id else culprit.input_id, input)
+    }
   }
 }
 
