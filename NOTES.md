@@ -15,8 +15,8 @@
 9. If I add whole inputs to a packer, a block that passes its own check has exactly the bytes that I guarded, wherever and whenever one bit flipped, even in the middle of an add.
 10. A packer's blocks hold each accepted record's bytes once and in order, and nothing of a refused one.
 11. An add that's accepted reads each of the record's bytes once, reads no waiting bytes, and copies no data. The packer keeps only the inputs that have bytes waiting.
-12. A repair never hides a flipped bit. If I repair from the right bytes and every piece then passes, they all hold the right bytes.
-13. One flipped bit of data in a packer's block can always be repaired, if its records were whole inputs.
+12. A repair never hides a flipped bit. After one flipped bit of data in an input of under 256 MiB, no plain repairs, whatever ids and bytes I give them, leave wrong bytes with every piece passing, even if inputs share an id. Nor does any repair, plain or vouched for, of an input that has an id of its own, from its right bytes.
+13. One flipped bit of data in a packer's block can always be put right by a plain repair, if its records were whole inputs.
 14. A switch changes no byte, and no byte's input or offset.
 15. If I switch a buffer and switch it back, it shows the checksum that it had at first.
 16. A switch never hides damage or puts it beyond repair, even if a bit flips in the middle of it. So the rules above hold with switches among the steps.

@@ -31,7 +31,7 @@ fn main() {
 examples/nightly.stet is a whole job, run with and without a fault. Build it with `stet build examples/nightly.stet -o tmp/nightly`.
 
 ## Writing blocks as you go
-A `Packer` makes blocks that can each be trusted alone, so you can write one and forget it. If a bit flips in a record, the record is refused. If it flips once the record is accepted, only the block that holds it fails. Either way, fetch the input again and `repair` the buffer. In this job, `fetch`, `crc_of` and `save` are your own:
+A `Packer` makes blocks that can each be trusted alone, so you can write one and forget it. If a record is damaged, it's refused, and you can adopt a new copy, however bad the damage was. If a bit flips once the record is accepted, only the block that holds it fails, and you can fetch the input again and repair that block. In this job, `fetch`, `crc_of` and `save` are your own:
 
 ```stet
 import jobs/handoff { Damage, Guarded, Packer }
@@ -40,8 +40,8 @@ fn pack(ids: [Int]) {
   var packer = Packer.new(4096)
   for id in ids {
     var record = Guarded.adopt(id, fetch(id), crc_of(id))
-    blocks = packer.add(edit record) catch damage {
-      mend(edit record, damage)
+    blocks = packer.add(edit record) catch _ {
+      record = Guarded.adopt(id, fetch(id), crc_of(id))
       packer.add(edit record)
     }
 
@@ -70,7 +70,14 @@ examples/packing.stet runs that job with a fault.
 
 **Add whole inputs.** A piece of a split is taken on its own check, so its blocks can only be trusted once you've verified its other pieces too.
 
-**A repair has limits.** A damaged part takes the fresh bytes only if they match the checksum that's kept for that part, and no checksum ever changes. So a copy that's too short repairs nothing where it's short, and a wrong CRC or a flipped checksum stays wrong. **Neither the evidence of a failed drop nor damage that a split moved from another piece is cleared.** For those, discard all of that input's pieces and adopt it again. One flipped bit of data in a packer's block can always be repaired, if its records were whole inputs.
+## Repairing
+A *part* is a run of one input's bytes, with the checksum that's kept for it. A repair judges each damaged part alone, against the fresh bytes at its offsets.
+
+**A plain repair mends one bit in each part.** The part takes the fresh bytes only if they match its checksum, and differ from its own in exactly one bit. So after one flipped bit in an input of under 256 MiB, no copy can put in wrong bytes, even if inputs share an id or the source has changed. In a longer input, CRC-32C can't always tell which bit flipped.
+
+**For heavier damage, you can vouch for the bytes,** as in `buffer.repair(id, bytes, :vouched)`. A damaged part then takes any bytes that match its checksum. **Only vouch for an input that has an id of its own, and hasn't changed since you guarded it.** Records of one size that end in their own CRC all have the same checksum, so they can't be told apart.
+
+**No repair changes a checksum.** So a copy that's too short repairs nothing where it's short, and a wrong CRC or a flipped checksum stays wrong. **Neither the evidence of a failed drop nor damage that a split moved from another piece is cleared.** For those, discard all of that input's pieces and adopt it again. One flipped bit of data in a packer's block can always be put right by a plain repair, if its records were whole inputs.
 
 ## Switching CRCs
 To join or pack a buffer that has the other CRC, switch it first, as in `record.switch_to(:crc32c)`. Each byte keeps its input and its offset there, and the input's other pieces keep their CRC.
@@ -92,7 +99,7 @@ To join or pack a buffer that has the other CRC, switch it first, as in `record.
 | `Packer.new(block_size)`, `waiting_size()` | Makes a packer, and says how many bytes wait in it, which is fewer than a block | None |
 | `packer.add(edit record)` | Checks the record, leaves it empty, and returns the blocks that it fills. If it fails with `Damage`, neither the record nor the packer changes | The record, once, or up to twice if it's refused |
 | `packer.flush()` | Returns the waiting bytes as a short block, or none. You can go on adding | None |
-| `repair(id, bytes)` | Mends that input's damaged parts from all of its bytes, and then verifies the buffer. Repaired parts stay so, even if that fails | That input's parts, the fresh bytes for the damaged ones, and what `verify` reads |
+| `repair(id, bytes)`, `repair(id, bytes, :vouched)` | Mends that input's damaged parts from all of its bytes, and then verifies the buffer. Repaired parts stay so, even if that fails | That input's parts, the fresh bytes for the damaged ones, and what `verify` reads |
 | `switch_to(algorithm)` | Checks the buffer, and puts it under `:crc32c` or `:crc32`. If it fails with `Damage`, nothing changes. If the buffer already has that CRC, it does nothing | All of it, once with each CRC, or up to three times if it's refused. None if it already has that CRC |
 | `unverified_front(n)`, `unverified_back(n)`, `unverified_chunks()` | Shows bytes with no check, as for finding where to cut | What you ask for |
 
@@ -124,7 +131,7 @@ A drop also takes time for each earlier fault whose evidence is still at its end
 ## What's proved
 These hold for both CRCs and any size. proved.stet and its parts have the laws.
 
-A *series* is any number of these steps, in any order: a split, a join, a reblocking, a drop, a switch, sealing a header, or putting one piece through a new packer. It carries on after a step that fails. A *part* is a run of one input's bytes, with the checksum that's kept for it.
+A *series* is any number of these steps, in any order: a split, a join, a reblocking, a drop, a switch, sealing a header, or putting one piece through a new packer. It carries on after a step that fails.
 
 ### Checks, splits, joins and drops
 - **Sound data stays sound.** After any series on undamaged data, no check fails, and every derived checksum equals one computed from scratch.

@@ -8,13 +8,15 @@ part flip, packer
 import ./checksum as checksums
 import ./segment {
   Segment, a_change_is_one_fault, a_fitting_repair_passes, checksums_fit, repairs_only_mend,
-  right_bytes_fit, wrong_count, add_up_to, addresses_of, are_repairs, bytes_of, cutting_recuts,
-  faults_decide, faults_of, is_recut, repairs_keep_the_row, row_of_one, rows_join, sums_join,
+  right_bytes_fit, wrong_count, add_up_to, addresses_of, are_repairs, are_within_one_flip, bytes_of,
+  cutting_recuts, faults_decide, faults_of, is_recut, repairs_keep_the_row, row_of_one, rows_join,
+  sums_join,
 }
 
 pub type Address = segment.Address
 pub type Algorithm = checksums.Algorithm
 pub type Checksum = checksums.Checksum
+pub type Trust = segment.Trust
 
 // Bytes, and the checksum that they should have. It can't be copied, so each byte of memory has one
 // holder, and one flipped bit is one fault. test/unique.sh checks that.
@@ -475,36 +477,43 @@ pub fn verify_all(pieces: [Guarded]) fails Damage {
 
 // Mends the damaged parts of one input, given all of that input's bytes, and then verifies the
 // buffer. A part takes the bytes at its own offsets only if they match the checksum that's kept for
-// it, and stays repaired even if the check fails. No size or checksum changes.
-pub fn Guarded.repair(edit self, input_id: Int, input: [u8]) fails Damage {
+// it, and differ from its own in exactly one bit. It stays repaired even if the check fails. No
+// size or checksum changes.
+//
+// With `:vouched`, a part takes any bytes that match its checksum. Only vouch for an input that has
+// an id of its own, and hasn't changed since it was guarded.
+pub fn Guarded.repair(edit self, input_id: Int, input: [u8], trust: Trust = :plain) fails Damage {
   claim never panics
   claim terminates
-  claim @is_repair_of(old self, input_id, input)
+  claim @is_repair_of(old self, input_id, input, trust)
   claim @checksum == old @checksum and @addresses() == (old self).addresses()
   claim succeeds == (@faults() == [])
   claim if fails Damage(damage) { damage.names(@faults()) }
 
-  // With the right bytes, it mends an input whose checksums are right.
-  claim if (old self).fits(input_id, input) and (old self).faults().all(id => id == input_id) {
+  // With the right bytes, it mends an input whose checksums are right. Unless they're vouched for,
+  // that takes parts with just one wrong bit.
+  claim if (old self).fits(input_id, input)
+      and (old self).faults().all(id => id == input_id)
+      and (trust is :vouched or (old self).is_within_one_flip(input)) {
     succeeds
   } by {
-    a_fitting_repair_passes(@segments.items(), old @segments.items(), input_id, input)
+    a_fitting_repair_passes(@segments.items(), old @segments.items(), input_id, input, trust)
   }
 
   spec original = @segments.items()
   for index in 0..@segments.size {
     invariant every done in 0..index {
-      @segments.items()[done].is_repair_of(original[done], input_id, input)
+      @segments.items()[done].is_repair_of(original[done], input_id, input, trust)
     }
 
     invariant every later in index..original.size {
       identical(@segments.items()[later], original[later])
     }
 
-    @segments[index].repair(input_id, input)
+    @segments[index].repair(input_id, input, trust)
   }
 
-  proof repairs_keep_the_row(@segments.items(), original, input_id, input)
+  proof repairs_keep_the_row(@segments.items(), original, input_id, input, trust)
   @verify()
 }
 
@@ -755,10 +764,16 @@ pub spec fn Guarded.is_made_of(self, front: Guarded, back: Guarded) -> Bool {
     and checksums.are_joined(front.checksum, back.checksum, @checksum)
 }
 
-// Whether each damaged part of the input has taken the bytes at its offsets, if those match its
-// checksum, and nothing else has changed.
-pub spec fn Guarded.is_repair_of(self, original: Guarded, input_id: Int, input: [u8]) -> Bool {
-  are_repairs(@segments.items(), original.segments.items(), input_id, input)
+// Whether each damaged part of the input has taken the bytes at its offsets, if it may, and
+// nothing else has changed.
+pub spec fn Guarded.is_repair_of(
+  self,
+  original: Guarded,
+  input_id: Int,
+  input: [u8],
+  trust: Trust,
+) -> Bool {
+  are_repairs(@segments.items(), original.segments.items(), input_id, input, trust)
 }
 
 // How many of its bytes came from this input, but aren't the input's right bytes.
@@ -769,6 +784,11 @@ pub spec fn Guarded.wrong_bytes(self, input_id: Int, right: [u8]) -> Int {
 // Whether the checksums that it keeps for this input are those of the right bytes.
 pub spec fn Guarded.fits(self, input_id: Int, right: [u8]) -> Bool {
   checksums_fit(@segments.items(), input_id, right)
+}
+
+// Whether each damaged part is one flipped bit from the right bytes, and has their checksum.
+pub spec fn Guarded.is_within_one_flip(self, right: [u8]) -> Bool {
+  are_within_one_flip(@segments.items(), right)
 }
 
 // Whether the suspects are in ascending order, and exactly the inputs that have faults, if any do.
@@ -813,10 +833,12 @@ pub proof fn a_repair_only_mends(
   original: Guarded,
   input_id: Int,
   input: [u8],
+  trust: Trust,
   watched: Int,
   right: [u8],
 ) {
-  require buffer.is_repair_of(original, input_id, input), input_id != watched or input == right
+  require buffer.is_repair_of(original, input_id, input, trust),
+    input_id != watched or input == right
 
   claim buffer.wrong_bytes(watched, right) <= original.wrong_bytes(watched, right)
   claim if buffer.wrong_bytes(watched, right) == original.wrong_bytes(watched, right)
@@ -829,6 +851,7 @@ pub proof fn a_repair_only_mends(
     original.segments.items(),
     input_id,
     input,
+    trust,
     watched,
     right,
   )

@@ -4,7 +4,8 @@
 part proved_packer, proved_repair
 
 import ./handoff {
-  Address, Algorithm, Damage, Guarded, OutOfRange, Packer, all_addresses, all_contents, all_faults,
+  Address, Algorithm, Damage, Guarded, OutOfRange, Packer, Trust, all_addresses, all_contents,
+  all_faults,
 }
 import ./segment { are_right, no_wrong_byte, one_change_counts_once, wrong_count, wrong_counts_add }
 

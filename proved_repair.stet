@@ -40,8 +40,8 @@ fn run_attempt(edit buffer: Guarded, attempt: Attempt) {
 // Each of the next two laws is about one input, which has an id of its own and whose right bytes
 // are `right`. They hold for any such input, and so for all of them.
 
-// Flip any bit of that input in a sound buffer, such as a packer's block. A repair then passes, and
-// puts the bit right.
+// Flip any bit of that input in a sound buffer, such as a packer's block. A plain repair then
+// passes, and puts the bit right.
 pub fn a_flipped_bit_can_be_repaired(
   edit block: Guarded,
   offset: Size,
@@ -63,17 +63,17 @@ pub fn a_flipped_bit_can_be_repaired(
   flip_one(edit block, offset, bit, input_id, right)
   spec flipped = block
   block.repair(input_id, right)
-  proof handoff.a_repair_only_mends(block, flipped, input_id, right, input_id, right)
+  proof handoff.a_repair_only_mends(block, flipped, input_id, right, :plain, input_id, right)
 }
 
 // A repair works on the last piece, as the other steps do.
-pub type Action = step(Step) | repair(Int, List<u8>)
+pub type Action = step(Step) | repair(Int, List<u8>, Trust)
 
 // Whether it leaves the input its own id, and only repairs that input from its right bytes.
 pub spec fn Action.is_true_to(self, input_id: Int, right: [u8]) -> Bool {
   match self {
     :step(step) => not step.seals(input_id)
-    :repair(id, bytes) => id != input_id or bytes == right
+    :repair(id, bytes, _) => id != input_id or bytes == right
   }
 }
 
@@ -111,7 +111,7 @@ pub fn a_repair_hides_nothing(
 
     match action {
       :step(step) => run_step(edit pieces, step) catch _ {}
-      :repair(id, bytes) => repair_last(edit pieces, id, bytes, input_id, right)
+      :repair(id, bytes, trust) => repair_last(edit pieces, id, bytes, trust, input_id, right)
     }
   }
 
@@ -120,15 +120,22 @@ pub fn a_repair_hides_nothing(
 }
 
 // It carries on if the repair's check fails.
-fn repair_last(edit pieces: List<Guarded>, id: Int, bytes: [u8], input_id: Int, right: [u8]) {
+fn repair_last(
+  edit pieces: List<Guarded>,
+  id: Int,
+  bytes: [u8],
+  trust: Trust,
+  input_id: Int,
+  right: [u8],
+) {
   proved require is_accounted_for(pieces, input_id, right) and (id != input_id or bytes == right)
 
   claim is_accounted_for(pieces, input_id, right)
 
   var last = pieces.pop() else return
   spec original = last
-  last.repair(id, bytes) catch _ {}
-  proof handoff.a_repair_only_mends(last, original, id, bytes, input_id, right)
+  last.repair(id, bytes, trust) catch _ {}
+  proof handoff.a_repair_only_mends(last, original, id, bytes, trust, input_id, right)
   pieces.push(last)
 }
 

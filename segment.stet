@@ -4,6 +4,7 @@
 part proofs/segment, proofs/repair
 
 import crc
+import ./bits { differ_in_one_bit, is_one_flip_from }
 import ./checksum {
   Algorithm, Checksum, a_change_shows, are_joined, two_imply_the_third, values_cancel,
 }
@@ -47,6 +48,10 @@ fn Storage.bytes(self) -> [u8] {
 
 // Where a byte is in memory: the input that it came in, and its offset there.
 pub spec data Address { input_id: Int, offset: Int }
+
+// Other bytes can have a part's checksum too. So a plain repair only takes those that are one bit
+// from the part's own, and any that match are only taken if the caller has vouched for them.
+pub type Trust = plain | vouched
 
 // A whole input.
 pub fn Segment.new(input_id: Int, take bytes: List<u8>, checksum: Checksum) -> Segment {
@@ -151,14 +156,15 @@ pub fn Segment.evidence(self) -> Segment? {
 }
 
 // If the segment is a damaged part of this input, it takes the bytes at its own offsets, provided
-// that they match its checksum. It copies them, since inputs with one id may have parts at the same
-// offsets, and those mustn't come to share memory.
-pub fn Segment.repair(edit self, input_id: Int, input: [u8]) {
+// that they match its checksum, and are vouched for or one bit from its own. It copies them, since
+// inputs with one id may have parts at the same offsets, and those mustn't come to share memory.
+pub fn Segment.repair(edit self, input_id: Int, input: [u8], trust: Trust) {
   claim never panics
-  claim @is_repair_of(old self, input_id, input)
+  claim @is_repair_of(old self, input_id, input, trust)
 
   if @input_id != input_id or @is_intact() { return }
   fresh = input.slice(@start, @start + @size()) else return
+  if trust is :plain and not differ_in_one_bit(fresh, @bytes()) { return }
   if @matches(fresh) { @storage = Frozen.of(Storage.of_excerpt(@start, fresh)) }
 }
 
@@ -181,16 +187,28 @@ pub spec fn Segment.faults(self) -> [Int] {
 }
 
 // Whether only the bytes differ from the original's, and they're as a repair should leave them.
-pub spec fn Segment.is_repair_of(self, original: Segment, input_id: Int, input: [u8]) -> Bool {
+pub spec fn Segment.is_repair_of(
+  self,
+  original: Segment,
+  input_id: Int,
+  input: [u8],
+  trust: Trust,
+) -> Bool {
   @input_id == original.input_id
     and @start == original.start
     and @checksum == original.checksum
     and @bytes()
-      == if original.faults() == [input_id] and original.is_matched_in(input) {
+      == if original.faults() == [input_id] and original.accepts(input, trust) {
         input[@start..@start + @size()]
       } else {
         original.bytes()
       }
+}
+
+// Whether a repair may give it the input's bytes at its offsets.
+spec fn Segment.accepts(self, input: [u8], trust: Trust) -> Bool {
+  @is_matched_in(input)
+    and (trust is :vouched or is_one_flip_from(input[@start..@start + @size()], @bytes()))
 }
 
 // Whether the input has bytes at the segment's offsets, and they match its checksum.
@@ -199,9 +217,16 @@ pub spec fn Segment.is_matched_in(self, input: [u8]) -> Bool {
 }
 
 // Whether each segment of a row is a repair of the original's.
-pub spec fn are_repairs(row: [Segment], original: [Segment], input_id: Int, input: [u8]) -> Bool {
-  row.size == original.size
-    and every index in 0..row.size { row[index].is_repair_of(original[index], input_id, input) }
+pub spec fn are_repairs(
+  row: [Segment],
+  original: [Segment],
+  input_id: Int,
+  input: [u8],
+  trust: Trust,
+) -> Bool {
+  row.size == original.size and every index in 0..row.size {
+    row[index].is_repair_of(original[index], input_id, input, trust)
+  }
 }
 
 // The address of each of the segment's bytes.
@@ -225,6 +250,11 @@ pub spec fn checksums_fit(row: [Segment], input_id: Int, right: [u8]) -> Bool {
       segment.is_matched_in(right) or (segment.size() == 0 and segment.checksum.describes([]))
     }
   }
+}
+
+// Whether each damaged segment is one flipped bit from the right bytes at its offsets.
+pub spec fn are_within_one_flip(row: [Segment], right: [u8]) -> Bool {
+  every segment in row { segment.faults() == [] or segment.accepts(right, :plain) }
 }
 
 // Whether each byte that's at an address of this input is the right byte for it.

@@ -13,6 +13,18 @@ const claims: List<Text> = [
 
 fn fetch(id: Int) -> List<u8> { claims[id].bytes }
 
+fn crc_of(id: Int) -> u32 { Checksum.of(claims[id]).value }
+
+// Nothing of a refused record is in the packer, so a new copy can replace it, whatever its damage.
+fn add(edit packer: Packer, id: Int, take bytes: List<u8>) -> List<Guarded> {
+  var record = Guarded.adopt(id, bytes, crc_of(id))
+  packer.add(edit record) catch _ {
+    Console.print("Fetching claim {id} again")
+    record = Guarded.adopt(id, fetch(id), crc_of(id))
+    packer.add(edit record)
+  }
+}
+
 // Fetches each suspect again. A repair fails while any damage is left, so only the next check
 // counts.
 fn mend(edit buffer: Guarded, damage: Damage) {
@@ -35,15 +47,9 @@ fn main() {
   var packer = Packer.new(block_size)
   for id in 0..claims.size {
     var bytes = fetch(id)
-    crc = Checksum.of(bytes).value
     if id == 1 { bytes[16] ^= 0x08 }  // Faulty memory turns 18400.00 into 98400.00.
 
-    var record = Guarded.adopt(id, bytes, crc)
-    blocks = packer.add(edit record) catch damage {
-      mend(edit record, damage)
-      packer.add(edit record)
-    }
-
+    blocks = add(edit packer, id, bytes)
     for block in take blocks { write(block) }
   }
 

@@ -3,8 +3,14 @@
 part of segment
 
 // A repair moves no byte, and changes no checksum.
-pub proof fn repairs_keep_the_row(row: [Segment], original: [Segment], input_id: Int, input: [u8]) {
-  require are_repairs(row, original, input_id, input)
+pub proof fn repairs_keep_the_row(
+  row: [Segment],
+  original: [Segment],
+  input_id: Int,
+  input: [u8],
+  trust: Trust,
+) {
+  require are_repairs(row, original, input_id, input, trust)
   decreases row.size
 
   claim addresses_of(row) == addresses_of(original)
@@ -13,7 +19,7 @@ pub proof fn repairs_keep_the_row(row: [Segment], original: [Segment], input_id:
   }
 
   if row.size == 0 { return }
-  repairs_keep_the_row(row[..row.size - 1], original[..row.size - 1], input_id, input)
+  repairs_keep_the_row(row[..row.size - 1], original[..row.size - 1], input_id, input, trust)
 }
 
 pub proof fn wrong_counts_add(
@@ -119,10 +125,11 @@ pub proof fn repairs_only_mend(
   original: [Segment],
   input_id: Int,
   input: [u8],
+  trust: Trust,
   watched: Int,
   right: [u8],
 ) {
-  require are_repairs(row, original, input_id, input), input_id != watched or input == right
+  require are_repairs(row, original, input_id, input, trust), input_id != watched or input == right
   decreases row.size
 
   spec before = wrong_count(bytes_of(original), addresses_of(original), watched, right)
@@ -133,7 +140,7 @@ pub proof fn repairs_only_mend(
 
   if row.size == 0 { return }
   last = row.size - 1
-  repairs_only_mend(row[..last], original[..last], input_id, input, watched, right)
+  repairs_only_mend(row[..last], original[..last], input_id, input, trust, watched, right)
   last_segment_apart(row, watched, right)
   last_segment_apart(original, watched, right)
   a_right_segment(row[last], watched, right)
@@ -153,19 +160,23 @@ pub proof fn right_bytes_fit(row: [Segment], input_id: Int, right: [u8]) {
   right_bytes_fit(row[..row.size - 1], input_id, right)
 }
 
-// If the checksums fit an input, and no other is damaged, a repair from it leaves no fault.
+// If the checksums fit an input, and no other is damaged, a repair from it leaves no fault. A plain
+// one needs each part to be within one flip.
 pub proof fn a_fitting_repair_passes(
   row: [Segment],
   original: [Segment],
   input_id: Int,
   right: [u8],
+  trust: Trust,
 ) {
-  require are_repairs(row, original, input_id, right), checksums_fit(original, input_id, right)
+  require are_repairs(row, original, input_id, right, trust),
+    checksums_fit(original, input_id, right)
+  require trust is :vouched or are_within_one_flip(original, right)
   require every id in faults_of(original) { id == input_id }
   decreases row.size
 
   claim faults_of(row) == []
 
   if row.size == 0 { return }
-  a_fitting_repair_passes(row[..row.size - 1], original[..row.size - 1], input_id, right)
+  a_fitting_repair_passes(row[..row.size - 1], original[..row.size - 1], input_id, right, trust)
 }

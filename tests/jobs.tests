@@ -1,5 +1,5 @@
 // Runs generated jobs through the package's public calls, beside a model made of plain lists.
-import handoff { Algorithm, Checksum, Damage, Guarded, Packer, flip_bit, flip_input_bit }
+import handoff { Algorithm, Checksum, Damage, Guarded, Packer, Trust, flip_bit, flip_input_bit }
 import random
 import ../plain { from_scratch }
 import ./buffers { bytes_of, other_than, with_own_crc }
@@ -237,16 +237,16 @@ fn expect_flip_is_caught(
   }
 
   expect mismatches == 1
-  job.expect_repairs_hide_nothing(culprit.input_id)
+  job.expect_repairs_hide_nothing(culprit.input_id, each(Trust.all))
 }
 
 // Repairs each piece from each input's right bytes. Then either all the pieces pass and hold the
 // right bytes, or nothing has changed and the damaged input is still named.
-fn Job.expect_repairs_hide_nothing(edit self, damaged: Int) {
+fn Job.expect_repairs_hide_nothing(edit self, damaged: Int, trust: Trust) {
   checksums = @pieces.map(piece => piece.checksum)
   for edit piece in @pieces {
     for input_id, bytes in @inputs {
-      piece.repair(input_id, bytes) catch Damage(_) {}
+      piece.repair(input_id, bytes, trust) catch Damage(_) {}
     }
   }
 

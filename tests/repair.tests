@@ -1,5 +1,7 @@
 // What a caller sees who repairs a buffer from an input that was fetched again.
-import handoff { Algorithm, Damage, Guarded, Packer, flip_bit, flip_waiting_bit, join, reblock }
+import handoff {
+  Algorithm, Damage, Guarded, Packer, Trust, flip_bit, flip_waiting_bit, join, reblock,
+}
 import ./buffers { add_input, adopted, bytes_of, flushed, shown, text_of, with_own_crc }
 
 test "a refused record can be repaired, and then added" {
@@ -24,7 +26,7 @@ test "a block is repaired only by its own input's right bytes, and can be repair
   block.prepend(Guarded.seal(0, "H:".bytes))
 
   for (input_id, text) in [(1, "one;1250.99;"), (1, "one;1250"), (2, "two;six;ten;")] {
-    expect block.repair(input_id, text) fails Damage { suspects: [1] }
+    expect block.repair(input_id, text, each(Trust.all)) fails Damage { suspects: [1] }
     expect text_of(block) == "H:.10;two;" and block.checksum.value == 0x51b7_7fb4
   }
 
@@ -38,18 +40,18 @@ test "a block is repaired only by its own input's right bytes, and can be repair
 }
 
 test "a repair clears neither damage that a split moved nor a failed drop's evidence" {
-  right = "1250.00;a long trailer"
+  (right, trust) = ("1250.00;a long trailer", each(Trust.all))
   var rest = adopted(7, right), packer = Packer.new(4)
   flip_bit(edit rest, 0, 3)
   var amount = rest.split_front(8)
-  expect rest.repair(7, right) fails Damage { suspects: [7] }
+  expect rest.repair(7, right, trust) fails Damage { suspects: [7] }
   expect rest.drop_front(14) fails Damage { suspects: [7] }
   expect rest.size() == 0
   expect packer.add(edit rest) fails Damage { suspects: [7] }
-  expect rest.repair(7, right) fails Damage { suspects: [7] }
+  expect rest.repair(7, right, trust) fails Damage { suspects: [7] }
 
   // The piece that holds the flipped bit matches its own checksum, so it isn't touched either.
-  expect amount.repair(7, right) succeeds
+  expect amount.repair(7, right, trust) succeeds
   expect text_of(amount) == "9250.00;"
 }
 
@@ -65,7 +67,7 @@ test "inputs that share an id are each repaired by their own bytes" {
 test "a repair leaves another input alone, even one with the same bytes" {
   var buffer = join([adopted(1, "paid;"), adopted(2, "paid;")])
   for offset in [0, 5] { flip_bit(edit buffer, offset, 0) }
-  expect buffer.repair(2, "paid;") fails Damage { suspects: [1] }
+  expect buffer.repair(2, "paid;", each(Trust.all)) fails Damage { suspects: [1] }
   expect text_of(buffer) == "qaid;paid;"
 }
 
@@ -83,13 +85,13 @@ test "a sound part stays as it is, even for other bytes with the same checksum" 
   var buffer = Guarded.seal(1, [0, 0, 0, 0, 0])
   twin: List<u8> = [0xf1, 0x76, 0xec, 0x05, 0x01]  // This is CRC-32C's polynomial.
   expect Guarded.seal(1, twin).checksum == buffer.checksum
-  expect buffer.repair(1, twin) succeeds
+  expect buffer.repair(1, twin, each(Trust.all)) succeeds
   expect buffer.to_bytes() == [0, 0, 0, 0, 0]
 }
 
 test "an input that was adopted with a wrong CRC isn't repaired" {
   var buffer = Guarded.adopt(1, "123456789".bytes, 0xe306_9282)
-  expect buffer.repair(1, "123456789") fails Damage { suspects: [1] }
+  expect buffer.repair(1, "123456789", each(Trust.all)) fails Damage { suspects: [1] }
 }
 
 test "a repaired part keeps its offsets through splits and packing" {
@@ -144,4 +146,32 @@ test "damage that a split moved isn't cleared by the header that the flip spells
     expect rest.repair(0, with_own_crc(name)) fails Damage { suspects: [0] }
     expect bytes_of(rest) == [0x28, 0x4b, 0xba, 0x42]
   }
+}
+
+test "heavier damage is only repaired from bytes that are vouched for, and match" {
+  var buffer = Guarded.adopt(7, "12XX.00;".bytes, 0x2c35_3eda)
+  expect buffer.repair(7, "1250.00;") fails Damage { suspects: [7] }
+  expect buffer.repair(7, "1250.99;", :vouched) fails Damage { suspects: [7] }
+  expect text_of(buffer) == "12XX.00;"
+  expect buffer.repair(7, "1250.00;", :vouched) succeeds
+  expect shown([buffer]) == ["1250.00; 2c353eda"]
+}
+
+test "a plain repair mends one bit in each part" {
+  var buffer = Guarded.seal(7, "1250.00;".bytes)
+  buffer.prepend(buffer.split_front(4))
+  for offset in [0, 4] { flip_bit(edit buffer, offset, 0) }
+  expect text_of(buffer) == "0250/00;"
+  expect buffer.repair(7, "1250.00;") succeeds
+  expect text_of(buffer) == "1250.00;"
+}
+
+test "it mends any one bit of a part, and no two" {
+  var buffer = adopted(7, "paid")
+  (first, second) = (each(0..32), each(0..32))
+  flip_bit(edit buffer, first / 8, first % 8)
+  if second != first { flip_bit(edit buffer, second / 8, second % 8) }
+  damaged = bytes_of(buffer)
+  buffer.repair(7, "paid") catch Damage(_) {}
+  expect bytes_of(buffer) == if second == first { "paid".bytes } else { damaged }
 }
