@@ -6,6 +6,7 @@ pub fn differ_in_one_bit(changed: [u8], bytes: [u8]) -> Bool {
 
   at = changed.common_prefix(bytes).size
   if changed.size != bytes.size or at == bytes.size { return false }
+  proof first_difference_decides(changed, bytes, at)
   (changed[at] ^ bytes[at]).count_ones() == 1 and changed[at + 1..] == bytes[at + 1..]
 }
 
@@ -15,4 +16,30 @@ pub spec fn is_one_flip_from(changed: [u8], bytes: [u8]) -> Bool {
       changed == bytes.with_item_at(at, bytes[at] ^ (u8(1) << bit))
     }
   }
+}
+
+proof fn first_difference_decides(changed: [u8], bytes: [u8], at: Int) {
+  require 0 <= at < bytes.size == changed.size, changed[at] != bytes[at]
+  require every earlier in 0..at { changed[earlier] == bytes[earlier] }
+
+  spec difference = changed[at] ^ bytes[at]
+
+  claim is_one_flip_from(changed, bytes)
+    == (difference.count_ones() == 1 and changed[at + 1..] == bytes[at + 1..])
+
+  if difference.count_ones() == 1 and changed[at + 1..] == bytes[at + 1..] {
+    bit = difference.trailing_zeros()
+    prove 0 <= bit < 8 and changed[at] == bytes[at] ^ (u8(1) << bit) by bits
+    prove changed == bytes.with_item_at(at, bytes[at] ^ (u8(1) << bit))
+    a_flip_is_one_flip(changed, bytes, at, bit)
+  }
+}
+
+pub proof fn a_flip_is_one_flip(changed: [u8], bytes: [u8], at: Int, bit: Int) {
+  require 0 <= at < bytes.size, 0 <= bit < 8
+  require changed == bytes.with_item_at(at, bytes[at] ^ (u8(1) << bit))
+
+  claim is_one_flip_from(changed, bytes) and is_one_flip_from(bytes, changed)
+
+  prove bytes == changed.with_item_at(at, changed[at] ^ (u8(1) << bit))
 }

@@ -19,6 +19,13 @@ internal fn Guarded.flip_bit(edit self, offset: Size, bit: Int) {
     if (old self).fits(input_id, right) { @fits(input_id, right) }
   }
 
+  claim every right: [u8] {
+    if (old self).faults() == []
+        and (old self).wrong_bytes((old self).addresses()[offset].input_id, right) == 0 {
+      @is_within_one_flip(right)
+    }
+  }
+
   (index, at) = @locate(offset)
   spec front = @segments.items()[..index]
   spec back = @segments.items()[index + 1..]
@@ -27,6 +34,15 @@ internal fn Guarded.flip_bit(edit self, offset: Size, bit: Int) {
   prove identical(@segments.items(), front + [original] + back)
   proof a_change_is_one_fault(front, original, changed, back, at, changed.bytes()[at], @checksum)
   spec after = front + [changed] + back
+  prove original.input_id == @addresses()[offset].input_id
+  prove every right: [u8] {
+    if @faults() == [] and @wrong_bytes(original.input_id, right) == 0 {
+      are_within_one_flip(after, right)
+    }
+  } by {
+    a_flip_can_be_undone(front, original, changed, back, at, bit, right)
+  }
+
   @segments[index] = changed
   prove identical(@segments.items(), after)
 }

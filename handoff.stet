@@ -7,10 +7,10 @@ part flip, packer
 
 import ./checksum as checksums
 import ./segment {
-  Segment, a_change_is_one_fault, a_fitting_repair_passes, checksums_fit, repairs_only_mend,
-  right_bytes_fit, wrong_count, add_up_to, addresses_of, are_repairs, are_within_one_flip, bytes_of,
-  cutting_recuts, faults_decide, faults_of, is_recut, repairs_keep_the_row, row_of_one, rows_join,
-  sums_join,
+  Segment, a_change_is_one_fault, a_fitting_repair_passes, a_flip_can_be_undone, checksums_fit,
+  repairs_only_mend, right_bytes_fit, wrong_count, add_up_to, addresses_of, are_repairs,
+  are_within_one_flip, bytes_of, cutting_recuts, faults_decide, faults_of, is_recut,
+  repairs_keep_the_row, row_of_one, rows_join, sums_join,
 }
 
 pub type Address = segment.Address

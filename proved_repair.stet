@@ -148,6 +148,10 @@ fn flip_one(edit piece: Guarded, offset: Size, bit: Int, input_id: Int, right: [
   claim piece.addresses() == (old piece).addresses()
   claim piece.faults() == [(old piece).addresses()[offset].input_id]
   claim if (old piece).fits(input_id, right) { piece.fits(input_id, right) }
+  claim if (old piece).addresses()[offset].input_id == input_id
+      and (old piece).wrong_bytes(input_id, right) == 0 {
+    piece.is_within_one_flip(right)
+  }
 
   spec before = piece
   piece.flip_bit(offset, bit)

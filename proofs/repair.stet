@@ -153,11 +153,50 @@ pub proof fn right_bytes_fit(row: [Segment], input_id: Int, right: [u8]) {
   decreases row.size
 
   claim checksums_fit(row, input_id, right)
+  claim every segment in row {
+    segment.faults() == []
+      and wrong_count(segment.bytes(), segment.addresses(), input_id, right) == 0
+  }
 
   if row.size == 0 { return }
   last_segment_apart(row, input_id, right)
   a_right_segment(row[row.size - 1], input_id, right)
   right_bytes_fit(row[..row.size - 1], input_id, right)
+}
+
+// Flipping a bit in such a row leaves the damaged segment one flip from the right bytes.
+pub proof fn a_flip_can_be_undone(
+  front: [Segment],
+  original: Segment,
+  changed: Segment,
+  back: [Segment],
+  at: Int,
+  bit: Int,
+  right: [u8],
+) {
+  spec before = front + [original] + back
+
+  require faults_of(before) == []
+  require wrong_count(bytes_of(before), addresses_of(before), original.input_id, right) == 0
+  require changed.start == original.start, changed.checksum == original.checksum
+  require 0 <= at < original.size(), 0 <= bit < 8
+  require changed.bytes()
+    == original.bytes().with_item_at(at, original.bytes()[at] ^ (u8(1) << bit))
+
+  claim are_within_one_flip(front + [changed] + back, right)
+
+  right_bytes_fit(before, original.input_id, right)
+  prove identical(before[front.size], original)
+  a_right_segment(original, original.input_id, right)
+  a_flip_is_one_flip(changed.bytes(), original.bytes(), at, bit)
+  prove changed.accepts(right, :plain)
+  prove every index in 0..front.size {
+    identical(before[index], front[index]) and front[index].faults() == []
+  }
+
+  prove every index in 0..back.size {
+    identical(before[front.size + 1 + index], back[index]) and back[index].faults() == []
+  }
 }
 
 // If the checksums fit an input, and no other is damaged, a repair from it leaves no fault. A plain
