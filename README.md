@@ -148,9 +148,10 @@ A *series* is any number of these steps, in any order: a split, a join, a rebloc
 - **A flipped bit spoils only its own block.** If a bit flips in a sound record, and you add that record without cutting it, it's refused. If the bit flips while it waits or once it's in a block, just the block that holds it fails, and names its input.
 
 ### Repairing
-- **A repair changes just that input's damaged parts,** and only those whose fresh bytes match their checksums. It changes no size or checksum. It fails exactly when a check then would, with the same suspects.
-- **A repair hides nothing.** Start with sound pieces that hold an input's right bytes, and flip any one bit. Run any series with repairs among its steps, always repairing that input from its right bytes. If all the pieces then pass, they hold its right bytes.
-- **One flipped bit can be put right,** if the buffer had the right bytes and passed its check until then, and you repair it before any other step.
+- **A repair changes just that input's damaged parts,** and exactly those whose fresh bytes match their checksums, and are one bit from their own or vouched for. It changes no size or checksum. It fails exactly when a check then would, with the same suspects.
+- **No plain repair lets wrong bytes pass.** Flip any one bit of a sound buffer of under 256 MiB, whose inputs may share ids. Split it anywhere, repair a piece from any id and bytes, and join it again, as often as you like. If it then passes, it holds the bytes that it had at first.
+- **A repair from the right bytes hides nothing,** plain or vouched for. Start with sound pieces that hold an input's right bytes, and flip any one bit. Run any series with repairs among its steps, always repairing that input from its right bytes. If all the pieces then pass, they hold its right bytes.
+- **One flipped bit can be put right by a plain repair,** if the buffer had the right bytes and passed its check until then, and you repair it before any other step.
 
 The last two are proved for an input with an id of its own.
 
@@ -176,7 +177,8 @@ The last two are proved for an input with an id of its own.
 - Who is blamed for a flip in the outgoing copy. It's proved that a copy which doesn't match is refused.
 - That a failed drop names the same suspects as a check of its bytes would, and leaves the evidence at its own end. It's proved that a split hands each fault to just one piece.
 - That a split between two inputs scans nothing, and that large jobs like the benchmark's, and large switches, run in linear time. That a switch copies no data was only measured by hand.
-- Repairs of inputs that share an id, and that a flip among the waiting bytes can be repaired once its block comes out.
+- That no plain repair lets wrong bytes pass when there are drops, packing, switches or reordering among the steps.
+- That a flip can be put right in an input that shares its id, and that a flip among the waiting bytes can be repaired once its block comes out.
 - Generated jobs are also compared with plain lists and a separate CRC: undamaged, with a bit flipped in one piece, with one flipped in the memory that an input's pieces share, with flips in many inputs, and with two wrong CRCs that cancel in a join. They include packing, repairing and switching.
 
 No proof or test flips a bit in the middle of an add or a switch, so these rest on reasoning:

@@ -43,3 +43,17 @@ pub proof fn a_flip_is_one_flip(changed: [u8], bytes: [u8], at: Int, bit: Int) {
 
   prove bytes == changed.with_item_at(at, changed[at] ^ (u8(1) << bit))
 }
+
+pub proof fn a_flip_among_others(front: [u8], changed: [u8], bytes: [u8], back: [u8]) {
+  claim if is_one_flip_from(changed, bytes) {
+    is_one_flip_from(front + changed + back, front + bytes + back)
+  }
+
+  prove every at in 0..bytes.size, bit in 0..8 {
+    if changed == bytes.with_item_at(at, bytes[at] ^ (u8(1) << bit)) {
+      is_one_flip_from(front + changed + back, front + bytes + back)
+    }
+  } by {
+    a_flip_is_one_flip(front + changed + back, front + bytes + back, front.size + at, bit)
+  }
+}

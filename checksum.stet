@@ -3,10 +3,11 @@
 // Everything here follows from one identity, which holds since both CRCs invert the register at the
 // start and at the end: crc(a + b) == shift(crc(a), b.size) ^ crc(b).
 
-part proofs/checksum
+part proofs/checksum, proofs/period
 
 import crc { Crc }
-import ./polynomial { Modulus, Shifter, after_zeros }
+import ./bits { is_one_flip_from }
+import ./polynomial { Modulus, Shifter, after_zeros, one, small_power }
 
 // CRC-32C is the checksum of iSCSI and Kafka, and CRC-32 is that of gzip and zip.
 pub type Algorithm = crc32c | crc32

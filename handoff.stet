@@ -5,12 +5,13 @@ pub module
 
 part flip, packer
 
+import ./bits { is_one_flip_from }
 import ./checksum as checksums
 import ./segment {
   Segment, a_change_is_one_fault, a_fitting_repair_passes, a_flip_can_be_undone, checksums_fit,
   repairs_only_mend, right_bytes_fit, wrong_count, add_up_to, addresses_of, are_repairs,
   are_within_one_flip, bytes_of, cutting_recuts, faults_decide, faults_of, is_recut,
-  repairs_keep_the_row, row_of_one, rows_join, sums_join,
+  plain_repairs_flip_one_bit, repairs_keep_the_row, row_of_one, rows_join, sums_join,
 }
 
 pub type Address = segment.Address
@@ -855,6 +856,22 @@ pub proof fn a_repair_only_mends(
     watched,
     right,
   )
+}
+
+pub proof fn a_plain_repair_flips_one_bit(
+  buffer: Guarded,
+  original: Guarded,
+  input_id: Int,
+  input: [u8],
+) {
+  require buffer.is_repair_of(original, input_id, input, :plain), original.faults().size <= 1
+
+  claim (buffer.contents() == original.contents() and buffer.faults() == original.faults())
+    or (original.faults().size == 1
+      and buffer.faults() == []
+      and is_one_flip_from(buffer.contents(), original.contents()))
+
+  plain_repairs_flip_one_bit(buffer.segments.items(), original.segments.items(), input_id, input)
 }
 
 pub proof fn a_right_buffer_fits(buffer: Guarded, input_id: Int, right: [u8]) {

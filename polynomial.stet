@@ -9,7 +9,7 @@ part proofs/polynomial
 
 import crc { Crc }
 
-const one: u32 = 0x8000_0000
+pub const one: u32 = 0x8000_0000
 
 // A byte count is read as ten digits in base 64, which covers every Size.
 const radix = 64

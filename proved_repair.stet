@@ -21,20 +21,46 @@ pub fn no_plain_repair_lets_wrong_bytes_pass(
   claim terminates
   claim if succeeds { buffer.contents() == (old buffer).contents() }
 
+  spec right = buffer.contents()
+  proof handoff.no_fault_means_sound(buffer)
   buffer.flip_bit(offset, bit)
-  for attempt in attempts { run_attempt(edit buffer, attempt) }
+  spec flipped = buffer
+  proof a_flip_is_one_flip(flipped.contents(), right, offset, bit)
+  for attempt in attempts {
+    invariant is_at_most_one_mend_of(buffer, flipped)
+
+    run_attempt(edit buffer, attempt)
+  }
 
   buffer.verify()
+  proof only_one_flip_matches(buffer.checksum, flipped.contents(), buffer.contents(), right)
 }
 
 // A size that the buffer doesn't have splits nothing off.
 fn run_attempt(edit buffer: Guarded, attempt: Attempt) {
+  proved require buffer.faults().size <= 1
+
+  claim never panics
+  claim is_at_most_one_mend_of(buffer, old buffer)
+
   algorithm = buffer.checksum.algorithm
   front = buffer.split_front(attempt.front_size) catch _ { Guarded.empty(algorithm) }
   back = buffer.split_back(attempt.back_size) catch _ { Guarded.empty(algorithm) }
+  spec piece = buffer
   buffer.repair(attempt.input_id, attempt.input) catch _ {}
+  proof handoff.a_plain_repair_flips_one_bit(buffer, piece, attempt.input_id, attempt.input)
+  proof a_flip_among_others(front.contents(), buffer.contents(), piece.contents(), back.contents())
   buffer.append(back)
   buffer.prepend(front)
+}
+
+// Whether the buffer is as it was, or else one bit has changed and that cleared its one fault.
+spec fn is_at_most_one_mend_of(buffer: Guarded, earlier: Guarded) -> Bool {
+  buffer.checksum == earlier.checksum
+    and ((buffer.contents() == earlier.contents() and buffer.faults() == earlier.faults())
+      or (earlier.faults().size == 1
+        and buffer.faults() == []
+        and is_one_flip_from(buffer.contents(), earlier.contents())))
 }
 
 // Each of the next two laws is about one input, which has an id of its own and whose right bytes

@@ -4,7 +4,7 @@
 part proofs/segment, proofs/repair
 
 import crc
-import ./bits { a_flip_is_one_flip, differ_in_one_bit, is_one_flip_from }
+import ./bits { a_flip_among_others, a_flip_is_one_flip, differ_in_one_bit, is_one_flip_from }
 import ./checksum {
   Algorithm, Checksum, a_change_shows, are_joined, two_imply_the_third, values_cancel,
 }

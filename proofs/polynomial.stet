@@ -40,7 +40,7 @@ spec fn low_bits(remainder: u32, count: Int) -> u32 {
   remainder & u32.wrap((u64(1) << count) - 1)
 }
 
-proof fn small_power(exponent: Int, modulus: u32) {
+pub proof fn small_power(exponent: Int, modulus: u32) {
   require 0 <= exponent < 32
   decreases exponent
 

@@ -219,3 +219,25 @@ pub proof fn a_fitting_repair_passes(
   if row.size == 0 { return }
   a_fitting_repair_passes(row[..row.size - 1], original[..row.size - 1], input_id, right, trust)
 }
+
+// A plain repair of a row with at most one fault changes nothing, or clears it by flipping one bit.
+pub proof fn plain_repairs_flip_one_bit(
+  row: [Segment],
+  original: [Segment],
+  input_id: Int,
+  input: [u8],
+) {
+  require are_repairs(row, original, input_id, input, :plain), faults_of(original).size <= 1
+  decreases row.size
+
+  claim (bytes_of(row) == bytes_of(original) and faults_of(row) == faults_of(original))
+    or (faults_of(original).size == 1
+      and faults_of(row) == []
+      and is_one_flip_from(bytes_of(row), bytes_of(original)))
+
+  if row.size == 0 { return }
+  last = row.size - 1
+  plain_repairs_flip_one_bit(row[..last], original[..last], input_id, input)
+  a_flip_among_others([], bytes_of(row[..last]), bytes_of(original[..last]), row[last].bytes())
+  a_flip_among_others(bytes_of(row[..last]), row[last].bytes(), original[last].bytes(), [])
+}
