@@ -21,6 +21,7 @@
 15. If I switch a buffer and switch it back, it shows the checksum that it had at first.
 16. A switch never hides damage or puts it beyond repair, even if a bit flips in the middle of it. So the rules above hold with switches among the steps.
 17. A switch copies no data, and its time grows only in step with the buffer's bytes and parts. Naming the CRC that the buffer already has changes nothing, and reads nothing.
+18. Repairing from many inputs at once leaves what repairing from them one at a time would. If each id comes once, its time grows only in step with the buffer and the fresh bytes.
 
 ## Other rules
 - Inputs may share an id, as headers usually do. Suspects are in ascending order, with no repeats.

@@ -60,9 +60,8 @@ fn write(take block: Guarded) {
   save(bytes, block.checksum.value)
 }
 
-// A repair fails while any damage is left, so only the check after the last one counts.
 fn mend(edit buffer: Guarded, damage: Damage) {
-  for id in damage.suspects { buffer.repair(id, fetch(id)) catch Damage(_) {} }
+  buffer.repair_all(damage.suspects.map(id => (id, fetch(id))))
 }
 ```
 
@@ -71,7 +70,7 @@ examples/packing.stet runs that job with a fault.
 **Add whole inputs.** A piece of a split is taken on its own check, so its blocks can only be trusted once you've verified its other pieces too.
 
 ## Repairing
-A *part* is a run of one input's bytes, with the checksum that's kept for it. A repair judges each damaged part alone, against the fresh bytes at its offsets.
+A *part* is a run of one input's bytes, with the checksum that's kept for it. A repair judges each damaged part alone, against the fresh bytes at its offsets. Each call ends with a check of the whole buffer, so give several inputs to `repair_all`, as `mend` does above, and don't call `repair` in a loop.
 
 **A plain repair mends one bit in each part.** The part takes the fresh bytes only if they match its checksum, and differ from its own in exactly one bit. So after one flipped bit in an input of under 256 MiB, no copy can put in wrong bytes, even if inputs share an id or the source has changed. In a longer input, CRC-32C can't always tell which bit flipped.
 
@@ -82,7 +81,7 @@ A *part* is a run of one input's bytes, with the checksum that's kept for it. A 
 ## Switching CRCs
 To join or pack a buffer that has the other CRC, switch it first, as in `record.switch_to(:crc32c)`. Each byte keeps its input and its offset there, and the input's other pieces keep their CRC.
 
-**A damaged buffer isn't switched,** since a fresh checksum would bless the damage. The call fails with `Damage`, as a check would, and changes nothing. Repair the buffer, and switch it again. If a failed drop's evidence is in the way, split it off with the bytes next to it, and the rest can be switched. A piece of a split is taken on its own check, so you still have to verify its other pieces.
+**A damaged buffer isn't switched,** since a fresh checksum would bless the damage. The call fails with `Damage`, as a check would, and changes nothing. Repair the buffer, as `mend` does, and switch it again. If a failed drop's evidence is in the way, split it off with the bytes next to it, and the rest can be switched. A piece of a split is taken on its own check, so you still have to verify its other pieces.
 
 ## Calls
 | Call | What it does | Data that it reads |
@@ -100,6 +99,7 @@ To join or pack a buffer that has the other CRC, switch it first, as in `record.
 | `packer.add(edit record)` | Checks the record, leaves it empty, and returns the blocks that it fills. If it fails with `Damage`, neither the record nor the packer changes | The record, once, or up to twice if it's refused |
 | `packer.flush()` | Returns the waiting bytes as a short block, or none. You can go on adding | None |
 | `repair(id, bytes)`, `repair(id, bytes, :vouched)` | Mends that input's damaged parts from all of its bytes, and then verifies the buffer. Repaired parts stay so, even if that fails | That input's parts, the fresh bytes for the damaged ones, and what `verify` reads |
+| `repair_all(inputs)`, `repair_all(inputs, :vouched)` | Takes a list of `(id, bytes)`, leaves what repairing from each in that order would, and then verifies the buffer once. Ids may come in any order, repeat or be missing | All of it, each damaged part and its fresh bytes for each copy of its input, and what `verify` reads |
 | `switch_to(algorithm)` | Checks the buffer, and puts it under `:crc32c` or `:crc32`. If it fails with `Damage`, nothing changes. If the buffer already has that CRC, it does nothing | All of it, once with each CRC, or up to three times if it's refused. None if it already has that CRC |
 | `unverified_front(n)`, `unverified_back(n)`, `unverified_chunks()` | Shows bytes with no check, as for finding where to cut | What you ask for |
 

@@ -10,8 +10,8 @@ import ./checksum as checksums
 import ./segment {
   Segment, a_change_is_one_fault, a_fitting_repair_passes, a_flip_can_be_undone, checksums_fit,
   repairs_only_mend, right_bytes_fit, wrong_count, add_up_to, addresses_of, are_repairs,
-  are_within_one_flip, bytes_of, cutting_recuts, faults_decide, faults_of, is_recut,
-  plain_repairs_flip_one_bit, repairs_keep_the_row, row_of_one, rows_join, sums_join,
+  are_repairs_from_all, are_within_one_flip, bytes_of, cutting_recuts, faults_decide, faults_of,
+  is_recut, plain_repairs_flip_one_bit, repairs_keep_the_row, row_of_one, rows_join, sums_join,
 }
 
 pub type Address = segment.Address
@@ -518,6 +518,41 @@ pub fn Guarded.repair(edit self, input_id: Int, input: [u8], trust: Trust = :pla
   @verify()
 }
 
+// Repairs from each id and its bytes in the order given, and then verifies the buffer once. Ids may
+// repeat, or be missing from the buffer.
+pub fn Guarded.repair_all(edit self, inputs: [(Int, List<u8>)], trust: Trust = :plain)
+    fails Damage {
+  claim never panics
+  claim terminates
+  claim @is_repair_from_all(old self, inputs, trust)
+  claim @checksum == old @checksum and @addresses() == (old self).addresses()
+  claim succeeds == (@faults() == [])
+  claim if fails Damage(damage) { damage.names(@faults()) }
+
+  // It passes over the buffer twice. In between, an input only visits its own parts.
+  claim never uses Segment.bytes except [Guarded.damaged_parts, Segment.repair, Guarded.verify]
+  claim Guarded.damaged_parts.calls.size == 1 and Guarded.verify.calls.size == 1
+  claim before Segment.repair(part, input_id, _, _) { part.input_id == input_id }
+
+  damaged = @damaged_parts()
+  for (input_id, input) in inputs {
+    indexes = damaged.get(input_id) else continue
+    for index in indexes { @segments[index].repair(input_id, input, trust) }
+  }
+
+  @verify()
+}
+
+// The indexes of the damaged segments, by input.
+fn Guarded.damaged_parts(self) -> Map<Int, List<Size>> {
+  var damaged = Map<Int, List<Size>>()
+  for index, segment in @segments {
+    if not segment.is_intact() { damaged.get_or_insert(segment.input_id, []).push(index) }
+  }
+
+  damaged
+}
+
 // Puts the buffer under another CRC, and copies no data. One that would fail its own check is
 // refused with the same suspects, and keeps its old checksums, which a repair needs. If it already
 // has this CRC, nothing is read or checked.
@@ -775,6 +810,16 @@ pub spec fn Guarded.is_repair_of(
   trust: Trust,
 ) -> Bool {
   are_repairs(@segments.items(), original.segments.items(), input_id, input, trust)
+}
+
+// Whether each part is as repairs from these inputs, one after another, should leave it.
+pub spec fn Guarded.is_repair_from_all(
+  self,
+  original: Guarded,
+  inputs: [(Int, List<u8>)],
+  trust: Trust,
+) -> Bool {
+  are_repairs_from_all(@segments.items(), original.segments.items(), inputs, trust)
 }
 
 // How many of its bytes came from this input, but aren't the input's right bytes.

@@ -194,15 +194,40 @@ pub spec fn Segment.is_repair_of(
   input: [u8],
   trust: Trust,
 ) -> Bool {
-  @input_id == original.input_id
-    and @start == original.start
-    and @checksum == original.checksum
+  @is_same_part(original)
     and @bytes()
       == if original.faults() == [input_id] and original.accepts(input, trust) {
         input[@start..@start + @size()]
       } else {
         original.bytes()
       }
+}
+
+// The same, for repairs from several inputs.
+pub spec fn Segment.is_repair_from_all(
+  self,
+  original: Segment,
+  inputs: [(Int, List<u8>)],
+  trust: Trust,
+) -> Bool {
+  @is_same_part(original) and @bytes() == original.bytes_after(inputs, trust)
+}
+
+pub spec fn Segment.is_same_part(self, other: Segment) -> Bool {
+  @input_id == other.input_id and @start == other.start and @checksum == other.checksum
+}
+
+// A damaged segment takes its bytes from the first copy of its input that it accepts.
+spec fn Segment.bytes_after(self, inputs: [(Int, List<u8>)], trust: Trust) -> [u8] {
+  claim result == @bytes() or (@faults() != [] and @checksum.describes(result))
+
+  (input_id, input) = inputs.last() else return @bytes()
+  earlier = @bytes_after(inputs[..inputs.size - 1], trust)
+  if input_id == @input_id and not @checksum.describes(earlier) and @accepts(input, trust) {
+    input[@start..@start + @size()]
+  } else {
+    earlier
+  }
 }
 
 // Whether a repair may give it the input's bytes at its offsets.
@@ -226,6 +251,17 @@ pub spec fn are_repairs(
 ) -> Bool {
   row.size == original.size and every index in 0..row.size {
     row[index].is_repair_of(original[index], input_id, input, trust)
+  }
+}
+
+pub spec fn are_repairs_from_all(
+  row: [Segment],
+  original: [Segment],
+  inputs: [(Int, List<u8>)],
+  trust: Trust,
+) -> Bool {
+  row.size == original.size and every index in 0..row.size {
+    row[index].is_repair_from_all(original[index], inputs, trust)
   }
 }
 

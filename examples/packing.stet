@@ -25,16 +25,12 @@ fn add(edit packer: Packer, id: Int, take bytes: List<u8>) -> List<Guarded> {
   }
 }
 
-// Fetches each suspect again. A repair fails while any damage is left, so only the next check
-// counts.
 fn mend(edit buffer: Guarded, damage: Damage) {
   // However many suspects there are, the buffer is checked once.
   claim Guarded.verify.calls.size <= 1
 
   Console.print("Fetching these claims again: {damage.suspects}")
-  for id in damage.suspects {
-    buffer.repair(id, fetch(id)) catch Damage(_) {}
-  }
+  buffer.repair_all(damage.suspects.map(id => (id, fetch(id))))
 }
 
 fn write(take block: Guarded) {

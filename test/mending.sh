@@ -26,7 +26,7 @@ fn records(count: Size, is_damaged: fn(Int) -> Bool) -> Guarded {
 }
 
 fn mend(edit buffer: Guarded, suspects: [Int]) {
-  for id in suspects { buffer.repair(id, fetch(id)) catch Damage(_) {} }
+  buffer.repair_all(suspects.map(id => (id, fetch(id))))
 }
 
 fn mend_a_refused_switch() {

@@ -2,6 +2,7 @@
 import handoff {
   Algorithm, Damage, Guarded, Packer, Trust, flip_bit, flip_waiting_bit, join, reblock,
 }
+import random
 import ./buffers { add_input, adopted, bytes_of, flushed, shown, text_of, with_own_crc }
 
 test "a refused record can be repaired, and then added" {
@@ -174,4 +175,63 @@ test "it mends any one bit of a part, and no two" {
   damaged = bytes_of(buffer)
   buffer.repair(7, "paid") catch Damage(_) {}
   expect bytes_of(buffer) == if second == first { "paid".bytes } else { damaged }
+}
+
+test "a buffer is repaired from many inputs at once, whose ids may repeat or be missing" {
+  var buffer = join([adopted(1, "one;"), adopted(2, "two;"), adopted(3, "six;")])
+  for offset in [0, 4, 8] { flip_bit(edit buffer, offset, 0) }
+  expect buffer.repair_all([(3, "six;".bytes), (1, "one;".bytes)]) fails Damage { suspects: [2] }
+  expect text_of(buffer) == "one;uwo;six;" and buffer.checksum.value == 0x4efa_feaa
+  expect buffer.repair_all([]) fails Damage { suspects: [2] }
+  expect buffer.repair_all([(2, "ten;".bytes), (9, "two;".bytes), (2, "two;".bytes)]) succeeds
+  expect buffer.repair_all([]) succeeds
+  expect shown([buffer]) == ["one;two;six; 4efafeaa"]
+}
+
+test "of two copies that are vouched for and match, a part takes the first" {
+  (first, second) = (with_own_crc("H1"), with_own_crc("H2"))
+  var buffer = Guarded.adopt(0, "ruined".bytes, 0x4867_4bc7)
+  expect buffer.repair_all([(0, first), (0, second)]) fails Damage { suspects: [0] }
+  expect buffer.repair_all([(0, first), (0, second)], :vouched) succeeds
+  expect buffer.to_bytes() == first
+}
+
+// There are few ids and few records, which all have one checksum, so that they often meet.
+fn any_record(edit rng: random.Rng, algorithm: Algorithm) -> (Int, List<u8>) {
+  (rng.below(4) - 1, with_own_crc("H{rng.below(3)}", algorithm))
+}
+
+// One seed always gives the same buffer, whose parts have any number of flipped bits.
+fn damaged_records(seed: u32, algorithm: Algorithm) -> Guarded {
+  var rng = random.new(seed)
+  records = List.filled_by(1 + rng.below(6), _ => {
+    (input_id, bytes) = any_record(edit rng, algorithm)
+    Guarded.seal(input_id, bytes, algorithm)
+  })
+
+  var buffer = join(reblock(records, 1 + rng.below(20)), algorithm)
+  for _ in 0..rng.below(6) {
+    flip_bit(edit buffer, rng.below(buffer.size()), rng.below(8))
+  }
+
+  buffer
+}
+
+test "repairing at once leaves what repairing in turn does" (
+  seed: u32,
+  trust: Trust,
+  algorithm: Algorithm,
+) {
+  var at_once = damaged_records(seed, algorithm), in_turn = damaged_records(seed, algorithm)
+  var rng = random.new(~seed)
+  inputs = List.filled_by(rng.below(12), _ => any_record(edit rng, algorithm))
+  for (input_id, input) in inputs {
+    in_turn.repair(input_id, input, trust) catch Damage(_) {}
+  }
+
+  var expected: Damage? = none, failure: Damage? = none
+  in_turn.verify() catch damage { expected = damage }
+  at_once.repair_all(inputs, trust) catch damage { failure = damage }
+  expect failure == expected
+  expect bytes_of(at_once) == bytes_of(in_turn) and at_once.checksum == in_turn.checksum
 }
