@@ -149,6 +149,7 @@ A *series* is any number of these steps, in any order: a split, a join, a rebloc
 
 ### Repairing
 - **A repair changes just that input's damaged parts,** and exactly those whose fresh bytes match their checksums, and are one bit from their own or vouched for. It changes no size or checksum. It fails exactly when a check then would, with the same suspects.
+- **Repairing from many inputs at once leaves the same bytes as repairing from each in turn,** and then fails exactly when a check would, with the same suspects.
 - **No plain repair lets wrong bytes pass.** Flip any one bit of a sound buffer of under 256 MiB, whose inputs may share ids. Split it anywhere, repair a piece from any id and bytes, and join it again, as often as you like. If it then passes, it holds the bytes that it had at first.
 - **A repair from the right bytes hides nothing,** plain or vouched for. Start with sound pieces that hold an input's right bytes, and flip any one bit. Run any series with repairs among its steps, always repairing that input from its right bytes. If all the pieces then pass, they hold its right bytes.
 - **One flipped bit can be put right by a plain repair,** if the buffer had the right bytes and passed its check until then, and you repair it before any other step.
@@ -163,6 +164,7 @@ The last two are proved for an input with an id of its own.
 ### What a call reads, and that it returns
 - **A split scans at most once, and no more bytes than its smaller side holds.** A reblocking scans at most one block's size for each cut.
 - **An accepted add scans no byte of the record twice,** and reads nothing else.
+- **`repair_all` passes over the buffer twice, however many inputs it's given.** In between, each input only visits parts that have its id.
 - **A join reads no data,** and nor does a switch to the CRC that the buffer already has.
 - **A valid call returns,** with no panic and no endless loop, unless memory runs out. That covers guarding, splitting, joining, reblocking, dropping, packing, repairing, switching, verifying, `to_bytes` and the `Checksum` calls. A join is valid if its pieces use one CRC and total at most 2^56 bytes.
 
@@ -176,7 +178,7 @@ The last two are proved for an input with an id of its own.
 - A flip in a checksum that a buffer holds, whether its own or one that's kept for an input.
 - Who is blamed for a flip in the outgoing copy. It's proved that a copy which doesn't match is refused.
 - That a failed drop names the same suspects as a check of its bytes would, and leaves the evidence at its own end. It's proved that a split hands each fault to just one piece.
-- That a split between two inputs scans nothing, and that large jobs like the benchmark's, and large switches, run in linear time. That a switch copies no data was only measured by hand.
+- That a split between two inputs scans nothing, and that large jobs like the benchmark's, large switches and repairs from many inputs run in linear time. That a switch copies no data was only measured by hand.
 - That no plain repair lets wrong bytes pass when there are drops, packing, switches or reordering among the steps.
 - That a flip can be put right in an input that shares its id, and that a flip among the waiting bytes can be repaired once its block comes out.
 - Generated jobs are also compared with plain lists and a separate CRC: undamaged, with a bit flipped in one piece, with one flipped in the memory that an input's pieces share, with flips in many inputs, and with two wrong CRCs that cancel in a join. They include packing, repairing and switching.

@@ -9,9 +9,10 @@ import ./bits { is_one_flip_from }
 import ./checksum as checksums
 import ./segment {
   Segment, a_change_is_one_fault, a_fitting_repair_passes, a_flip_can_be_undone, checksums_fit,
-  repairs_only_mend, right_bytes_fit, wrong_count, add_up_to, addresses_of, are_repairs,
-  are_repairs_from_all, are_within_one_flip, bytes_of, cutting_recuts, faults_decide, faults_of,
-  is_recut, plain_repairs_flip_one_bit, repairs_keep_the_row, row_of_one, rows_join, sums_join,
+  repairs_only_mend, right_bytes_fit, same_parts_make_the_same_row, wrong_count, add_up_to,
+  addresses_of, are_repairs, are_repairs_from_all, are_within_one_flip, bytes_of, cutting_recuts,
+  faults_decide, faults_of, is_recut, plain_repairs_flip_one_bit, repairs_keep_the_row, row_of_one,
+  rows_join, sums_join,
 }
 
 pub type Address = segment.Address
@@ -535,18 +536,59 @@ pub fn Guarded.repair_all(edit self, inputs: [(Int, List<u8>)], trust: Trust = :
   claim before Segment.repair(part, input_id, _, _) { part.input_id == input_id }
 
   damaged = @damaged_parts()
-  for (input_id, input) in inputs {
-    indexes = damaged.get(input_id) else continue
-    for index in indexes { @segments[index].repair(input_id, input, trust) }
+  for at, (input_id, input) in inputs {
+    invariant @is_repair_from_all(old self, inputs[..at], trust)
+    invariant @checksum == old @checksum and @addresses() == (old self).addresses()
+
+    spec earlier = self
+    @repair_parts(damaged.get(input_id) else [], input_id, input, trust)
+    proof one_more_repair(self, earlier, old self, inputs[..at + 1], trust)
   }
 
   @verify()
 }
 
+// Makes a repair that only visits these segments, which have to include all that it could change.
+fn Guarded.repair_parts(edit self, indexes: [Size], input_id: Int, input: [u8], trust: Trust) {
+  spec original = old @segments.items()
+
+  proved require every index in indexes {
+    index < @segments.size and @segments[index].input_id == input_id
+  }
+
+  proved require every index, segment in @segments.items() {
+    if segment.faults() == [input_id] { indexes.has(index) }
+  }
+
+  claim never panics
+  claim @is_repair_of(old self, input_id, input, trust)
+  claim @checksum == old @checksum and @addresses() == (old self).addresses()
+  claim before Segment.repair(part, id, _, _) { part.input_id == id }
+
+  for at, index in indexes {
+    invariant @segments.size == original.size and every other in 0..original.size {
+      if indexes[..at].has(other) {
+        @segments.items()[other].is_repair_of(original[other], input_id, input, trust)
+      } else {
+        identical(@segments.items()[other], original[other])
+      }
+    }
+
+    @segments[index].repair(input_id, input, trust)
+  }
+
+  proof repairs_keep_the_row(@segments.items(), original, input_id, input, trust)
+}
+
 // The indexes of the damaged segments, by input.
 fn Guarded.damaged_parts(self) -> Map<Int, List<Size>> {
+  claim never panics
+  claim lists_the_damage(result, @segments.items())
+
   var damaged = Map<Int, List<Size>>()
   for index, segment in @segments {
+    invariant lists_the_damage(damaged, @segments.items()[..index])
+
     if not segment.is_intact() { damaged.get_or_insert(segment.input_id, []).push(index) }
   }
 
@@ -861,6 +903,45 @@ pub spec fn addresses_in(input_id: Int, size: Int) -> [Address] {
 }
 
 pub spec fn all_faults(pieces: [Guarded]) -> [Int] { pieces.flat_map(piece => piece.faults()) }
+
+// Whether each input's list has the indexes of just its damaged segments.
+spec fn lists_the_damage(damaged: Map<Int, List<Size>>, row: [Segment]) -> Bool {
+  (every input_id, indexes in damaged {
+    every index in indexes { index < row.size and row[index].faults() == [input_id] }
+  })
+    and every index, segment in row {
+      segment.faults() == []
+        or (damaged.get(segment.input_id) is some(indexes) and indexes.has(index))
+    }
+}
+
+pub proof fn one_more_repair(
+  buffer: Guarded,
+  earlier: Guarded,
+  original: Guarded,
+  inputs: [(Int, List<u8>)],
+  trust: Trust,
+) {
+  require inputs.size > 0, earlier.is_repair_from_all(original, inputs[..inputs.size - 1], trust)
+  require buffer.is_repair_of(earlier, inputs[inputs.size - 1].0, inputs[inputs.size - 1].1, trust)
+
+  claim buffer.is_repair_from_all(original, inputs, trust)
+}
+
+pub proof fn repairs_have_one_result(
+  first: Guarded,
+  second: Guarded,
+  original: Guarded,
+  inputs: [(Int, List<u8>)],
+  trust: Trust,
+) {
+  require first.is_repair_from_all(original, inputs, trust),
+    second.is_repair_from_all(original, inputs, trust)
+
+  claim first.contents() == second.contents() and first.faults() == second.faults()
+
+  same_parts_make_the_same_row(first.segments.items(), second.segments.items())
+}
 
 pub proof fn no_fault_means_sound(buffer: Guarded) {
   claim if buffer.faults() == [] { buffer.checksum.describes(buffer.contents()) }

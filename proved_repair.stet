@@ -2,6 +2,32 @@
 
 part of proved
 
+// Repair one of two equal buffers from all the inputs at once, and the other from each in turn.
+// They end up with the same bytes, and the same inputs damaged.
+pub fn repairing_at_once_is_repairing_in_turn(
+  edit at_once: Guarded,
+  edit in_turn: Guarded,
+  inputs: [(Int, List<u8>)],
+  trust: Trust,
+) {
+  proved require identical(at_once, in_turn)
+
+  claim never panics
+  claim terminates
+  claim at_once.contents() == in_turn.contents() and at_once.faults() == in_turn.faults()
+
+  at_once.repair_all(inputs, trust) catch _ {}
+  for at, (input_id, input) in inputs {
+    invariant in_turn.is_repair_from_all(old in_turn, inputs[..at], trust)
+
+    spec earlier = in_turn
+    in_turn.repair(input_id, input, trust) catch _ {}
+    proof handoff.one_more_repair(in_turn, earlier, old in_turn, inputs[..at + 1], trust)
+  }
+
+  proof handoff.repairs_have_one_result(at_once, in_turn, old in_turn, inputs, trust)
+}
+
 // A plain repair of the piece that's left when some bytes are split off each end of a buffer.
 pub data Attempt { front_size: Int, back_size: Int, input_id: Int, input: List<u8> }
 

@@ -241,3 +241,17 @@ pub proof fn plain_repairs_flip_one_bit(
   a_flip_among_others([], bytes_of(row[..last]), bytes_of(original[..last]), row[last].bytes())
   a_flip_among_others(bytes_of(row[..last]), row[last].bytes(), original[last].bytes(), [])
 }
+
+pub proof fn same_parts_make_the_same_row(row: [Segment], other: [Segment]) {
+  require row.size == other.size,
+    every index in 0..row.size {
+      row[index].is_same_part(other[index]) and row[index].bytes() == other[index].bytes()
+    }
+
+  decreases row.size
+
+  claim bytes_of(row) == bytes_of(other) and faults_of(row) == faults_of(other)
+
+  if row.size == 0 { return }
+  same_parts_make_the_same_row(row[..row.size - 1], other[..row.size - 1])
+}
