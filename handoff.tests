@@ -301,3 +301,10 @@ test "a switch refuses a buffer if the checksum that's kept for an input has fli
   expect buffer.switch_to(:crc32) fails Damage { suspects: [2] }
   expect buffer.verify() fails Damage { suspects: [2] }
 }
+
+test "a bit can be flipped in each block of a large input" {
+  var blocks = reblock([Guarded.seal(7, List.filled(4 << 20, u8(0)))], 4096)
+  expect blocks.size == 1024
+  for edit block in blocks { flip_bit(edit block, 0, 0) }
+  for block in blocks { expect block.verify() fails Damage { suspects: [7] } }
+}
