@@ -3,6 +3,7 @@
 
 part proofs/segment, proofs/repair
 
+import cost
 import crc
 import ./bits { a_flip_among_others, a_flip_is_one_flip, differ_in_one_bit, is_one_flip_from }
 import ./checksum {
@@ -175,6 +176,9 @@ pub fn Segment.with_bit_flipped(self, at: Size, bit: Int) -> Segment {
   claim result.bytes() == @bytes().with_item_at(at, @bytes()[at] ^ (u8(1) << bit))
   claim result.bytes()[at] != @bytes()[at]
   claim result.input_id == @input_id and result.start == @start and result.checksum == @checksum
+
+  // The rest of the input adds nothing to its memory. The prover counts a copy four times over.
+  claim cost.memory() <= 4 * @size() + 4096
 
   var bytes = copy @storage.bytes()
   bytes[@start - @storage.start() + at] ^= u8(1) << bit
