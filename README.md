@@ -107,7 +107,7 @@ To join or pack a buffer that has the other CRC, switch it first, as in `record.
 - The suspects are the damaged inputs. A flip in a stored checksum may put sound inputs among them too.
 - CRC-32C is the default. For CRC-32, pass `:crc32` last to `adopt`, `seal`, `empty`, `join` and `Packer.new`. Mixing the two panics, as does a block size of 0 or a total of over 2^56 bytes.
 - If you keep the bytes yourself, `Checksum` has the algebra alone: `of`, `extended`, `followed_by`, `without_prefix` and `without_suffix`. Removing more bytes than a `Checksum` covers panics.
-- Your tests can inject a fault with `handoff.flip_bit(edit buffer, offset, bit)`. To have every piece of an input see it, use `handoff.flip_input_bit(edit pieces, id, offset, bit)`. For a byte that waits in a packer, use `handoff.flip_waiting_bit(edit packer, offset, bit)`.
+- Your tests can inject a fault with `handoff.flip_bit(edit buffer, offset, bit)`. To have every piece of an input see it, use `handoff.flip_input_bit(edit pieces, id, offset, bit)`. For a byte that waits in a packer, use `handoff.flip_waiting_bit(edit packer, offset, bit)`. Each flip copies the part that it's in, so cut a large input before you flip many of its bits.
 
 ## Speed
 Splits, joins, adds and switches copy no data, and a repair copies just the parts that it mends. Pieces share their input's memory, which is freed when the last of them goes. On one core of a Xeon with AVX-512, examples/benchmark.stet took these times for about 1 GB, where one plain scan takes 130 ms:

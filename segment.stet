@@ -180,9 +180,9 @@ pub fn Segment.with_bit_flipped(self, at: Size, bit: Int) -> Segment {
   // The rest of the input adds nothing to its memory. The prover counts a copy four times over.
   claim cost.memory() <= 4 * @size() + 4096
 
-  var bytes = copy @storage.bytes()
-  bytes[@start - @storage.start() + at] ^= u8(1) << bit
-  Segment { ..self, storage: Frozen.of(Storage.of_excerpt(@storage.start(), bytes)) }
+  var bytes = copy @bytes()
+  bytes[at] ^= u8(1) << bit
+  Segment { ..self, storage: Frozen.of(Storage.of_excerpt(@start, bytes)) }
 }
 
 // The segment's input if its bytes don't match its checksum, and otherwise nothing.
