@@ -30,7 +30,6 @@ proof fn first_difference_decides(changed: [u8], bytes: [u8], at: Int) {
   if difference.count_ones() == 1 and changed[at + 1..] == bytes[at + 1..] {
     bit = difference.trailing_zeros()
     prove 0 <= bit < 8 and changed[at] == bytes[at] ^ (u8(1) << bit) by bits
-    prove changed == bytes.with_item_at(at, bytes[at] ^ (u8(1) << bit))
     a_flip_is_one_flip(changed, bytes, at, bit)
   }
 }
@@ -47,13 +46,5 @@ pub proof fn a_flip_is_one_flip(changed: [u8], bytes: [u8], at: Int, bit: Int) {
 pub proof fn a_flip_among_others(front: [u8], changed: [u8], bytes: [u8], back: [u8]) {
   claim if is_one_flip_from(changed, bytes) {
     is_one_flip_from(front + changed + back, front + bytes + back)
-  }
-
-  prove every at in 0..bytes.size, bit in 0..8 {
-    if changed == bytes.with_item_at(at, bytes[at] ^ (u8(1) << bit)) {
-      is_one_flip_from(front + changed + back, front + bytes + back)
-    }
-  } by {
-    a_flip_is_one_flip(front + changed + back, front + bytes + back, front.size + at, bit)
   }
 }

@@ -18,6 +18,7 @@ pub fn repairing_at_once_is_repairing_in_turn(
 
   at_once.repair_all(inputs, trust) catch _ {}
   for at, (input_id, input) in inputs {
+    // So far, it's as `repair_all` would have left it.
     invariant in_turn.is_repair_from_all(old in_turn, inputs[..at], trust)
 
     spec earlier = in_turn
@@ -53,6 +54,7 @@ pub fn no_plain_repair_lets_wrong_bytes_pass(
   spec flipped = buffer
   proof a_flip_is_one_flip(flipped.contents(), right, offset, bit)
   for attempt in attempts {
+    // Once one repair has changed a bit there's no fault left, so no other changes anything.
     invariant is_at_most_one_mend_of(buffer, flipped)
 
     run_attempt(edit buffer, attempt)

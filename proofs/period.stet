@@ -62,8 +62,6 @@ proof fn a_divisor_or_its_partner_is_small(number: Int, divisor: Int) {
 
   claim partner > 1 and number % partner == 0 and number / partner == divisor
   claim min(divisor, partner) < 1 << 16
-
-  prove number == partner * divisor
 }
 
 // A shift that changes nothing can be made any number of times.
@@ -99,7 +97,6 @@ proof fn powers_differ(algorithm: Algorithm, low: Int, high: Int) {
   claim Crc.shift_bits(one, modulus, low) != Crc.shift_bits(one, modulus, high)
 
   period = if algorithm is :crc32c { crc32c_period } else { crc32_period }
-  prove period.modulus == modulus and period.size >= (1 << 31) - 1
   nothing_repeats_sooner(modulus, period.size, high - low)
   crc.shift_bits_add(one, modulus, high - low, low)
   shift_loses_nothing(Crc.shift_bits(one, modulus, high - low), one, modulus, low)

@@ -186,17 +186,8 @@ pub proof fn a_flip_can_be_undone(
   claim are_within_one_flip(front + [changed] + back, right)
 
   right_bytes_fit(before, original.input_id, right)
-  prove identical(before[front.size], original)
   a_right_segment(original, original.input_id, right)
   a_flip_is_one_flip(changed.bytes(), original.bytes(), at, bit)
-  prove changed.accepts(right, :plain)
-  prove every index in 0..front.size {
-    identical(before[index], front[index]) and front[index].faults() == []
-  }
-
-  prove every index in 0..back.size {
-    identical(before[front.size + 1 + index], back[index]) and back[index].faults() == []
-  }
 }
 
 // If the checksums fit an input, and no other is damaged, a repair from it leaves no fault. A plain
