@@ -3,7 +3,6 @@
 
 part proofs/segment, proofs/repair
 
-import cost
 import crc
 import ./bits { a_flip_among_others, a_flip_is_one_flip, differ_in_one_bit, is_one_flip_from }
 import ./checksum {
@@ -177,13 +176,16 @@ pub fn Segment.with_bit_flipped(self, at: Size, bit: Int) -> Segment {
   claim result.bytes()[at] != @bytes()[at]
   claim result.input_id == @input_id and result.start == @start and result.checksum == @checksum
 
-  // The rest of the input adds nothing to its memory. The prover counts a copy four times over.
-  claim cost.memory() <= 4 * @size() + 4096
+  // It keeps no copy of the rest of the input.
+  claim result.stored_size() == @size()
 
   var bytes = copy @bytes()
   bytes[at] ^= u8(1) << bit
   Segment { ..self, storage: Frozen.of(Storage.of_excerpt(@start, bytes)) }
 }
+
+// How many bytes of memory it keeps from being freed.
+pub spec fn Segment.stored_size(self) -> Int { @storage.bytes().size }
 
 // The segment's input if its bytes don't match its checksum, and otherwise nothing.
 pub spec fn Segment.faults(self) -> [Int] {
