@@ -1,7 +1,7 @@
 # Notes
 
 ## Open questions
-- Is it right that a damaged buffer isn't switched? The ticket asks for a switch of any buffer, which then shows the new CRC of its bytes. For damaged bytes, that would hide the damage (rules 2, 4 and 9). Carrying the mismatch over would leave a checksum that the right bytes don't match, so no repair could pass (rule 13). So the switch fails with `Damage`, and you repair first. A buffer that no repair can clear, such as one with a failed drop's evidence, keeps its CRC for as long as it holds that damage.
+None.
 
 ## Rules that must always hold
 1. If my data is undamaged, every checksum that I'm given equals one computed from scratch.
@@ -33,5 +33,7 @@
 - A piece isn't safe to use just because it passes its own check, unless it's a block that a packer made of whole inputs. Verifying all the pieces is the caller's duty, and `Guarded` isn't `must finish`.
 - A packer that accepts an empty input forgets it, so no block ever names it.
 - A record with the other CRC panics even if it's empty or damaged.
-- A repair judges each part alone. So a copy that's too short, too long or wrong elsewhere still repairs each part that it has right, and an id that the buffer doesn't have makes the repair just a check.
+- A repair judges each part alone. So a copy that's too short, too long or wrong elsewhere still repairs each damaged part that it has right, if it's vouched for or that part has one wrong bit. An id that the buffer doesn't have makes the repair just a check.
+- If several copies of an input are vouched for and match a damaged part, it takes the first.
+- A buffer whose damage no repair can clear, such as a failed drop's evidence, keeps its CRC for as long as it holds that damage.
 - Naming the CRC that a buffer already has passes even if the buffer is damaged, so a switch is no substitute for a check.

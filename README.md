@@ -124,6 +124,8 @@ A packer keeps only the inputs that have bytes waiting. Making 5 million records
 
 Switching one input of 1 GiB took 0.3 s and no more memory. Switching a join of a million records of 200 bytes took 0.2 s. A switch holds a second list of the buffer's parts until it returns.
 
+Mending a million records of 200 bytes with `repair_all` took 0.3 s when every one was damaged, and mending a sound block of 16 MiB from its 83,887 records took 12 ms. If an id comes more than once, each copy is tried on each of that id's damaged parts.
+
 A split or a join also takes time for each input and earlier cut on its smaller side. So add many headers as the example does, and not by splitting one large buffer and joining it again for each.
 
 A drop also takes time for each earlier fault whose evidence is still at its end. Dropping 20,000 damaged records in a row, with no split between, took 18 s, and twice as many take four times as long. To skip that many, split each one off and append it to a buffer of rejects, which you verify with the other pieces.
@@ -164,7 +166,7 @@ The last two are proved for an input with an id of its own.
 ### What a call reads, and that it returns
 - **A split scans at most once, and no more bytes than its smaller side holds.** A reblocking scans at most one block's size for each cut.
 - **An accepted add scans no byte of the record twice,** and reads nothing else.
-- **`repair_all` passes over the buffer twice, however many inputs it's given.** In between, each input only visits parts that have its id.
+- **`repair_all` makes one search for damage and one check, however many inputs it's given.** In between, each input only visits parts that have its id.
 - **A join reads no data,** and nor does a switch to the CRC that the buffer already has.
 - **A valid call returns,** with no panic and no endless loop, unless memory runs out. That covers guarding, splitting, joining, reblocking, dropping, packing, repairing, switching, verifying, `to_bytes` and the `Checksum` calls. A join is valid if its pieces use one CRC and total at most 2^56 bytes.
 
@@ -179,7 +181,7 @@ The last two are proved for an input with an id of its own.
 - Who is blamed for a flip in the outgoing copy. It's proved that a copy which doesn't match is refused.
 - That a failed drop names the same suspects as a check of its bytes would, and leaves the evidence at its own end. It's proved that a split hands each fault to just one piece.
 - That a split between two inputs scans nothing, and that large jobs like the benchmark's, large switches and repairs from many inputs run in linear time. That a switch copies no data was only measured by hand.
-- That no plain repair lets wrong bytes pass when there are drops, packing, switches or reordering among the steps.
+- That no plain repair lets wrong bytes pass when there are drops, packing, switches or reordering among the steps. That it also holds in a buffer of 256 MiB or more, made of smaller inputs, rests on each part being judged alone.
 - That a flip can be put right in an input that shares its id, and that a flip among the waiting bytes can be repaired once its block comes out.
 - Generated jobs are also compared with plain lists and a separate CRC: undamaged, with a bit flipped in one piece, with one flipped in the memory that an input's pieces share, with flips in many inputs, and with two wrong CRCs that cancel in a join. They include packing, repairing and switching.
 

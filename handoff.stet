@@ -530,7 +530,8 @@ pub fn Guarded.repair_all(edit self, inputs: [(Int, List<u8>)], trust: Trust = :
   claim succeeds == (@faults() == [])
   claim if fails Damage(damage) { damage.names(@faults()) }
 
-  // It passes over the buffer twice. In between, an input only visits its own parts.
+  // It searches the buffer once, and checks it once. In between, an input only visits its own
+  // parts.
   claim never uses Segment.bytes except [Guarded.damaged_parts, Segment.repair, Guarded.verify]
   claim Guarded.damaged_parts.calls.size == 1 and Guarded.verify.calls.size == 1
   claim before Segment.repair(part, input_id, _, _) { part.input_id == input_id }
