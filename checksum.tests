@@ -1,4 +1,6 @@
 import random
+import sim
+import tasks
 import ./plain { from_scratch }
 
 fn expect_derivations(front: [u8], back: [u8], algorithm: Algorithm) {
@@ -32,4 +34,14 @@ test "terabytes can be joined and taken apart" (first: u32, second: u32, algorit
   suffix = Checksum { value: second, size: (1 << 56) - prefix.size, algorithm }
   whole = prefix.followed_by(suffix)
   expect whole.without_prefix(prefix) == suffix and whole.without_suffix(suffix) == prefix
+}
+
+test "a checksum can lose all of its bytes from either end, and losing more panics" {
+  (whole, longer) = (Checksum.of("one;"), Checksum.of("one;t"))
+  expect whole.without_prefix(whole) == Checksum { value: 0, size: 0 }
+  expect whole.without_suffix(whole) == Checksum { value: 0, size: 0 }
+
+  sim.allow_panics(2)
+  expect tasks.isolated(() => whole.without_prefix(longer)) fails tasks.StopReport(_)
+  expect tasks.isolated(() => whole.without_suffix(longer)) fails tasks.StopReport(_)
 }

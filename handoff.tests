@@ -1,3 +1,5 @@
+import sim
+import tasks
 import ./plain { from_scratch }
 
 fn sealed(input_id: Int, text: Str) -> Guarded { Guarded.seal(input_id, copy text.bytes) }
@@ -131,6 +133,14 @@ test "a size that's out of range is refused, and changes nothing" {
   expect_holds(buffer, sentence)
 }
 
+test "a size that's out of range is shown with the size that there is" {
+  var buffer = sealed(7, "1250.00;")
+  expect buffer.split_back(9) fails OutOfRange(large)
+    and "{large}" == "can't take 9 bytes from a buffer of 8"
+  expect buffer.split_back(-1) fails OutOfRange(negative)
+    and "{negative}" == "can't take -1 bytes from a buffer of 8"
+}
+
 test "the smaller side is scanned, so the larger one answers for earlier damage" {
   var back = sealed(1, "policy 42")
   flip_bit(edit back, each(0..9), 3)
@@ -158,6 +168,23 @@ test "a flip in the memory that pieces share changes one byte, and is caught" {
   whole = join(blocks)
   expect whole.unverified_front(whole.size()) == damaged
   expect whole.verify() fails Damage { suspects: [1] }
+}
+
+test "a flip in an input's memory reaches just the piece that holds that byte, if any does" {
+  var blocks = reblock([sealed(7, "1250.00;")], 4)
+  flip_input_bit(edit blocks, 9, 0, 0)
+  flip_input_bit(edit blocks, 7, 8, 0)
+  expect_holds(blocks[0], "1250")
+  expect_holds(blocks[1], ".00;")
+
+  flip_input_bit(edit blocks, 7, 5, 0)
+  expect_holds(blocks[0], "1250")
+  expect blocks[1].unverified_front(4) == ".10;".bytes
+  expect blocks[1].verify() fails Damage { suspects: [7] }
+
+  flip_bit(edit blocks[1], 1, 0)
+  expect_holds(blocks[0], "1250")
+  expect_holds(blocks[1], ".00;")
 }
 
 test "a flip in the buffer's own checksum still fails a check after splits and joins" {
@@ -221,6 +248,12 @@ test "reblocking gives full blocks, and then what's left" {
 }
 
 expect reblock([], 8).is_empty()
+
+test "reblocking at a block size of 0 panics" {
+  sim.allow_panics(1)
+  expect tasks.isolated(() => reblock([sealed(1, "one;")], 1).size) == 4
+  expect tasks.isolated(() => reblock([sealed(1, "one;")], 0).size) fails tasks.StopReport(_)
+}
 
 test "reblocking keeps the evidence against an input that lost all its bytes" {
   var pieces = List.filled_by(each(0..3), _ => sealed(1, "full"))

@@ -44,6 +44,19 @@ test "a record with the other CRC panics, even if it's empty" {
   expect tasks.isolated(() => add_to_default_packer(text, :crc32)) fails tasks.StopReport(_)
 }
 
+fn is_damaged_record_refused(algorithm: Algorithm) -> Bool {
+  var packer = Packer.new(4), record = adopted(1, "one;", algorithm)
+  flip_bit(edit record, 0, 0)
+  _ = packer.add(edit record) catch Damage(_) { return true }
+  false
+}
+
+test "a damaged record with the other CRC panics, and isn't just refused" {
+  sim.allow_panics(1)
+  expect tasks.isolated(() => is_damaged_record_refused(:crc32c))
+  expect tasks.isolated(() => is_damaged_record_refused(:crc32)) fails tasks.StopReport(_)
+}
+
 test "an accepted record is left empty, so adding it again adds nothing" {
   var packer = Packer.new(4), record = adopted(1, "one;two")
   expect packer.add(edit record).size == 1

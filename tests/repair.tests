@@ -95,6 +95,12 @@ test "an input that was adopted with a wrong CRC isn't repaired" {
   expect buffer.repair(1, "123456789", each(Trust.all)) fails Damage { suspects: [1] }
 }
 
+test "an input that was adopted too short isn't repaired, even if it's vouched for" {
+  var buffer = Guarded.adopt(7, "1250.0".bytes, 0x2c35_3eda)
+  expect buffer.repair(7, "1250.00;", :vouched) fails Damage { suspects: [7] }
+  expect text_of(buffer) == "1250.0" and buffer.checksum.value == 0x2c35_3eda
+}
+
 test "a repaired part keeps its offsets through splits and packing" {
   (algorithm, right) = (each(Algorithm.all), "one;two;six;")
   var buffer = adopted(1, right, algorithm), packer = Packer.new(3, algorithm)
@@ -194,6 +200,47 @@ test "of two copies that are vouched for and match, a part takes the first" {
   expect buffer.repair_all([(0, first), (0, second)]) fails Damage { suspects: [0] }
   expect buffer.repair_all([(0, first), (0, second)], :vouched) succeeds
   expect buffer.to_bytes() == first
+}
+
+test "a packer's block with two wrong bits in one part needs a repair that's vouched for" {
+  var packer = Packer.new(8)
+  _ = add_input(edit packer, 1, "one;")
+  var blocks = add_input(edit packer, 2, "1250.00;"), block = blocks.remove(0)
+  for offset in [0, 4, 5] { flip_bit(edit block, offset, 0) }
+  expect text_of(block) == "nne;0350"
+
+  inputs: List<(Int, List<u8>)> = [(1, "one;".bytes), (2, "1250.00;".bytes)]
+  expect block.repair_all(inputs) fails Damage { suspects: [2] }
+  expect text_of(block) == "one;0350"
+  expect block.repair_all(inputs, :vouched) succeeds
+  expect block.to_bytes() == "one;1250".bytes and block.checksum.value == 0x808e_ffc7
+  block.switch_to(:crc32)
+  expect shown([block]) == ["one;1250 d2381198"]
+}
+
+test "repairing at once mends the other inputs, and leaves a failed drop's evidence" {
+  var buffer = join([adopted(1, "one;"), adopted(2, "two;"), adopted(3, "six;")])
+  for offset in [0, 8] { flip_bit(edit buffer, offset, 0) }
+  expect buffer.drop_front(4) fails Damage { suspects: [1] }
+  expect buffer.repair_all([(1, "one;".bytes), (3, "six;".bytes)], each(Trust.all)) fails Damage {
+    suspects: [1],
+  }
+
+  expect text_of(buffer) == "two;six;"
+  expect buffer.split_front(4).verify() fails Damage { suspects: [1] }
+  expect shown([buffer]) == ["six; 8fb41a6c"]
+}
+
+test "the lowest and highest ids are named in order, and can be repaired at once" {
+  (lowest, highest) = (Int.min_value(), Int.max_value())
+  var buffer = join([adopted(highest, "one;"), adopted(-1, "two;"), adopted(lowest, "six;")])
+  for offset in [0, 4, 8] { flip_bit(edit buffer, offset, 0) }
+  expect buffer.verify() fails Damage { suspects } and suspects == [lowest, -1, highest]
+  expect buffer.repair_all([(lowest, "six;".bytes), (highest, "one;".bytes)]) fails Damage {
+    suspects: [-1],
+  }
+
+  expect text_of(buffer) == "one;uwo;six;"
 }
 
 // There are few ids and few records, which all have one checksum, so that they often meet.
