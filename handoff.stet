@@ -3,7 +3,7 @@
 
 pub module
 
-part flip, packer
+part handoff/joining, handoff/cutting, handoff/dropping, handoff/packer, handoff/flip
 
 import ./bits { is_one_flip_from }
 import ./checksum as checksums
@@ -32,14 +32,6 @@ Damage is Shown {
   fn text(self) -> Text {
     "checksum mismatch, with these inputs under suspicion: {@suspects}"
   }
-}
-
-// A buffer was asked for a number of bytes that it doesn't have. It's left as it was. This isn't a
-// panic, since the number may have been read from damaged data, which the caller can then verify.
-pub data OutOfRange { wanted: Int, available: Size }
-
-OutOfRange is Shown {
-  fn text(self) -> Text { "can't take {@wanted} bytes from a buffer of {@available}" }
 }
 
 // Guards bytes that came with a CRC. They aren't read, so a mismatch shows at the next check.
@@ -94,348 +86,6 @@ pub fn Guarded.empty(algorithm: Algorithm = :crc32c) -> Guarded {
 }
 
 pub fn Guarded.size(self) -> Size { @checksum.size }
-
-// Adds a buffer at the end. No data is read or copied.
-pub fn Guarded.append(edit self, take back: Guarded) {
-  require back.checksum.algorithm == @checksum.algorithm, @size() + back.size() <= Size.largest()
-
-  claim never panics
-  claim terminates
-  claim @is_made_of(old self, old back)
-  claim never uses Segment.bytes
-
-  self = joined(replace(edit self, Guarded.empty()), back)
-}
-
-// Adds a buffer, such as a header, at the start. No data is read or copied.
-pub fn Guarded.prepend(edit self, take front: Guarded) {
-  require front.checksum.algorithm == @checksum.algorithm, front.size() + @size() <= Size.largest()
-
-  claim never panics
-  claim terminates
-  claim @is_made_of(old front, old self)
-  claim never uses Segment.bytes
-
-  self = joined(front, replace(edit self, Guarded.empty()))
-}
-
-// Joins pieces end to end. They all have to use `algorithm`. No data is read or copied.
-pub fn join(take pieces: List<Guarded>, algorithm: Algorithm = :crc32c) -> Guarded {
-  claim terminates
-  claim result.contents() == all_contents(old pieces) and result.faults() == all_faults(old pieces)
-  claim result.addresses() == all_addresses(old pieces)
-  claim result.checksum.algorithm == algorithm
-  claim never uses Segment.bytes
-
-  var whole = Guarded.empty(algorithm)
-  for index, piece in take pieces {
-    invariant whole.contents() == all_contents((old pieces)[..index])
-    invariant whole.addresses() == all_addresses((old pieces)[..index])
-    invariant whole.faults() == all_faults((old pieces)[..index])
-
-    prove whole.size() + piece.size() == all_contents((old pieces)[..index + 1]).size
-    prove whole.size() + piece.size() <= all_contents(old pieces).size
-    whole.append(piece)
-  }
-
-  whole
-}
-
-fn joined(take front: Guarded, take back: Guarded) -> Guarded {
-  require front.checksum.algorithm == back.checksum.algorithm
-
-  claim result.is_made_of(old front, old back)
-
-  checksum = front.checksum.followed_by(back.checksum)
-  proof rows_join(front.segments.items(), back.segments.items())
-  proof sums_join(
-    front.segments.items(),
-    back.segments.items(),
-    front.checksum,
-    back.checksum,
-    checksum,
-  )
-  Guarded { segments: concatenated(take front.segments, take back.segments), checksum }
-}
-
-// The side with fewer segments moves, so a buffer can grow at either end in linear time.
-fn concatenated(take front: Deque<Segment>, take back: Deque<Segment>) -> Deque<Segment> {
-  spec all = old front.items() + old back.items()
-
-  claim identical(result.items(), all)
-
-  if front.size < back.size {
-    while front.pop_back() is some(segment) {
-      invariant identical(front.items() + back.items(), all)
-
-      back.push_front(segment)
-    }
-
-    back
-  } else {
-    while back.pop_front() is some(segment) { front.push_back(segment) }
-
-    front
-  }
-}
-
-// Removes and returns the first `size` bytes. Verify both pieces, since damage on one side of the
-// cut may only show on the other.
-pub fn Guarded.split_front(edit self, size: Int) -> Guarded fails OutOfRange {
-  claim never panics
-  claim terminates
-  claim succeeds == (0 <= size <= old @size())
-  claim if succeeds {
-    result.size() == size and (old self).is_made_of(result, self)
-  } else {
-    identical(self, old self)
-  }
-
-  // It scans at most once, and no more bytes than the smaller side holds.
-  claim never uses Segment.bytes except [Segment.split]
-  claim Checksum.extended.calls.size <= 1
-  claim before Checksum.extended(_, bytes) { bytes.size <= min(size, old @size() - size) }
-
-  @cut(@checked_size(size))
-}
-
-// Removes and returns the last `size` bytes, and is otherwise like `split_front`.
-pub fn Guarded.split_back(edit self, size: Int) -> Guarded fails OutOfRange {
-  claim never panics
-  claim terminates
-  claim succeeds == (0 <= size <= old @size())
-  claim if succeeds {
-    result.size() == size and (old self).is_made_of(self, result)
-  } else {
-    identical(self, old self)
-  }
-
-  claim never uses Segment.bytes except [Segment.split]
-  claim Checksum.extended.calls.size <= 1
-  claim before Checksum.extended(_, bytes) { bytes.size <= min(size, old @size() - size) }
-
-  front = @cut(@size() - @checked_size(size))
-  replace(edit self, front)
-}
-
-// Discards the first `size` bytes. They're verified as they go, since they may hold the only
-// evidence of damage to the bytes that stay. They're gone even if that check fails, but the
-// evidence stays at this end of the buffer, so later checks name the damaged inputs too.
-pub fn Guarded.drop_front(edit self, size: Int) fails OutOfRange | Damage {
-  claim never panics
-  claim terminates
-  claim (fails OutOfRange(_)) == not (0 <= size <= old @size())
-  claim if 0 <= size <= old @size() {
-    @contents() == (old self).contents()[size..] and @addresses() == (old self).addresses()[size..]
-  } else {
-    identical(self, old self)
-  }
-
-  claim @faults() == (old self).faults()
-  claim if (old self).faults().size == 1 { not @checksum.describes(@contents()) } by {
-    one_fault_shows(self)
-  }
-
-  claim if (old self).faults() == [] { succeeds == (0 <= size <= old @size()) }
-  claim if fails Damage(damage) { damage.names_some_of((old self).faults()) }
-  claim @checksum.algorithm == old @checksum.algorithm
-
-  dropped = @split_front(size)
-  dropped.verify() catch damage {
-    @prepend(dropped.evidence())
-    fail damage
-  }
-}
-
-// Discards the last `size` bytes, and is otherwise like `drop_front`.
-pub fn Guarded.drop_back(edit self, size: Int) fails OutOfRange | Damage {
-  claim never panics
-  claim terminates
-  claim (fails OutOfRange(_)) == not (0 <= size <= old @size())
-  claim if 0 <= size <= old @size() {
-    @contents() == (old self).contents()[..old @size() - size]
-      and @addresses() == (old self).addresses()[..old @size() - size]
-  } else {
-    identical(self, old self)
-  }
-
-  claim @faults() == (old self).faults()
-  claim if (old self).faults().size == 1 { not @checksum.describes(@contents()) } by {
-    one_fault_shows(self)
-  }
-
-  claim if (old self).faults() == [] { succeeds == (0 <= size <= old @size()) }
-  claim if fails Damage(damage) { damage.names_some_of((old self).faults()) }
-  claim @checksum.algorithm == old @checksum.algorithm
-
-  dropped = @split_back(size)
-  dropped.verify() catch damage {
-    @append(dropped.evidence())
-    fail damage
-  }
-}
-
-// A buffer with no bytes, and all of this one's faults. Each fault keeps a segment of its own,
-// since errors that were added together could cancel out.
-fn Guarded.evidence(self) -> Guarded {
-  claim result.size() == 0 and result.faults() == @faults()
-  claim result.checksum.algorithm == @checksum.algorithm
-
-  var evidence = Guarded.empty(@checksum.algorithm)
-  for index, segment in @segments {
-    invariant evidence.size() == 0 and evidence.faults() == faults_of(@segments.items()[..index])
-
-    if segment.evidence() is some(kept) { evidence.append(Guarded.of(kept)) }
-  }
-
-  evidence
-}
-
-fn Guarded.checked_size(self, wanted: Int) -> Size fails OutOfRange {
-  if wanted < 0 or wanted > @size() { fail OutOfRange { wanted, available: @size() } }
-  wanted
-}
-
-// Removes and returns the bytes before `at`. Only the smaller side's segments are visited.
-fn Guarded.cut(edit self, at: Size) -> Guarded {
-  require at <= @size()
-
-  claim result.size() == at and (old self).is_made_of(result, self)
-
-  if at <= @size() - at { return @detach_front(at) }
-  back = @detach_back(@size() - at)
-  replace(edit self, back)
-}
-
-// Whole segments bring their checksums with them, so only one that the cut falls in is scanned.
-fn Guarded.detach_front(edit self, size: Size) -> Guarded {
-  require size <= @size()
-
-  claim result.size() == size and (old self).is_made_of(result, self)
-  claim Checksum.extended.calls.size <= 1
-
-  var segments = Deque<Segment>(), checksum = Checksum.empty(@checksum.algorithm)
-  while checksum.size < size {
-    decreases size - checksum.size + @segments.size
-    invariant is_recut(segments.items() + @segments.items(), old @segments.items(), @checksum)
-    invariant Checksum.extended.calls.size <= if checksum.size < size { 0 } else { 1 }
-
-    var segment = @segments.pop_front() else panic("a buffer's segments add up to its size")
-    if segment.size() > size - checksum.size {
-      (front, back) = segment.split(size - checksum.size)
-      proof cutting_recuts(segments.items(), segment, front, back, @segments.items(), @checksum)
-      spec recut = segments.items() + [front, back] + @segments.items()
-      @segments.push_front(back)
-      segment = front
-      prove identical(segments.items() + [segment] + @segments.items(), recut)
-    }
-
-    checksum = checksum.followed_by(segment.checksum)
-    segments.push_back(segment)
-  }
-
-  @checksum = @checksum.without_prefix(checksum)
-  proof rows_join(segments.items(), @segments.items())
-  proof sums_join(segments.items(), @segments.items(), checksum, @checksum, old @checksum)
-  Guarded { segments, checksum }
-}
-
-fn Guarded.detach_back(edit self, size: Size) -> Guarded {
-  require size <= @size()
-
-  claim result.size() == size and (old self).is_made_of(self, result)
-  claim Checksum.extended.calls.size <= 1
-
-  var segments = Deque<Segment>(), checksum = Checksum.empty(@checksum.algorithm)
-  while checksum.size < size {
-    decreases size - checksum.size + @segments.size
-    invariant is_recut(@segments.items() + segments.items(), old @segments.items(), @checksum)
-    invariant Checksum.extended.calls.size <= if checksum.size < size { 0 } else { 1 }
-
-    spec waiting = @segments.items()
-    var segment = @segments.pop_back() else panic("a buffer's segments add up to its size")
-    if segment.size() > size - checksum.size {
-      (front, back) = segment.split(segment.size() - (size - checksum.size))
-      prove identical(waiting + segments.items(), @segments.items() + [segment] + segments.items())
-      proof cutting_recuts(@segments.items(), segment, front, back, segments.items(), @checksum)
-      spec recut = @segments.items() + [front, back] + segments.items()
-      @segments.push_back(front)
-      segment = back
-      prove identical(@segments.items() + ([segment] + segments.items()), recut)
-    }
-
-    spec before = checksum
-    checksum = segment.checksum.followed_by(checksum)
-    proof {
-      row_of_one(segment)
-      sums_join([segment], segments.items(), segment.checksum, before, checksum)
-    }
-
-    segments.push_front(segment)
-  }
-
-  @checksum = @checksum.without_suffix(checksum)
-  proof rows_join(@segments.items(), segments.items())
-  proof sums_join(@segments.items(), segments.items(), @checksum, checksum, old @checksum)
-  Guarded { segments, checksum }
-}
-
-// Recuts the pieces' bytes into blocks of `block_size`, of which the last may be shorter. The
-// pieces all have to use one algorithm. No byte is read twice. Pieces that are all empty give one
-// empty block, since they too have to be verified.
-pub fn reblock(take pieces: List<Guarded>, block_size: Size) -> List<Guarded> {
-  require block_size >= 1
-
-  claim terminates
-  claim all_contents(result) == all_contents(old pieces)
-  claim all_addresses(result) == all_addresses(old pieces)
-  claim all_faults(result) == all_faults(old pieces)
-  claim every index, block in result {
-    block.size() == block_size or (index == result.size - 1 and block.size() < block_size)
-  }
-
-  claim result.is_empty() == (old pieces).is_empty()
-  claim every block in result { block.size() > 0 or result.size == 1 }
-  claim every block in result {
-    block.checksum.algorithm == (old pieces)[0].checksum.algorithm
-  }
-
-  // It scans at most once for each cut, and no more than a block.
-  claim never uses Segment.bytes except [Segment.split]
-  claim Checksum.extended.calls.size <= max(result.size - 1, 0)
-  claim before Checksum.extended(_, bytes) { bytes.size <= block_size }
-
-  if pieces.is_empty() { return [] }
-  algorithm = pieces[0].checksum.algorithm
-
-  var blocks = List<Guarded>(), pending = Guarded.empty(algorithm)
-  for index, piece in take pieces {
-    invariant all_contents(blocks) + pending.contents() == all_contents((old pieces)[..index])
-    invariant all_addresses(blocks) + pending.addresses() == all_addresses((old pieces)[..index])
-    invariant all_faults(blocks) + pending.faults() == all_faults((old pieces)[..index])
-    invariant every block in blocks { block.size() == block_size }
-    invariant blocks.is_empty() or pending.size() > 0
-    invariant Checksum.extended.calls.size <= blocks.size
-
-    prove all_contents((old pieces)[..index + 1]).size <= all_contents(old pieces).size
-    prove all_contents((old pieces)[..index + 1]).size >= pending.size() + piece.size()
-    pending.append(piece)
-    while pending.size() > block_size {
-      decreases pending.size()
-      invariant blocks.is_empty() or pending.size() > 0
-      invariant all_contents(blocks) + pending.contents() == all_contents((old pieces)[..index + 1])
-      invariant all_addresses(blocks) + pending.addresses()
-        == all_addresses((old pieces)[..index + 1])
-      invariant all_faults(blocks) + pending.faults() == all_faults((old pieces)[..index + 1])
-      invariant Checksum.extended.calls.size <= blocks.size
-
-      blocks.push(pending.cut(block_size))
-    }
-  }
-
-  blocks.push(pending)
-  blocks
-}
 
 // Reads all the bytes, and fails unless each input's match their own checksum. If this is one piece
 // of a split, its bytes can only be trusted once the other pieces have passed too.
@@ -946,12 +596,6 @@ pub proof fn repairs_have_one_result(
 
 pub proof fn no_fault_means_sound(buffer: Guarded) {
   claim if buffer.faults() == [] { buffer.checksum.describes(buffer.contents()) }
-
-  faults_decide(buffer.segments.items(), buffer.checksum)
-}
-
-proof fn one_fault_shows(buffer: Guarded) {
-  claim if buffer.faults().size == 1 { not buffer.checksum.describes(buffer.contents()) }
 
   faults_decide(buffer.segments.items(), buffer.checksum)
 }
