@@ -3,7 +3,8 @@
 
 pub module
 
-part handoff/joining, handoff/cutting, handoff/dropping, handoff/packer, handoff/flip
+part handoff/joining, handoff/cutting, handoff/dropping, handoff/checking, handoff/viewing
+part handoff/packer, handoff/flip
 
 import ./bits { is_one_flip_from }
 import ./checksum as checksums
@@ -24,15 +25,6 @@ pub type Trust = segment.Trust
 // holder, and one flipped bit is one fault. test/unique.sh checks that.
 pub unique type Guarded { segments: Deque<Segment>, pub readonly checksum: Checksum }
   claim add_up_to(@segments.items(), @checksum)
-
-// A check failed. The suspects are the ids of the inputs to fetch again, in ascending order.
-pub data Damage { suspects: List<Int> }
-
-Damage is Shown {
-  fn text(self) -> Text {
-    "checksum mismatch, with these inputs under suspicion: {@suspects}"
-  }
-}
 
 // Guards bytes that came with a CRC. They aren't read, so a mismatch shows at the next check.
 // `input_id` is what a Damage will call them.
@@ -86,46 +78,6 @@ pub fn Guarded.empty(algorithm: Algorithm = :crc32c) -> Guarded {
 }
 
 pub fn Guarded.size(self) -> Size { @checksum.size }
-
-// Reads all the bytes, and fails unless each input's match their own checksum. If this is one piece
-// of a split, its bytes can only be trusted once the other pieces have passed too.
-pub fn Guarded.verify(self) fails Damage {
-  claim never panics
-  claim terminates
-  claim succeeds == (@faults() == [])
-  claim if succeeds { @checksum.describes(@contents()) }
-  claim if fails Damage(damage) { damage.names(@faults()) }
-
-  proof no_fault_means_sound(self)
-  if not @is_intact() { fail Damage.of(@suspects()) }
-}
-
-// Verifies every piece, and fails with the suspects of all that are damaged.
-pub fn verify_all(pieces: [Guarded]) fails Damage {
-  claim never panics
-  claim terminates
-  claim succeeds == (all_faults(pieces) == [])
-  claim if succeeds {
-    every piece in pieces { piece.checksum.describes(piece.contents()) }
-  }
-
-  claim if fails Damage(damage) { damage.names(all_faults(pieces)) }
-
-  var suspects = List<Int>(), all_intact = true
-  for index, piece in pieces {
-    invariant suspects == all_faults(pieces[..index]) and all_intact == (suspects == [])
-    invariant if all_intact {
-      every done in pieces[..index] { done.checksum.describes(done.contents()) }
-    }
-
-    proof no_fault_means_sound(piece)
-    if piece.is_intact() { continue }
-    all_intact = false
-    suspects.append(piece.suspects())
-  }
-
-  if not all_intact { fail Damage.of(suspects) }
-}
 
 // Mends the damaged parts of one input, given all of that input's bytes, and then verifies the
 // buffer. A part takes the bytes at its own offsets only if they match the checksum that's kept for
@@ -303,177 +255,6 @@ fn Guarded.rescanned(self, algorithm: Algorithm) -> Guarded {
   rescanned
 }
 
-// Copies the bytes out, and verifies the copy, so that the copying is guarded too.
-pub fn Guarded.to_bytes(self) -> List<u8> fails Damage {
-  claim never panics
-  claim terminates
-  claim succeeds == (@faults() == [])
-  claim if succeeds { result == @contents() and @checksum.describes(result) }
-  claim if fails Damage(damage) { damage.names(@faults()) }
-
-  // A proof can't tell a copy from its original, so this says which of them is checked.
-  claim if succeeds { Guarded.checked_copy returned result }
-
-  var bytes = List<u8>()
-  bytes.reserve_exact(@size())
-  for index, segment in @segments {
-    invariant bytes == bytes_of(@segments.items()[..index])
-
-    bytes.extend(segment.bytes())
-  }
-
-  @checked_copy(bytes)
-}
-
-// Returns a copy of this buffer's bytes, unless the copy fails the check that `is_intact` makes.
-fn Guarded.checked_copy(self, take bytes: List<u8>) -> List<u8> fails Damage {
-  require bytes.size == @size()
-
-  claim never panics
-  claim if old bytes == @contents() { succeeds == (@faults() == []) }
-  claim if succeeds { result == old bytes and @checksum.describes(result) }
-  claim if fails Damage(damage) { damage.names(@faults()) }
-
-  var scanned = Checksum.empty(@checksum.algorithm)
-  for index, segment in @segments {
-    spec done = @segments.items()[..index]
-
-    invariant add_up_to(done, scanned) and scanned.size <= bytes.size
-    invariant scanned.describes(bytes[..scanned.size])
-    invariant if bytes == @contents() { faults_of(done) == [] }
-
-    proof rows_join(@segments.items()[..index + 1], @segments.items()[index + 1..])
-    part = bytes[scanned.size..scanned.size + segment.size()]
-    if not segment.matches(part) { fail Damage.of(@suspects()) }
-    scanned = scanned.followed_by(segment.checksum)
-  }
-
-  if scanned != @checksum { fail Damage.of(@suspects()) }
-  bytes
-}
-
-// The bytes in order, as slices that aren't copied or checked. Use it to find where to split, or to
-// write a buffer out before verifying it. No slice is empty.
-pub fn Guarded.unverified_chunks(self) -> Chunks {
-  claim result.unread() == @contents()
-
-  Chunks { segments: @segments, next_index: 0 }
-}
-
-pub type Chunks { segments: read Deque<Segment>, next_index: Size }
-  claim @next_index <= @segments.size
-
-// The bytes of the chunks that are still to come.
-pub spec fn Chunks.unread(self) -> [u8] { bytes_of(@segments.items()[@next_index..]) }
-
-pub Chunks is Iterator {
-  fn next(edit self) -> [u8]? {
-    claim never panics
-    claim terminates
-    claim if result is some(chunk) {
-      chunk.size > 0 and (old self).unread() == chunk + @unread()
-    } else {
-      (old self).unread() == []
-    }
-
-    loop {
-      decreases @segments.size - @next_index
-      invariant @next_index <= @segments.size and @unread() == (old self).unread()
-
-      segment = try @segments.get(@next_index)
-      proof rows_join([segment], @segments.items()[@next_index + 1..])
-      @next_index += 1
-      if segment.size() > 0 { return segment.bytes() }
-    }
-  }
-}
-
-// Copies the first `size` bytes without checking them, as for reading a header.
-pub fn Guarded.unverified_front(self, size: Int) -> List<u8> fails OutOfRange {
-  claim never panics
-  claim succeeds == (0 <= size <= @size())
-  claim if succeeds { result == @contents()[..size] }
-
-  wanted = @checked_size(size)
-  var bytes = List<u8>()
-  for index, segment in @segments {
-    invariant bytes == bytes_of(@segments.items()[..index]).first_items(wanted)
-
-    proof rows_join(@segments.items()[..index], @segments.items()[index..])
-    if bytes.size == wanted { break }
-    bytes.extend(segment.bytes().first_items(wanted - bytes.size))
-  }
-
-  bytes
-}
-
-// Copies the last `size` bytes without checking them, as for reading a trailer.
-pub fn Guarded.unverified_back(self, size: Int) -> List<u8> fails OutOfRange {
-  claim never panics
-  claim succeeds == (0 <= size <= @size())
-  claim if succeeds { result == @contents()[@size() - size..] }
-
-  var missing = @checked_size(size), bytes = List.filled(missing, u8(0))
-  for index in reverse 0..@segments.size {
-    invariant bytes[missing..] == bytes_of(@segments.items()[index..]).last_items(size)
-
-    proof {
-      rows_join(@segments.items()[..index + 1], @segments.items()[index + 1..])
-      rows_join([@segments[index]], @segments.items()[index + 1..])
-    }
-
-    if missing == 0 { break }
-    part = @segments[index].bytes().last_items(missing)
-    bytes[missing - part.size..missing].copy_from(part)
-    missing -= part.size
-  }
-
-  bytes
-}
-
-// Each segment is compared with its own checksum, since errors in two of them can cancel out in the
-// buffer's. That one is compared too, since a bit can flip there as well.
-fn Guarded.is_intact(self) -> Bool {
-  claim never panics
-  claim result == (@faults() == [])
-
-  var scanned = Checksum.empty(@checksum.algorithm)
-  for index, segment in @segments {
-    spec done = @segments.items()[..index]
-
-    invariant add_up_to(done, scanned) and faults_of(done) == []
-
-    proof rows_join(@segments.items()[..index + 1], @segments.items()[index + 1..])
-    if not segment.is_intact() { return false }
-    scanned = scanned.followed_by(segment.checksum)
-  }
-
-  scanned == @checksum
-}
-
-// The inputs to blame for a failed check. If each segment is sound, the fault was in this buffer's
-// own checksum or in a copy, and no input is singled out.
-fn Guarded.suspects(self) -> List<Int> {
-  claim if @faults() != [] { result == @faults() }
-
-  var damaged = List<Int>()
-  for index, segment in @segments {
-    invariant damaged == faults_of(@segments.items()[..index])
-
-    if not segment.is_intact() { damaged.push(segment.input_id) }
-  }
-
-  if damaged.is_empty() { @segments.map(segment => segment.input_id) } else { damaged }
-}
-
-fn Damage.of(take suspects: List<Int>) -> Damage {
-  claim result.names(old suspects)
-
-  suspects.sort()
-  suspects.dedup()
-  Damage { suspects }
-}
-
 // The claims above are written in these terms, which are never compiled.
 
 // The bytes as they are in memory, damaged or not.
@@ -530,18 +311,6 @@ pub spec fn Guarded.is_within_one_flip(self, right: [u8]) -> Bool {
   are_within_one_flip(@segments.items(), right)
 }
 
-// Whether the suspects are in ascending order, and exactly the inputs that have faults, if any do.
-pub spec fn Damage.names(self, faults: [Int]) -> Bool {
-  (every index in 1..@suspects.size { @suspects[index - 1] < @suspects[index] })
-    and (faults == []
-      or ((every id in faults { @suspects.has(id) }) and every id in @suspects { faults.has(id) }))
-}
-
-// Whether there are suspects, in ascending order, and all of them have faults.
-pub spec fn Damage.names_some_of(self, faults: [Int]) -> Bool {
-  @suspects != [] and @names(@suspects) and every id in @suspects { faults.has(id) }
-}
-
 pub spec fn all_contents(pieces: [Guarded]) -> [u8] { pieces.flat_map(piece => piece.contents()) }
 
 pub spec fn all_addresses(pieces: [Guarded]) -> [Address] {
@@ -592,12 +361,6 @@ pub proof fn repairs_have_one_result(
   claim first.contents() == second.contents() and first.faults() == second.faults()
 
   same_parts_make_the_same_row(first.segments.items(), second.segments.items())
-}
-
-pub proof fn no_fault_means_sound(buffer: Guarded) {
-  claim if buffer.faults() == [] { buffer.checksum.describes(buffer.contents()) }
-
-  faults_decide(buffer.segments.items(), buffer.checksum)
 }
 
 pub proof fn a_repair_only_mends(
