@@ -1,7 +1,7 @@
 // A run of bytes from one input, with a checksum of its own. A guarded buffer is a row of these, so
 // rearranging buffers copies no data, and damage can be traced to the input that it's in.
 
-part proofs/segment, proofs/repair
+part proofs/segment, proofs/segment_repair
 
 import crc
 import ./bits { a_flip_among_others, a_flip_is_one_flip, differ_in_one_bit, is_one_flip_from }
