@@ -1,7 +1,7 @@
 // A run of bytes from one input, with a checksum of its own. A guarded buffer is a row of these, so
 // rearranging buffers copies no data, and damage can be traced to the input that it's in.
 
-part proofs/segment, proofs/segment_repair
+part segment_repair, proofs/segment, proofs/segment_repair
 
 import crc
 import ./bits { a_flip_among_others, a_flip_is_one_flip, differ_in_one_bit, is_one_flip_from }
@@ -48,10 +48,6 @@ fn Storage.bytes(self) -> [u8] {
 
 // Where a byte is in memory: the input that it came in, and its offset there.
 pub spec data Address { input_id: Int, offset: Int }
-
-// Other bytes can have a part's checksum too. So a plain repair only takes those that are one bit
-// from the part's own, and any that match are only taken if the caller has vouched for them.
-pub type Trust = plain | vouched
 
 // A whole input.
 pub fn Segment.new(input_id: Int, take bytes: List<u8>, checksum: Checksum) -> Segment {
@@ -155,19 +151,6 @@ pub fn Segment.evidence(self) -> Segment? {
   Segment.new(@input_id, [], Checksum { ..@checksum, value: error, size: 0 })
 }
 
-// If the segment is a damaged part of this input, it takes the bytes at its own offsets, provided
-// that they match its checksum, and are vouched for or one bit from its own. It copies them, since
-// inputs with one id may have parts at the same offsets, and those mustn't come to share memory.
-pub fn Segment.repair(edit self, input_id: Int, input: [u8], trust: Trust) {
-  claim never panics
-  claim @is_repair_of(old self, input_id, input, trust)
-
-  if @input_id != input_id or @is_intact() { return }
-  fresh = input.slice(@start, @start + @size()) else return
-  if trust is :plain and not differ_in_one_bit(fresh, @bytes()) { return }
-  if @matches(fresh) { @storage = Frozen.of(Storage.of_excerpt(@start, fresh)) }
-}
-
 // The segment as it would be if faulty memory flipped a bit of its byte at `at`.
 pub fn Segment.with_bit_flipped(self, at: Size, bit: Int) -> Segment {
   require at < @size(), 0 <= bit < 8
@@ -184,91 +167,14 @@ pub fn Segment.with_bit_flipped(self, at: Size, bit: Int) -> Segment {
   Segment { ..self, storage: Frozen.of(Storage.of_excerpt(@start, bytes)) }
 }
 
+// The claims about segments, and about rows of them, are written in these terms.
+
 // How many bytes of memory it keeps from being freed.
 pub spec fn Segment.stored_size(self) -> Int { @storage.bytes().size }
 
 // The segment's input if its bytes don't match its checksum, and otherwise nothing.
 pub spec fn Segment.faults(self) -> [Int] {
   if @checksum.describes(@bytes()) { [] } else { [@input_id] }
-}
-
-// Whether only the bytes differ from the original's, and they're as a repair should leave them.
-pub spec fn Segment.is_repair_of(
-  self,
-  original: Segment,
-  input_id: Int,
-  input: [u8],
-  trust: Trust,
-) -> Bool {
-  @is_same_part(original)
-    and @bytes()
-      == if original.faults() == [input_id] and original.accepts(input, trust) {
-        input[@start..@start + @size()]
-      } else {
-        original.bytes()
-      }
-}
-
-// The same, for repairs from several inputs.
-pub spec fn Segment.is_repair_from_all(
-  self,
-  original: Segment,
-  inputs: [(Int, List<u8>)],
-  trust: Trust,
-) -> Bool {
-  @is_same_part(original) and @bytes() == original.bytes_after(inputs, trust)
-}
-
-pub spec fn Segment.is_same_part(self, other: Segment) -> Bool {
-  @input_id == other.input_id and @start == other.start and @checksum == other.checksum
-}
-
-// A damaged segment takes its bytes from the first copy of its input that it accepts.
-spec fn Segment.bytes_after(self, inputs: [(Int, List<u8>)], trust: Trust) -> [u8] {
-  claim result == @bytes() or (@faults() != [] and @checksum.describes(result))
-
-  (input_id, input) = inputs.last() else return @bytes()
-  earlier = @bytes_after(inputs[..inputs.size - 1], trust)
-  if input_id == @input_id and not @checksum.describes(earlier) and @accepts(input, trust) {
-    input[@start..@start + @size()]
-  } else {
-    earlier
-  }
-}
-
-// Whether a repair may give it the input's bytes at its offsets.
-spec fn Segment.accepts(self, input: [u8], trust: Trust) -> Bool {
-  @is_matched_in(input)
-    and (trust is :vouched or is_one_flip_from(input[@start..@start + @size()], @bytes()))
-}
-
-// Whether the input has bytes at the segment's offsets, and they match its checksum.
-pub spec fn Segment.is_matched_in(self, input: [u8]) -> Bool {
-  @start + @size() <= input.size and @checksum.describes(input[@start..@start + @size()])
-}
-
-// Whether each segment of a row is a repair of the original's.
-pub spec fn are_repairs(
-  row: [Segment],
-  original: [Segment],
-  input_id: Int,
-  input: [u8],
-  trust: Trust,
-) -> Bool {
-  row.size == original.size and every index in 0..row.size {
-    row[index].is_repair_of(original[index], input_id, input, trust)
-  }
-}
-
-pub spec fn are_repairs_from_all(
-  row: [Segment],
-  original: [Segment],
-  inputs: [(Int, List<u8>)],
-  trust: Trust,
-) -> Bool {
-  row.size == original.size and every index in 0..row.size {
-    row[index].is_repair_from_all(original[index], inputs, trust)
-  }
 }
 
 // The address of each of the segment's bytes.
@@ -278,6 +184,11 @@ pub spec fn Segment.addresses(self) -> [Address] {
   range_list(@start, @start + @size()).map(offset => Address { input_id: @input_id, offset })
 }
 
+pub spec fn bytes_of(segments: [Segment]) -> [u8] {
+  last = segments.last() else return []
+  bytes_of(segments[..segments.size - 1]) + last.bytes()
+}
+
 pub spec fn addresses_of(segments: [Segment]) -> [Address] {
   claim result.size == bytes_of(segments).size
 
@@ -285,50 +196,10 @@ pub spec fn addresses_of(segments: [Segment]) -> [Address] {
   addresses_of(segments[..segments.size - 1]) + last.addresses()
 }
 
-// Whether each segment of this input has the checksum of the right bytes at its offsets.
-pub spec fn checksums_fit(row: [Segment], input_id: Int, right: [u8]) -> Bool {
-  every segment in row {
-    if segment.input_id == input_id {
-      segment.is_matched_in(right) or (segment.size() == 0 and segment.checksum.describes([]))
-    }
-  }
-}
-
-// Whether each damaged segment is one flipped bit from the right bytes at its offsets.
-pub spec fn are_within_one_flip(row: [Segment], right: [u8]) -> Bool {
-  every segment in row { segment.faults() == [] or segment.accepts(right, :plain) }
-}
-
-// Whether each byte that's at an address of this input is the right byte for it.
-pub spec fn are_right(bytes: [u8], addresses: [Address], input_id: Int, right: [u8]) -> Bool {
-  bytes.size == addresses.size and every at in 0..bytes.size {
-    if addresses[at].input_id == input_id {
-      0 <= addresses[at].offset < right.size and right[addresses[at].offset] == bytes[at]
-    }
-  }
-}
-
-// How many of the bytes are at an address of this input, but aren't the right byte for it.
-pub spec fn wrong_count(bytes: [u8], addresses: [Address], input_id: Int, right: [u8]) -> Int {
-  claim result >= 0
-
-  address = addresses.last() else return 0
-  byte = bytes.last() else return 0
-  is_wrong = address.input_id == input_id
-    and not (0 <= address.offset < right.size and right[address.offset] == byte)
-  wrong_count(bytes[..bytes.size - 1], addresses[..addresses.size - 1], input_id, right)
-    + if is_wrong { 1 } else { 0 }
-}
-
 // The input of each damaged segment, in order.
 pub spec fn faults_of(segments: [Segment]) -> [Int] {
   last = segments.last() else return []
   faults_of(segments[..segments.size - 1]) + last.faults()
-}
-
-pub spec fn bytes_of(segments: [Segment]) -> [u8] {
-  last = segments.last() else return []
-  bytes_of(segments[..segments.size - 1]) + last.bytes()
 }
 
 // Whether joining the segments' checksums gives this one.
