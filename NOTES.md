@@ -13,7 +13,7 @@
 10. Each call's work is limited:
     - A split never reads more than its smaller side holds, and a join reads no data.
     - An add that's accepted reads each of the record's bytes once, reads no waiting bytes, and copies no data. The packer keeps only the inputs that have bytes waiting.
-    - A switch copies no data, and its time grows only in step with the buffer's bytes and parts. Naming the CRC that the buffer already has changes nothing, and reads nothing.
+    - A switch copies no data, and its time grows only in step with the buffer's bytes and segments. Naming the CRC that the buffer already has changes nothing, and reads nothing.
     - If each id comes once, the time to repair from many inputs grows only in step with the buffer and the fresh bytes.
 
 ## Other rules
@@ -24,5 +24,5 @@
 - A split between two inputs scans nothing, since each already has a checksum.
 - A packer that accepts an empty input forgets it, so no block ever names it.
 - Adding a record with the other CRC to a packer panics, even if the record is empty or damaged.
-- A copy that's too short, too long or wrong elsewhere still repairs each damaged part that it has right, if it's vouched for or that part has one wrong bit. An id that the buffer doesn't have makes the repair just a check.
-- If several copies of an input are vouched for and match a damaged part, it takes the first.
+- A copy that's too short, too long or wrong elsewhere still repairs each damaged segment that it has right, if it's vouched for or that segment has one wrong bit. An id that the buffer doesn't have makes the repair just a check.
+- If several copies of an input are vouched for and match a damaged segment, it takes the first.

@@ -70,11 +70,11 @@ examples/packing.stet runs that job with a fault.
 **Add whole inputs.** A piece of a split is taken on its own check, so its blocks can only be trusted once you've verified its other pieces too.
 
 ## Repairing
-A *part* is a run of one input's bytes, with the checksum that's kept for it. A repair judges each damaged part alone, against the fresh bytes at its offsets. Each call ends with a check of the whole buffer, so give several inputs to `repair_all`, as `mend` does above, and don't call `repair` in a loop.
+A *segment* is a run of one input's bytes, with the checksum that's kept for it. A repair judges each damaged segment alone, against the fresh bytes at its offsets. Each call ends with a check of the whole buffer, so give several inputs to `repair_all`, as `mend` does above, and don't call `repair` in a loop.
 
-**A plain repair mends one bit in each part.** The part takes the fresh bytes only if they match its checksum, and differ from its own in exactly one bit. So after one flipped bit in an input of under 256 MiB, no copy can put in wrong bytes, even if inputs share an id or the source has changed. In a longer input, CRC-32C can't always tell which bit flipped.
+**A plain repair mends one bit in each segment.** The segment takes the fresh bytes only if they match its checksum, and differ from its own in exactly one bit. So after one flipped bit in an input of under 256 MiB, no copy can put in wrong bytes, even if inputs share an id or the source has changed. In a longer input, CRC-32C can't always tell which bit flipped.
 
-**For heavier damage, you can vouch for the bytes,** as in `buffer.repair(id, bytes, :vouched)`. A damaged part then takes any bytes that match its checksum. **Only vouch for an input that has an id of its own, and hasn't changed since you guarded it.** Records of one size that end in their own CRC all have the same checksum, so they can't be told apart.
+**For heavier damage, you can vouch for the bytes,** as in `buffer.repair(id, bytes, :vouched)`. A damaged segment then takes any bytes that match its checksum. **Only vouch for an input that has an id of its own, and hasn't changed since you guarded it.** Records of one size that end in their own CRC all have the same checksum, so they can't be told apart.
 
 **No repair changes a checksum.** So a copy that's too short repairs nothing where it's short, and a wrong CRC or a flipped checksum stays wrong. **Neither the evidence of a failed drop nor damage that a split moved from another piece is cleared.** For those, discard all of that input's pieces and adopt it again. One flipped bit of data in a packer's block can always be put right by a plain repair, if its records were whole inputs.
 
@@ -98,8 +98,8 @@ To join or pack a buffer that has the other CRC, switch it first, as in `record.
 | `Packer.new(block_size)`, `waiting_size()` | Makes a packer, and says how many bytes wait in it, which is fewer than a block | None |
 | `packer.add(edit record)` | Checks the record, leaves it empty, and returns the blocks that it fills. If it fails with `Damage`, neither the record nor the packer changes | The record, once, or up to twice if it's refused |
 | `packer.flush()` | Returns the waiting bytes as a short block, or none. You can go on adding | None |
-| `repair(id, bytes)`, `repair(id, bytes, :vouched)` | Mends that input's damaged parts from all of its bytes, and then verifies the buffer. Repaired parts stay so, even if that fails | That input's parts, the fresh bytes for the damaged ones, and what `verify` reads |
-| `repair_all(inputs)`, `repair_all(inputs, :vouched)` | Takes a list of `(id, bytes)`, leaves what repairing from each in that order would, and then verifies the buffer once. Ids may come in any order, repeat or be missing | All of it, each damaged part and its fresh bytes for each copy of its input, and what `verify` reads |
+| `repair(id, bytes)`, `repair(id, bytes, :vouched)` | Mends that input's damaged segments from all of its bytes, and then verifies the buffer. Repaired segments stay so, even if that fails | That input's segments, the fresh bytes for the damaged ones, and what `verify` reads |
+| `repair_all(inputs)`, `repair_all(inputs, :vouched)` | Takes a list of `(id, bytes)`, leaves what repairing from each in that order would, and then verifies the buffer once. Ids may come in any order, repeat or be missing | All of it, each damaged segment and its fresh bytes for each copy of its input, and what `verify` reads |
 | `switch_to(algorithm)` | Checks the buffer, and puts it under `:crc32c` or `:crc32`. If it fails with `Damage`, nothing changes. If the buffer already has that CRC, it does nothing | All of it, once with each CRC, or up to three times if it's refused. None if it already has that CRC |
 | `unverified_front(n)`, `unverified_back(n)`, `unverified_chunks()` | Shows bytes with no check, as for finding where to cut | What you ask for |
 
@@ -107,10 +107,10 @@ To join or pack a buffer that has the other CRC, switch it first, as in `record.
 - The suspects are the damaged inputs. A flip in a stored checksum may put sound inputs among them too.
 - CRC-32C is the default. For CRC-32, pass `:crc32` last to `adopt`, `seal`, `empty`, `join` and `Packer.new`. Mixing the two panics, as does a block size of 0 or a total of over 2^56 bytes.
 - If you keep the bytes yourself, `Checksum` has the algebra alone: `of`, `extended`, `followed_by`, `without_prefix` and `without_suffix`. Removing more bytes than a `Checksum` covers panics.
-- Your tests can inject a fault with `handoff.flip_bit(edit buffer, offset, bit)`. To have every piece of an input see it, use `handoff.flip_input_bit(edit pieces, id, offset, bit)`. For a byte that waits in a packer, use `handoff.flip_waiting_bit(edit packer, offset, bit)`. Each flip copies the part that it's in, so cut a large input before you flip many of its bits.
+- Your tests can inject a fault with `handoff.flip_bit(edit buffer, offset, bit)`. To have every piece of an input see it, use `handoff.flip_input_bit(edit pieces, id, offset, bit)`. For a byte that waits in a packer, use `handoff.flip_waiting_bit(edit packer, offset, bit)`. Each flip copies the segment that it's in, so cut a large input before you flip many of its bits.
 
 ## Speed
-Splits, joins, adds and switches copy no data, and a repair copies just the parts that it mends. Pieces share their input's memory, which is freed when the last of them goes. On one core of a Xeon with AVX-512, examples/benchmark.stet took these times for about 1 GB, where one plain scan takes 130 ms:
+Splits, joins, adds and switches copy no data, and a repair copies just the segments that it mends. Pieces share their input's memory, which is freed when the last of them goes. On one core of a Xeon with AVX-512, examples/benchmark.stet took these times for about 1 GB, where one plain scan takes 130 ms:
 
 | Records | Block size | Reblock | Add headers | Join | Verify |
 |-|-:|-:|-:|-:|-:|
@@ -122,9 +122,9 @@ Splits, joins, adds and switches copy no data, and a repair copies just the part
 
 A packer keeps only the inputs that have bytes waiting. Making 5 million records of 200 bytes, packing them in blocks of 4,096 and copying each block out took 1.5 s and 14 MB.
 
-Switching one input of 1 GiB took 0.3 s and no more memory. Switching a join of a million records of 200 bytes took 0.2 s. A switch holds a second list of the buffer's parts until it returns.
+Switching one input of 1 GiB took 0.3 s and no more memory. Switching a join of a million records of 200 bytes took 0.2 s. A switch holds a second list of the buffer's segments until it returns.
 
-Mending a million records of 200 bytes with `repair_all` took 0.3 s when every one was damaged, and mending a sound block of 16 MiB from its 83,887 records took 12 ms. If an id comes more than once, each copy is tried on each of that id's damaged parts.
+Mending a million records of 200 bytes with `repair_all` took 0.3 s when every one was damaged, and mending a sound block of 16 MiB from its 83,887 records took 12 ms. If an id comes more than once, each copy is tried on each of that id's damaged segments.
 
 A split or a join also takes time for each input and earlier cut on its smaller side. So add many headers as the example does, and not by splitting one large buffer and joining it again for each.
 
@@ -139,8 +139,8 @@ A *series* is any number of these steps, in any order: a split, a join, a rebloc
 - **Sound data stays sound.** After any series on undamaged data, no check fails, and every derived checksum equals one computed from scratch.
 - **A flipped bit is caught.** Start with sound pieces, flip any one bit of their data, and run any series. `verify_all` of all the pieces fails, and the only suspect is the input that the bit came from.
 - **One damaged input can't hide another.** If any number of inputs don't match their checksums, then after any series `verify_all` of all the pieces names every one, and no sound input. A drop that fails on the way names only damaged inputs.
-- **A check passes exactly when every part matches its checksum,** and then the bytes match the buffer's checksum too. Otherwise it names just the inputs with a mismatch, in ascending order. `to_bytes` checks the very copy that it returns. A piece of a split can pass with wrong bytes, and then another piece fails.
-- **A drop never removes evidence,** whether it passes or fails. If just one part was damaged, the buffer's checksum still doesn't match its bytes. Several damaged parts can cancel out in that checksum, but they still fail a check.
+- **A check passes exactly when every segment matches its checksum,** and then the bytes match the buffer's checksum too. Otherwise it names just the inputs with a mismatch, in ascending order. `to_bytes` checks the very copy that it returns. A piece of a split can pass with wrong bytes, and then another piece fails.
+- **A drop never removes evidence,** whether it passes or fails. If just one segment was damaged, the buffer's checksum still doesn't match its bytes. Several damaged segments can cancel out in that checksum, but they still fail a check.
 - **No byte is lost, repeated or reordered** by a split, a join or a reblocking. Every block but the last is full, and none is empty unless all the pieces were. A drop removes just the bytes that you name, and the `unverified_` calls show just the buffer's bytes.
 - **No two pieces share a byte of memory,** so one flip can't show up twice. The proof traces a byte by its input's id and its offset. So if three inputs share an id, it only says that each offset is held at most three times.
 
@@ -150,7 +150,7 @@ A *series* is any number of these steps, in any order: a split, a join, a rebloc
 - **A flipped bit spoils only its own block.** If a bit flips in a sound record, and you add that record without cutting it, it's refused. If the bit flips while it waits or once it's in a block, just the block that holds it fails, and names its input.
 
 ### Repairing
-- **A repair changes just that input's damaged parts,** and exactly those whose fresh bytes match their checksums, and are one bit from their own or vouched for. It changes no size or checksum. It fails exactly when a check then would, with the same suspects.
+- **A repair changes just that input's damaged segments,** and exactly those whose fresh bytes match their checksums, and are one bit from their own or vouched for. It changes no size or checksum. It fails exactly when a check then would, with the same suspects.
 - **Repairing from many inputs at once leaves the same bytes as repairing from each in turn,** and then fails exactly when a check would, with the same suspects.
 - **No plain repair lets wrong bytes pass.** Flip any one bit of a sound buffer of under 256 MiB, whose inputs may share ids. Split it anywhere, repair a piece from any id and bytes, and join it again, as often as you like. If it then passes, it holds the bytes that it had at first.
 - **A repair from the right bytes hides nothing,** plain or vouched for. Start with sound pieces that hold an input's right bytes, and flip any one bit. Run any series with repairs among its steps, always repairing that input from its right bytes. If all the pieces then pass, they hold its right bytes.
@@ -166,7 +166,7 @@ The last two are proved for an input with an id of its own.
 ### What a call reads, and that it returns
 - **A split scans at most once, and no more bytes than its smaller side holds.** A reblocking scans at most one block's size for each cut.
 - **An accepted add scans no byte of the record twice,** and reads nothing else.
-- **`repair_all` makes one search for damage and one check, however many inputs it's given.** In between, each input only visits parts that have its id.
+- **`repair_all` makes one search for damage and one check, however many inputs it's given.** In between, each input only visits segments that have its id.
 - **A join reads no data,** and nor does a switch to the CRC that the buffer already has.
 - **A valid call returns,** with no panic and no endless loop, unless memory runs out. That covers guarding, splitting, joining, reblocking, dropping, packing, repairing, switching, verifying, `to_bytes` and the `Checksum` calls. A join is valid if its pieces use one CRC and total at most 2^56 bytes.
 
@@ -181,7 +181,7 @@ The last two are proved for an input with an id of its own.
 - Who is blamed for a flip in the outgoing copy. It's proved that a copy which doesn't match is refused.
 - That a failed drop names the same suspects as a check of its bytes would, and leaves the evidence at its own end. It's proved that a split hands each fault to just one piece.
 - That a split between two inputs scans nothing, and that large jobs like the benchmark's, large switches and repairs from many inputs run in linear time. That a switch copies no data was only measured by hand.
-- That no plain repair lets wrong bytes pass when there are drops, packing, switches or reordering among the steps. That it also holds in a buffer of 256 MiB or more, made of smaller inputs, rests on each part being judged alone.
+- That no plain repair lets wrong bytes pass when there are drops, packing, switches or reordering among the steps. That it also holds in a buffer of 256 MiB or more, made of smaller inputs, rests on each segment being judged alone.
 - That a flip can be put right in an input that shares its id, and that a flip among the waiting bytes can be repaired once its block comes out.
 - Generated jobs are also compared with plain lists and a separate CRC: undamaged, with a bit flipped in one piece, with one flipped in the memory that an input's pieces share, with flips in many inputs, and with two wrong CRCs that cancel in a join. They include packing, repairing and switching.
 

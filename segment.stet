@@ -21,9 +21,10 @@ pub type Segment {
   where storage.start() <= start
     and start + checksum.size <= storage.start() + storage.bytes().size <= Size.largest()
 
-// The bytes that an input's segments share. That's all of them, except that a repaired part gets
-// just its own. The box keeps a whole input's storage as small as a list. An offset in every
-// storage or segment made jobs with millions of records slower.
+// The bytes that an input's segments share. That's all of them, except that a segment gets a copy
+// of just its own when it's repaired, or when a test flips one of its bits. The box keeps a whole
+// input's storage as small as a list. An offset in every storage or segment made jobs with millions
+// of records slower.
 type Storage = whole(List<u8>) | excerpt(Box<Excerpt>)
 type Excerpt { start: Size, bytes: List<u8> }
 
@@ -107,8 +108,8 @@ pub fn Segment.split(self, at: Size) -> (Segment, Segment) {
 }
 
 // Some of the segment's bytes, under the checksum that they have now, even if they're damaged. So
-// it can't be trusted until the checksums of all the parts have added up to the segment's.
-pub fn Segment.scanned_part(self, at: Size, size: Size) -> Segment {
+// it can't be trusted until the checksums of all the slices have added up to the segment's.
+pub fn Segment.scanned_slice(self, at: Size, size: Size) -> Segment {
   require at + size <= @size()
 
   claim result.size() == size and result.checksum.algorithm == @checksum.algorithm

@@ -2,13 +2,14 @@
 
 part of segment
 
-// Other bytes can have a part's checksum too. So a plain repair only takes those that are one bit
-// from the part's own, and any that match are only taken if the caller has vouched for them.
+// Other bytes can have a segment's checksum too. So a plain repair only takes those that are one
+// bit from the segment's own, and any that match are only taken if the caller has vouched for them.
 pub type Trust = plain | vouched
 
-// If the segment is a damaged part of this input, it takes the bytes at its own offsets, provided
-// that they match its checksum, and are vouched for or one bit from its own. It copies them, since
-// inputs with one id may have parts at the same offsets, and those mustn't come to share memory.
+// If the segment is damaged and belongs to this input, it takes the bytes at its own offsets,
+// provided that they match its checksum, and are vouched for or one bit from its own. It copies
+// them, since inputs with one id may have segments at the same offsets, and those mustn't come to
+// share memory.
 pub fn Segment.repair(edit self, input_id: Int, input: [u8], trust: Trust) {
   claim never panics
   claim @is_repair_of(old self, input_id, input, trust)
@@ -29,7 +30,7 @@ pub spec fn Segment.is_repair_of(
   input: [u8],
   trust: Trust,
 ) -> Bool {
-  @is_same_part(original)
+  @differs_only_in_bytes(original)
     and @bytes()
       == if original.faults() == [input_id] and original.accepts(input, trust) {
         input[@start..@start + @size()]
@@ -45,7 +46,7 @@ pub spec fn Segment.is_repair_from_all(
   inputs: [(Int, List<u8>)],
   trust: Trust,
 ) -> Bool {
-  @is_same_part(original) and @bytes() == original.bytes_after(inputs, trust)
+  @differs_only_in_bytes(original) and @bytes() == original.bytes_after(inputs, trust)
 }
 
 // Whether each segment of a row is a repair of the original's.
@@ -72,7 +73,7 @@ pub spec fn are_repairs_from_all(
   }
 }
 
-pub spec fn Segment.is_same_part(self, other: Segment) -> Bool {
+pub spec fn Segment.differs_only_in_bytes(self, other: Segment) -> Bool {
   @input_id == other.input_id and @start == other.start and @checksum == other.checksum
 }
 

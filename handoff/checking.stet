@@ -99,8 +99,8 @@ fn Guarded.checked_copy(self, take bytes: List<u8>) -> List<u8> fails Damage {
     invariant if bytes == @contents() { faults_of(done) == [] }
 
     proof rows_join(@segments.items()[..index + 1], @segments.items()[index + 1..])
-    part = bytes[scanned.size..scanned.size + segment.size()]
-    if not segment.matches(part) { fail Damage.of(@suspects()) }
+    copied = bytes[scanned.size..scanned.size + segment.size()]
+    if not segment.matches(copied) { fail Damage.of(@suspects()) }
     scanned = scanned.followed_by(segment.checksum)
   }
 

@@ -1,7 +1,7 @@
 // Packs records into blocks that can each be trusted alone.
 //
 // A split deduces one side's checksum, so damage on the other side shows in the wrong piece. An add
-// deduces nothing. It scans each block's part of a record, and accepts the record only if those
+// deduces nothing. It scans each block's share of a record, and accepts the record only if those
 // same checksums add up to the ones that guarded it. So a bit that flips before its byte is read
 // has the record refused, and one that flips afterward fails its own block.
 
@@ -173,8 +173,8 @@ fn Cutter.cut(edit self, segment: Segment) -> Checksum {
   claim @continues(old self, segment.bytes(), segment.addresses())
 
   // Each scan is of this segment, and starts after the earlier ones end.
-  claim never uses Segment.bytes except [Segment.scanned_part]
-  claim before Segment.scanned_part(source, at, _) {
+  claim never uses Segment.bytes except [Segment.scanned_slice]
+  claim before Segment.scanned_slice(source, at, _) {
     identical(source, segment) and scans_end_by(at)
   }
 
@@ -190,23 +190,23 @@ fn Cutter.cut(edit self, segment: Segment) -> Checksum {
     )
     invariant scans_end_by(scanned.size)
 
-    part = segment.scanned_part(scanned.size, min(@room(), segment.size() - scanned.size))
-    scanned = scanned.followed_by(part.checksum)
-    @push(part)
+    slice = segment.scanned_slice(scanned.size, min(@room(), segment.size() - scanned.size))
+    scanned = scanned.followed_by(slice.checksum)
+    @push(slice)
   }
 
   scanned
 }
 
-fn Cutter.push(edit self, take part: Segment) {
-  require 1 <= part.size() <= @room(), part.checksum.algorithm == @rest.checksum.algorithm
-  proved require part.faults() == []
+fn Cutter.push(edit self, take slice: Segment) {
+  require 1 <= slice.size() <= @room(), slice.checksum.algorithm == @rest.checksum.algorithm
+  proved require slice.faults() == []
 
   claim never panics
-  claim @continues(old self, (old part).bytes(), (old part).addresses())
+  claim @continues(old self, (old slice).bytes(), (old slice).addresses())
 
-  fills_piece = part.size() == @room()
-  @rest.append(Guarded.of(part))
+  fills_piece = slice.size() == @room()
+  @rest.append(Guarded.of(slice))
   if fills_piece {
     @full.push(replace(edit @rest, Guarded.empty(@rest.checksum.algorithm)))
   }
@@ -222,7 +222,7 @@ pub spec fn Packer.faults(self) -> [Int] { @waiting.faults() }
 
 // Whether this call's scans so far have all ended at or before this offset.
 spec fn scans_end_by(end: Int) -> Bool {
-  every Segment.scanned_part(_, at, size) returned _ { at + size <= end }
+  every Segment.scanned_slice(_, at, size) returned _ { at + size <= end }
 }
 
 spec fn Guarded.has_no_empty_segment(self) -> Bool {

@@ -2,13 +2,13 @@
 
 part of handoff
 
-// Mends the damaged parts of one input, given all of that input's bytes, and then verifies the
-// buffer. A part takes the bytes at its own offsets only if they match the checksum that's kept for
-// it, and differ from its own in exactly one bit. It stays repaired even if the check fails. No
+// Mends the damaged segments of one input, given all of that input's bytes, and then verifies the
+// buffer. A segment takes the bytes at its own offsets only if they match the checksum that's kept
+// for it, and differ from its own in exactly one bit. It stays repaired even if the check fails. No
 // size or checksum changes.
 //
-// With `:vouched`, a part takes any bytes that match its checksum. Only vouch for an input that has
-// an id of its own, and hasn't changed since it was guarded.
+// With `:vouched`, a segment takes any bytes that match its checksum. Only vouch for an input that
+// has an id of its own, and hasn't changed since it was guarded.
 pub fn Guarded.repair(edit self, input_id: Int, input: [u8], trust: Trust = :plain) fails Damage {
   claim never panics
   claim terminates
@@ -18,7 +18,7 @@ pub fn Guarded.repair(edit self, input_id: Int, input: [u8], trust: Trust = :pla
   claim if fails Damage(damage) { damage.names(@faults()) }
 
   // With the right bytes, it mends an input whose checksums are right. Unless they're vouched for,
-  // that takes parts with just one wrong bit.
+  // that takes segments with just one wrong bit.
   claim if (old self).fits(input_id, input)
       and (old self).faults().all(id => id == input_id)
       and (trust is :vouched or (old self).is_within_one_flip(input)) {
@@ -56,18 +56,18 @@ pub fn Guarded.repair_all(edit self, inputs: [(Int, List<u8>)], trust: Trust = :
   claim if fails Damage(damage) { damage.names(@faults()) }
 
   // It searches the buffer once, and checks it once. In between, an input only visits its own
-  // parts.
-  claim never uses Segment.bytes except [Guarded.damaged_parts, Segment.repair, Guarded.verify]
-  claim Guarded.damaged_parts.calls.size == 1 and Guarded.verify.calls.size == 1
-  claim before Segment.repair(part, input_id, _, _) { part.input_id == input_id }
+  // segments.
+  claim never uses Segment.bytes except [Guarded.damaged_segments, Segment.repair, Guarded.verify]
+  claim Guarded.damaged_segments.calls.size == 1 and Guarded.verify.calls.size == 1
+  claim before Segment.repair(segment, input_id, _, _) { segment.input_id == input_id }
 
-  damaged = @damaged_parts()
+  damaged = @damaged_segments()
   for at, (input_id, input) in inputs {
     invariant @is_repair_from_all(old self, inputs[..at], trust)
     invariant @checksum == old @checksum and @addresses() == (old self).addresses()
 
     spec earlier = self
-    @repair_parts(damaged.get(input_id) else [], input_id, input, trust)
+    @repair_segments(damaged.get(input_id) else [], input_id, input, trust)
     proof one_more_repair(self, earlier, old self, inputs[..at + 1], trust)
   }
 
@@ -75,7 +75,7 @@ pub fn Guarded.repair_all(edit self, inputs: [(Int, List<u8>)], trust: Trust = :
 }
 
 // Makes a repair that only visits these segments, which have to include all that it could change.
-fn Guarded.repair_parts(edit self, indexes: [Size], input_id: Int, input: [u8], trust: Trust) {
+fn Guarded.repair_segments(edit self, indexes: [Size], input_id: Int, input: [u8], trust: Trust) {
   spec original = old @segments.items()
 
   proved require every index in indexes {
@@ -89,7 +89,7 @@ fn Guarded.repair_parts(edit self, indexes: [Size], input_id: Int, input: [u8], 
   claim never panics
   claim @is_repair_of(old self, input_id, input, trust)
   claim @checksum == old @checksum and @addresses() == (old self).addresses()
-  claim before Segment.repair(part, id, _, _) { part.input_id == id }
+  claim before Segment.repair(segment, id, _, _) { segment.input_id == id }
 
   for at, index in indexes {
     invariant @segments.size == original.size and every other in 0..original.size {
@@ -107,7 +107,7 @@ fn Guarded.repair_parts(edit self, indexes: [Size], input_id: Int, input: [u8], 
 }
 
 // The indexes of the damaged segments, by input.
-fn Guarded.damaged_parts(self) -> Map<Int, List<Size>> {
+fn Guarded.damaged_segments(self) -> Map<Int, List<Size>> {
   claim never panics
   claim lists_the_damage(result, @segments.items())
 
@@ -123,7 +123,7 @@ fn Guarded.damaged_parts(self) -> Map<Int, List<Size>> {
 
 // The claims about repairs are written in these terms.
 
-// Whether each damaged part of the input has taken the bytes at its offsets, if it may, and
+// Whether each damaged segment of the input has taken the bytes at its offsets, if it may, and
 // nothing else has changed.
 pub spec fn Guarded.is_repair_of(
   self,
@@ -135,7 +135,7 @@ pub spec fn Guarded.is_repair_of(
   are_repairs(@segments.items(), original.segments.items(), input_id, input, trust)
 }
 
-// Whether each part is as repairs from these inputs, one after another, should leave it.
+// Whether each segment is as repairs from these inputs, one after another, should leave it.
 pub spec fn Guarded.is_repair_from_all(
   self,
   original: Guarded,
@@ -155,7 +155,7 @@ pub spec fn Guarded.fits(self, input_id: Int, right: [u8]) -> Bool {
   checksums_fit(@segments.items(), input_id, right)
 }
 
-// Whether each damaged part is one flipped bit from the right bytes, and has their checksum.
+// Whether each damaged segment is one flipped bit from the right bytes, and has their checksum.
 pub spec fn Guarded.is_within_one_flip(self, right: [u8]) -> Bool {
   are_within_one_flip(@segments.items(), right)
 }

@@ -73,9 +73,9 @@ pub fn Guarded.unverified_back(self, size: Int) -> List<u8> fails OutOfRange {
     }
 
     if missing == 0 { break }
-    part = @segments[index].bytes().last_items(missing)
-    bytes[missing - part.size..missing].copy_from(part)
-    missing -= part.size
+    chunk = @segments[index].bytes().last_items(missing)
+    bytes[missing - chunk.size..missing].copy_from(chunk)
+    missing -= chunk.size
   }
 
   bytes

@@ -28,7 +28,7 @@ pub proof fn repairs_have_one_result(
 
   claim first.contents() == second.contents() and first.faults() == second.faults()
 
-  same_parts_make_the_same_row(first.segments.items(), second.segments.items())
+  equal_segments_make_equal_rows(first.segments.items(), second.segments.items())
 }
 
 pub proof fn a_repair_only_mends(

@@ -1,4 +1,4 @@
-// How the bytes, faults and checksum of a row of segments follow from those of its parts.
+// How the bytes, faults and checksum of a row follow from those of its segments.
 
 part of segment
 

@@ -191,7 +191,7 @@ pub proof fn a_flip_can_be_undone(
 }
 
 // If the checksums fit an input, and no other is damaged, a repair from it leaves no fault. A plain
-// one needs each part to be within one flip.
+// one needs each segment to be within one flip.
 pub proof fn a_fitting_repair_passes(
   row: [Segment],
   original: [Segment],
@@ -233,10 +233,10 @@ pub proof fn plain_repairs_flip_one_bit(
   a_flip_among_others(bytes_of(row[..last]), row[last].bytes(), original[last].bytes(), [])
 }
 
-pub proof fn same_parts_make_the_same_row(row: [Segment], other: [Segment]) {
+pub proof fn equal_segments_make_equal_rows(row: [Segment], other: [Segment]) {
   require row.size == other.size,
     every index in 0..row.size {
-      row[index].is_same_part(other[index]) and row[index].bytes() == other[index].bytes()
+      row[index].differs_only_in_bytes(other[index]) and row[index].bytes() == other[index].bytes()
     }
 
   decreases row.size
@@ -244,5 +244,5 @@ pub proof fn same_parts_make_the_same_row(row: [Segment], other: [Segment]) {
   claim bytes_of(row) == bytes_of(other) and faults_of(row) == faults_of(other)
 
   if row.size == 0 { return }
-  same_parts_make_the_same_row(row[..row.size - 1], other[..row.size - 1])
+  equal_segments_make_equal_rows(row[..row.size - 1], other[..row.size - 1])
 }

@@ -1,6 +1,6 @@
 #!/bin/sh
 # Packs and repairs large batches through an optimized build. It takes a few seconds, and would take
-# hours if an add did work for each waiting input, or a repair checked the buffer for each part.
+# hours if an add did work for each waiting input, or a repair checked the buffer for each segment.
 set -e
 
 mkdir -p tmp

@@ -1,6 +1,6 @@
 #!/bin/sh
 # Switches large buffers through an optimized build. It takes a few seconds, and would take hours if
-# a switch did work on the whole buffer for each part, or read it when its CRC is already right.
+# a switch did work on the whole buffer for each segment, or read it when its CRC is already right.
 set -e
 
 mkdir -p tmp

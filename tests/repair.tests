@@ -72,7 +72,7 @@ test "a repair leaves another input alone, even one with the same bytes" {
   expect text_of(buffer) == "qaid;paid;"
 }
 
-test "a copy repairs each part that it has right, whatever its size" {
+test "a copy repairs each segment that it has right, whatever its size" {
   var buffer = join(reblock([adopted(1, "one;two;six;")], 4))
   for offset in [0, 4, 8] { flip_bit(edit buffer, offset, 0) }
   expect buffer.repair(1, "") fails Damage { suspects: [1] }
@@ -82,7 +82,7 @@ test "a copy repairs each part that it has right, whatever its size" {
   expect text_of(buffer) == "one;two;six;"
 }
 
-test "a sound part stays as it is, even for other bytes with the same checksum" {
+test "a sound segment stays as it is, even for other bytes with the same checksum" {
   var buffer = Guarded.seal(1, [0, 0, 0, 0, 0])
   twin: List<u8> = [0xf1, 0x76, 0xec, 0x05, 0x01]  // This is CRC-32C's polynomial.
   expect Guarded.seal(1, twin).checksum == buffer.checksum
@@ -101,7 +101,7 @@ test "an input that was adopted too short isn't repaired, even if it's vouched f
   expect text_of(buffer) == "1250.0" and buffer.checksum.value == 0x2c35_3eda
 }
 
-test "a repaired part keeps its offsets through splits and packing" {
+test "a repaired segment keeps its offsets through splits and packing" {
   (algorithm, right) = (each(Algorithm.all), "one;two;six;")
   var buffer = adopted(1, right, algorithm), packer = Packer.new(3, algorithm)
   buffer.drop_front(2)
@@ -164,7 +164,7 @@ test "heavier damage is only repaired from bytes that are vouched for, and match
   expect shown([buffer]) == ["1250.00; 2c353eda"]
 }
 
-test "a plain repair mends one bit in each part" {
+test "a plain repair mends one bit in each segment" {
   var buffer = Guarded.seal(7, "1250.00;".bytes)
   buffer.prepend(buffer.split_front(4))
   for offset in [0, 4] { flip_bit(edit buffer, offset, 0) }
@@ -173,7 +173,7 @@ test "a plain repair mends one bit in each part" {
   expect text_of(buffer) == "1250.00;"
 }
 
-test "it mends any one bit of a part, and no two" {
+test "it mends any one bit of a segment, and no two" {
   var buffer = adopted(7, "paid")
   (first, second) = (each(0..32), each(0..32))
   flip_bit(edit buffer, first / 8, first % 8)
@@ -194,7 +194,7 @@ test "a buffer is repaired from many inputs at once, whose ids may repeat or be 
   expect shown([buffer]) == ["one;two;six; 4efafeaa"]
 }
 
-test "of two copies that are vouched for and match, a part takes the first" {
+test "of two copies that are vouched for and match, a segment takes the first" {
   (first, second) = (with_own_crc("H1"), with_own_crc("H2"))
   var buffer = Guarded.adopt(0, "ruined".bytes, 0x4867_4bc7)
   expect buffer.repair_all([(0, first), (0, second)]) fails Damage { suspects: [0] }
@@ -202,7 +202,7 @@ test "of two copies that are vouched for and match, a part takes the first" {
   expect buffer.to_bytes() == first
 }
 
-test "a packer's block with two wrong bits in one part needs a repair that's vouched for" {
+test "a packer's block with two wrong bits in one segment needs a repair that's vouched for" {
   var packer = Packer.new(8)
   _ = add_input(edit packer, 1, "one;")
   var blocks = add_input(edit packer, 2, "1250.00;"), block = blocks.remove(0)
@@ -248,7 +248,7 @@ fn any_record(edit rng: random.Rng, algorithm: Algorithm) -> (Int, List<u8>) {
   (rng.below(4) - 1, with_own_crc("H{rng.below(3)}", algorithm))
 }
 
-// One seed always gives the same buffer, whose parts have any number of flipped bits.
+// One seed always gives the same buffer, whose segments have any number of flipped bits.
 fn damaged_records(seed: u32, algorithm: Algorithm) -> Guarded {
   var rng = random.new(seed)
   records = List.filled_by(1 + rng.below(6), _ => {

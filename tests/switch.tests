@@ -117,7 +117,7 @@ test "naming the CRC that a damaged buffer has neither finds the damage nor hide
   expect buffer.verify() fails Damage { suspects: [7] }
 }
 
-test "a repaired part keeps its offsets through a switch" {
+test "a repaired segment keeps its offsets through a switch" {
   right = "one;two;six;"
   var buffer = adopted(1, right)
   buffer.drop_front(4)
