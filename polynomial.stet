@@ -31,20 +31,21 @@ pub type Shifter {
   pub readonly direction: Direction,
   factors: List<Factor>,
 } where factors.size == places * radix
-  claim are_right(@factors, @modulus, @direction)
+  claim is_factor_table(@factors, @modulus, @direction)
 
 pub fn Shifter.new(modulus: Modulus, direction: Direction) -> Shifter {
   claim result.modulus == modulus and result.direction == direction
 
   var factors = List<Factor>(), unit = one_byte(modulus, direction)
   for place in 0..places {
-    invariant factors.size == place * radix and are_right(factors, modulus, direction)
+    invariant factors.size == place * radix and is_factor_table(factors, modulus, direction)
 
     step = factor_of(unit, modulus)
     var power = one
     for digit in 0..radix {
       // The table is right as far as it goes.
-      invariant factors.size == place * radix + digit and are_right(factors, modulus, direction)
+      invariant factors.size == place * radix + digit
+        and is_factor_table(factors, modulus, direction)
 
       // `power` is the factor that this digit stands for.
       invariant moves(one, power, digit * weight(place), modulus, direction)

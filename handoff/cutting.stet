@@ -28,7 +28,7 @@ pub fn Guarded.split_front(edit self, size: Int) -> Guarded fails OutOfRange {
   claim Checksum.extended.calls.size <= 1
   claim before Checksum.extended(_, bytes) { bytes.size <= min(size, old @size() - size) }
 
-  @cut(@checked_size(size))
+  @split_before(@checked_size(size))
 }
 
 // Removes and returns the last `size` bytes, and is otherwise like `split_front`.
@@ -46,7 +46,7 @@ pub fn Guarded.split_back(edit self, size: Int) -> Guarded fails OutOfRange {
   claim Checksum.extended.calls.size <= 1
   claim before Checksum.extended(_, bytes) { bytes.size <= min(size, old @size() - size) }
 
-  front = @cut(@size() - @checked_size(size))
+  front = @split_before(@size() - @checked_size(size))
   replace(edit self, front)
 }
 
@@ -99,7 +99,7 @@ pub fn reblock(take pieces: List<Guarded>, block_size: Size) -> List<Guarded> {
       invariant all_faults(blocks) + pending.faults() == all_faults((old pieces)[..index + 1])
       invariant Checksum.extended.calls.size <= blocks.size
 
-      blocks.push(pending.cut(block_size))
+      blocks.push(pending.split_before(block_size))
     }
   }
 
@@ -113,7 +113,7 @@ fn Guarded.checked_size(self, wanted: Int) -> Size fails OutOfRange {
 }
 
 // Removes and returns the bytes before `at`. Only the smaller side's segments are visited.
-fn Guarded.cut(edit self, at: Size) -> Guarded {
+fn Guarded.split_before(edit self, at: Size) -> Guarded {
   require at <= @size()
 
   claim result.size() == at and (old self).is_made_of(result, self)
@@ -133,13 +133,24 @@ fn Guarded.detach_front(edit self, size: Size) -> Guarded {
   var segments = Deque<Segment>(), checksum = Checksum.empty(@checksum.algorithm)
   while checksum.size < size {
     decreases size - checksum.size + @segments.size
-    invariant is_recut(segments.items() + @segments.items(), old @segments.items(), @checksum)
+    invariant is_equivalent_row(
+      segments.items() + @segments.items(),
+      old @segments.items(),
+      @checksum,
+    )
     invariant Checksum.extended.calls.size <= if checksum.size < size { 0 } else { 1 }
 
     var segment = @segments.pop_front() else panic("a buffer's segments add up to its size")
     if segment.size() > size - checksum.size {
       (front, back) = segment.split(size - checksum.size)
-      proof cutting_recuts(segments.items(), segment, front, back, @segments.items(), @checksum)
+      proof a_cut_keeps_the_row(
+        segments.items(),
+        segment,
+        front,
+        back,
+        @segments.items(),
+        @checksum,
+      )
       spec recut = segments.items() + [front, back] + @segments.items()
       @segments.push_front(back)
       segment = front
@@ -165,7 +176,11 @@ fn Guarded.detach_back(edit self, size: Size) -> Guarded {
   var segments = Deque<Segment>(), checksum = Checksum.empty(@checksum.algorithm)
   while checksum.size < size {
     decreases size - checksum.size + @segments.size
-    invariant is_recut(@segments.items() + segments.items(), old @segments.items(), @checksum)
+    invariant is_equivalent_row(
+      @segments.items() + segments.items(),
+      old @segments.items(),
+      @checksum,
+    )
     invariant Checksum.extended.calls.size <= if checksum.size < size { 0 } else { 1 }
 
     spec waiting = @segments.items()
@@ -173,7 +188,14 @@ fn Guarded.detach_back(edit self, size: Size) -> Guarded {
     if segment.size() > size - checksum.size {
       (front, back) = segment.split(segment.size() - (size - checksum.size))
       prove identical(waiting + segments.items(), @segments.items() + [segment] + segments.items())
-      proof cutting_recuts(@segments.items(), segment, front, back, segments.items(), @checksum)
+      proof a_cut_keeps_the_row(
+        @segments.items(),
+        segment,
+        front,
+        back,
+        segments.items(),
+        @checksum,
+      )
       spec recut = @segments.items() + [front, back] + segments.items()
       @segments.push_back(front)
       segment = back

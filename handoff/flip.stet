@@ -1,5 +1,6 @@
-// What faulty memory does to a buffer. Only the laws in proved.stet and the tests' `flip_bit` call
-// this, so they both mean the same thing by a flipped bit.
+// What faulty memory does to a buffer or a packer. The laws in proved.stet, proved_packer.stet and
+// proved_repair.stet call this, and so do `flip_bit` and `flip_waiting_bit` in handoff.fakes. So
+// the proofs and the tests mean the same thing by a flipped bit. No program that's built calls it.
 
 part of handoff
 

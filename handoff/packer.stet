@@ -78,8 +78,8 @@ pub fn Packer.add(edit self, edit record: Guarded) -> List<Guarded> fails Damage
   } else {
     spec cut = blocks
     blocks[0].prepend(replace(edit @waiting, take cutter.rest))
-    proof first_piece_apart(cut)
-    proof first_piece_apart(blocks)
+    proof first_block_apart(cut)
+    proof first_block_apart(blocks)
     prove identical(blocks[1..], cut[1..])
   }
 
@@ -109,14 +109,15 @@ pub fn Packer.flush(edit self) -> Guarded? {
 }
 
 // The bytes that an add has read so far, cut where the blocks will end. They're kept apart from the
-// packer until the whole record has passed. The first piece leaves room for the waiting bytes.
+// packer until the whole record has passed. The first block is short by the bytes that wait in the
+// packer.
 type Cutter { first_size: Size, block_size: Size, full: List<Guarded>, rest: Guarded }
   claim @block_size >= 1 and @rest.size() < if @full.is_empty() { @first_size } else { @block_size }
   claim @rest.faults() == [] and @rest.has_no_empty_segment()
-  claim every index, piece in @full {
-    piece.size() == (if index == 0 { @first_size } else { @block_size })
-      and piece.faults() == []
-      and piece.checksum.algorithm == @rest.checksum.algorithm
+  claim every index, block in @full {
+    block.size() == (if index == 0 { @first_size } else { @block_size })
+      and block.faults() == []
+      and block.checksum.algorithm == @rest.checksum.algorithm
   }
 
 fn Cutter.new(first_size: Size, block_size: Size, algorithm: Algorithm) -> Cutter {
@@ -125,12 +126,12 @@ fn Cutter.new(first_size: Size, block_size: Size, algorithm: Algorithm) -> Cutte
   Cutter { first_size, block_size, full: [], rest: Guarded.empty(algorithm) }
 }
 
-// How many more bytes the next piece needs.
+// How many more bytes the next block needs.
 fn Cutter.room(self) -> Size {
   (if @full.is_empty() { @first_size } else { @block_size }) - @rest.size()
 }
 
-// Makes the check that `is_intact` makes, from the same scans that give the pieces their checksums.
+// Makes the check that `is_intact` makes, from the same scans that give the blocks their checksums.
 // Checking first and scanning again would bless a bit that flipped in between.
 fn Cutter.check_and_cut(edit self, record: Guarded) -> Bool {
   require record.checksum.algorithm == @rest.checksum.algorithm
@@ -141,10 +142,10 @@ fn Cutter.check_and_cut(edit self, record: Guarded) -> Bool {
   claim if result { @continues(old self, record.contents(), record.addresses()) }
 
   // It reads each of the record's segments at most once, and nothing else.
-  claim never uses Segment.bytes except [Cutter.cut]
-  claim before Cutter.cut(_, segment) {
-    Cutter.cut.calls.size < record.segments.size
-      and identical(segment, record.segments[Cutter.cut.calls.size])
+  claim never uses Segment.bytes except [Cutter.add_segment]
+  claim before Cutter.add_segment(_, segment) {
+    Cutter.add_segment.calls.size < record.segments.size
+      and identical(segment, record.segments[Cutter.add_segment.calls.size])
   }
 
   var scanned = Checksum.empty(record.checksum.algorithm)
@@ -153,18 +154,18 @@ fn Cutter.check_and_cut(edit self, record: Guarded) -> Bool {
 
     invariant add_up_to(done, scanned) and faults_of(done) == []
     invariant @continues(old self, bytes_of(done), addresses_of(done))
-    invariant Cutter.cut.calls.size == index
+    invariant Cutter.add_segment.calls.size == index
 
     proof rows_join(record.segments.items()[..index + 1], record.segments.items()[index + 1..])
-    if @cut(segment) != segment.checksum { return false }
+    if @add_segment(segment) != segment.checksum { return false }
     scanned = scanned.followed_by(segment.checksum)
   }
 
   scanned == record.checksum
 }
 
-// Adds a segment's bytes to the pieces, and returns the checksum of what it read.
-fn Cutter.cut(edit self, segment: Segment) -> Checksum {
+// Adds a segment's bytes to the blocks, and returns the checksum of what it read.
+fn Cutter.add_segment(edit self, segment: Segment) -> Checksum {
   require segment.checksum.algorithm == @rest.checksum.algorithm
 
   claim never panics
@@ -205,9 +206,9 @@ fn Cutter.push(edit self, take slice: Segment) {
   claim never panics
   claim @continues(old self, (old slice).bytes(), (old slice).addresses())
 
-  fills_piece = slice.size() == @room()
+  fills_block = slice.size() == @room()
   @rest.append(Guarded.of(slice))
-  if fills_piece {
+  if fills_block {
     @full.push(replace(edit @rest, Guarded.empty(@rest.checksum.algorithm)))
   }
 }
@@ -240,9 +241,9 @@ spec fn Cutter.continues(self, earlier: Cutter, bytes: [u8], addresses: [Address
       == all_addresses(earlier.full) + earlier.rest.addresses() + addresses
 }
 
-proof fn first_piece_apart(pieces: [Guarded]) {
-  require pieces.size > 0
+proof fn first_block_apart(blocks: [Guarded]) {
+  require blocks.size > 0
 
-  claim all_contents(pieces) == pieces[0].contents() + all_contents(pieces[1..])
-  claim all_addresses(pieces) == pieces[0].addresses() + all_addresses(pieces[1..])
+  claim all_contents(blocks) == blocks[0].contents() + all_contents(blocks[1..])
+  claim all_addresses(blocks) == blocks[0].addresses() + all_addresses(blocks[1..])
 }

@@ -28,7 +28,7 @@ spec fn is_factor_for(factor: Factor, size: Int, modulus: u32, direction: Direct
   is_factor(factor, modulus) and moves(one, factor[31], size, modulus, direction)
 }
 
-spec fn are_right(factors: [Factor], modulus: u32, direction: Direction) -> Bool {
+spec fn is_factor_table(factors: [Factor], modulus: u32, direction: Direction) -> Bool {
   every index, factor in factors {
     is_factor_for(factor, index % radix * weight(index / radix), modulus, direction)
   }

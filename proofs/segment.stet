@@ -73,14 +73,14 @@ pub proof fn sums_join(
 }
 
 // Whether a row has the bytes, the addresses, the faults and the checksum of the original.
-pub spec fn is_recut(row: [Segment], original: [Segment], checksum: Checksum) -> Bool {
+pub spec fn is_equivalent_row(row: [Segment], original: [Segment], checksum: Checksum) -> Bool {
   bytes_of(row) == bytes_of(original)
     and addresses_of(row) == addresses_of(original)
     and faults_of(row) == faults_of(original)
     and add_up_to(row, checksum)
 }
 
-pub proof fn cutting_recuts(
+pub proof fn a_cut_keeps_the_row(
   before: [Segment],
   whole: Segment,
   front: Segment,
@@ -94,11 +94,11 @@ pub proof fn cutting_recuts(
   require front.addresses() + back.addresses() == whole.addresses()
   require front.faults() + back.faults() == whole.faults()
 
-  claim is_recut(before + [front, back] + after, before + [whole] + after, checksum)
+  claim is_equivalent_row(before + [front, back] + after, before + [whole] + after, checksum)
 
   row_of_one(whole)
   row_of_one(front)
-  prove is_recut([front, back], [whole], whole.checksum)
+  prove is_equivalent_row([front, back], [whole], whole.checksum)
   three_rows_join(before, [whole], after, checksum.algorithm)
   three_rows_join(before, [front, back], after, checksum.algorithm)
 }
