@@ -81,7 +81,7 @@ pub fn Guarded.to_bytes(self) -> List<u8> fails Damage {
   @checked_copy(bytes)
 }
 
-// Returns a copy of this buffer's bytes, unless the copy fails the check that `is_intact` makes.
+// Returns a copy of this buffer's bytes, unless the copy fails the check.
 fn Guarded.checked_copy(self, take bytes: List<u8>) -> List<u8> fails Damage {
   require bytes.size == @size()
 
@@ -90,42 +90,52 @@ fn Guarded.checked_copy(self, take bytes: List<u8>) -> List<u8> fails Damage {
   claim if succeeds { result == old bytes and @checksum.describes(result) }
   claim if fails Damage(damage) { damage.names(@faults()) }
 
-  var scanned = Checksum.empty(@checksum.algorithm)
-  for index, segment in @segments {
+  // This is the checksum of the copy, as far as it has been checked.
+  spec var matched = Checksum.empty(@checksum.algorithm)
+  is_sound = @passes_check((index, segment, offset) => {
     spec done = @segments.items()[..index]
 
-    invariant add_up_to(done, scanned) and scanned.size <= bytes.size
-    invariant scanned.describes(bytes[..scanned.size])
+    invariant add_up_to(done, matched)
+      and offset <= bytes.size
+      and matched.describes(bytes[..offset])
     invariant if bytes == @contents() { faults_of(done) == [] }
 
-    proof rows_join(@segments.items()[..index + 1], @segments.items()[index + 1..])
-    copied = bytes[scanned.size..scanned.size + segment.size()]
-    if not segment.matches(copied) { fail Damage.of(@suspects()) }
-    scanned = scanned.followed_by(segment.checksum)
-  }
+    spec matched = matched.followed_by(segment.checksum)
+    segment.matches(bytes[offset..offset + segment.size()])
+  })
 
-  if scanned != @checksum { fail Damage.of(@suspects()) }
+  if not is_sound { fail Damage.of(@suspects()) }
   bytes
 }
 
+// The check that verifying, copying out and packing all make. They read different memory, so each
+// says whether a segment's bytes match its checksum, given the segment with its index and offset.
+//
 // Each segment is compared with its own checksum, since errors in two of them can cancel out in the
 // buffer's. That one is compared too, since a bit can flip there as well.
+fn Guarded.passes_check(self, matches: fn(Int, Segment, Int) -> Bool) -> Bool {
+  var total = Checksum.empty(@checksum.algorithm)
+  for index, segment in @segments {
+    invariant add_up_to(@segments.items()[..index], total)
+
+    proof rows_join(@segments.items()[..index + 1], @segments.items()[index + 1..])
+    if not matches(index, segment, total.size) { return false }
+    total = total.followed_by(segment.checksum)
+  }
+
+  total == @checksum
+}
+
+// Whether the buffer's own memory passes the check.
 fn Guarded.is_intact(self) -> Bool {
   claim never panics
   claim result == (@faults() == [])
 
-  var scanned = Checksum.empty(@checksum.algorithm)
-  for index, segment in @segments {
-    spec done = @segments.items()[..index]
+  @passes_check((index, segment, _) => {
+    invariant faults_of(@segments.items()[..index]) == []
 
-    invariant add_up_to(done, scanned) and faults_of(done) == []
-
-    proof rows_join(@segments.items()[..index + 1], @segments.items()[index + 1..])
-    if not segment.is_intact() { return false }
-    scanned = scanned.followed_by(segment.checksum)
-  }
-
-  scanned == @checksum
+    segment.is_intact()
+  })
 }
 
 // The inputs to blame for a failed check. If each segment is sound, the fault was in this buffer's

@@ -131,8 +131,8 @@ fn Cutter.room(self) -> Size {
   (if @full.is_empty() { @first_size } else { @block_size }) - @rest.size()
 }
 
-// Makes the check that `is_intact` makes, from the same scans that give the blocks their checksums.
-// Checking first and scanning again would bless a bit that flipped in between.
+// Checks the record by the same scans that give the blocks their checksums. Checking first and
+// scanning again would bless a bit that flipped in between.
 fn Cutter.check_and_cut(edit self, record: Guarded) -> Bool {
   require record.checksum.algorithm == @rest.checksum.algorithm
 
@@ -148,20 +148,13 @@ fn Cutter.check_and_cut(edit self, record: Guarded) -> Bool {
       and identical(segment, record.segments[Cutter.add_segment.calls.size])
   }
 
-  var scanned = Checksum.empty(record.checksum.algorithm)
-  for index, segment in record.segments {
+  record.passes_check((index, segment, _) => {
     spec done = record.segments.items()[..index]
 
-    invariant add_up_to(done, scanned) and faults_of(done) == []
-    invariant @continues(old self, bytes_of(done), addresses_of(done))
-    invariant Cutter.add_segment.calls.size == index
+    invariant faults_of(done) == [] and @continues(old self, bytes_of(done), addresses_of(done))
 
-    proof rows_join(record.segments.items()[..index + 1], record.segments.items()[index + 1..])
-    if @add_segment(segment) != segment.checksum { return false }
-    scanned = scanned.followed_by(segment.checksum)
-  }
-
-  scanned == record.checksum
+    @add_segment(segment) == segment.checksum
+  })
 }
 
 // Adds a segment's bytes to the blocks, and returns the checksum of what it read.
