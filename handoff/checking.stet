@@ -144,13 +144,20 @@ fn Guarded.suspects(self) -> List<Int> {
   claim if @faults() != [] { result == @faults() }
 
   var damaged = List<Int>()
-  for index, segment in @segments {
+  @visit_damaged((index, segment) => {
     invariant damaged == faults_of(@segments.items()[..index])
 
-    if not segment.is_intact() { damaged.push(segment.input_id) }
-  }
+    damaged.push(segment.input_id)
+  })
 
   if damaged.is_empty() { @segments.map(segment => segment.input_id) } else { damaged }
+}
+
+// Searches the buffer, and gives `visit` each damaged segment and its index, in order.
+fn Guarded.visit_damaged(self, visit: fn(Int, Segment)) {
+  for index, segment in @segments {
+    if not segment.is_intact() { visit(index, segment) }
+  }
 }
 
 // Whether the suspects are in ascending order, and exactly the inputs that have faults, if any do.

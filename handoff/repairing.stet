@@ -112,11 +112,11 @@ fn Guarded.damaged_segments(self) -> Map<Int, List<Size>> {
   claim lists_the_damage(result, @segments.items())
 
   var damaged = Map<Int, List<Size>>()
-  for index, segment in @segments {
+  @visit_damaged((index, segment) => {
     invariant lists_the_damage(damaged, @segments.items()[..index])
 
-    if not segment.is_intact() { damaged.get_or_insert(segment.input_id, []).push(index) }
-  }
+    damaged.get_or_insert(segment.input_id, []).push(index)
+  })
 
   damaged
 }
