@@ -15,8 +15,8 @@ import ./checksum as checksums
 import ./segment {
   Segment, a_change_is_one_fault, a_fitting_repair_passes, a_flip_can_be_undone, checksums_fit,
   repairs_only_mend, right_bytes_fit, equal_segments_make_equal_rows, wrong_count, add_up_to,
-  addresses_of, are_repairs, are_repairs_from_all, are_within_one_flip, bytes_of,
-  a_cut_keeps_the_row, faults_decide, faults_of, is_equivalent_row, plain_repairs_flip_one_bit,
+  addresses_of, are_repairs, are_repairs_from_all, are_within_one_flip, bytes_of, a_cut_keeps_row,
+  one_more_in_front, faults_decide, faults_of, is_same_row, plain_repairs_flip_one_bit,
   repairs_keep_the_row, row_of_one, rows_join, sums_join,
 }
 

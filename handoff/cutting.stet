@@ -133,28 +133,15 @@ fn Guarded.detach_front(edit self, size: Size) -> Guarded {
   var segments = Deque<Segment>(), checksum = Checksum.empty(@checksum.algorithm)
   while checksum.size < size {
     decreases size - checksum.size + @segments.size
-    invariant is_equivalent_row(
-      segments.items() + @segments.items(),
-      old @segments.items(),
-      @checksum,
-    )
+    invariant is_same_row(segments.items() + @segments.items(), old @segments.items(), @checksum)
     invariant Checksum.extended.calls.size <= if checksum.size < size { 0 } else { 1 }
 
     var segment = @segments.pop_front() else panic("a buffer's segments add up to its size")
     if segment.size() > size - checksum.size {
       (front, back) = segment.split(size - checksum.size)
-      proof a_cut_keeps_the_row(
-        segments.items(),
-        segment,
-        front,
-        back,
-        @segments.items(),
-        @checksum,
-      )
-      spec recut = segments.items() + [front, back] + @segments.items()
+      proof a_cut_keeps_row(segments.items(), segment, front, back, @segments.items(), @checksum)
       @segments.push_front(back)
       segment = front
-      prove identical(segments.items() + [segment] + @segments.items(), recut)
     }
 
     checksum = checksum.followed_by(segment.checksum)
@@ -167,6 +154,7 @@ fn Guarded.detach_front(edit self, size: Size) -> Guarded {
   Guarded { segments, checksum }
 }
 
+// The mirror image of `detach_front`.
 fn Guarded.detach_back(edit self, size: Size) -> Guarded {
   require size <= @size()
 
@@ -176,39 +164,21 @@ fn Guarded.detach_back(edit self, size: Size) -> Guarded {
   var segments = Deque<Segment>(), checksum = Checksum.empty(@checksum.algorithm)
   while checksum.size < size {
     decreases size - checksum.size + @segments.size
-    invariant is_equivalent_row(
-      @segments.items() + segments.items(),
-      old @segments.items(),
-      @checksum,
-    )
+    invariant is_same_row(@segments.items() + segments.items(), old @segments.items(), @checksum)
     invariant Checksum.extended.calls.size <= if checksum.size < size { 0 } else { 1 }
 
-    spec waiting = @segments.items()
     var segment = @segments.pop_back() else panic("a buffer's segments add up to its size")
     if segment.size() > size - checksum.size {
       (front, back) = segment.split(segment.size() - (size - checksum.size))
-      prove identical(waiting + segments.items(), @segments.items() + [segment] + segments.items())
-      proof a_cut_keeps_the_row(
-        @segments.items(),
-        segment,
-        front,
-        back,
-        segments.items(),
-        @checksum,
-      )
-      spec recut = @segments.items() + [front, back] + segments.items()
+      proof a_cut_keeps_row(@segments.items(), segment, front, back, segments.items(), @checksum)
       @segments.push_back(front)
       segment = back
-      prove identical(@segments.items() + ([segment] + segments.items()), recut)
     }
 
-    spec before = checksum
+    // Only this direction needs a step here. A row's checksum is defined from its last segment, so
+    // the definition covers a row that grows at its end, but not one that grows at its start.
+    proof one_more_in_front(segment, segments.items(), checksum)
     checksum = segment.checksum.followed_by(checksum)
-    proof {
-      row_of_one(segment)
-      sums_join([segment], segments.items(), segment.checksum, before, checksum)
-    }
-
     segments.push_front(segment)
   }
 

@@ -72,15 +72,26 @@ pub proof fn sums_join(
   values_cancel(prefix, suffix, joined_value(front, algorithm), joined_value(back, algorithm))
 }
 
+pub proof fn one_more_in_front(first: Segment, row: [Segment], checksum: Checksum) {
+  require add_up_to(row, checksum)
+
+  claim every whole: Checksum {
+    if are_joined(first.checksum, checksum, whole) { add_up_to([first] + row, whole) }
+  } by {
+    row_of_one(first)
+    sums_join([first], row, first.checksum, checksum, whole)
+  }
+}
+
 // Whether a row has the bytes, the addresses, the faults and the checksum of the original.
-pub spec fn is_equivalent_row(row: [Segment], original: [Segment], checksum: Checksum) -> Bool {
+pub spec fn is_same_row(row: [Segment], original: [Segment], checksum: Checksum) -> Bool {
   bytes_of(row) == bytes_of(original)
     and addresses_of(row) == addresses_of(original)
     and faults_of(row) == faults_of(original)
     and add_up_to(row, checksum)
 }
 
-pub proof fn a_cut_keeps_the_row(
+pub proof fn a_cut_keeps_row(
   before: [Segment],
   whole: Segment,
   front: Segment,
@@ -94,11 +105,16 @@ pub proof fn a_cut_keeps_the_row(
   require front.addresses() + back.addresses() == whole.addresses()
   require front.faults() + back.faults() == whole.faults()
 
-  claim is_equivalent_row(before + [front, back] + after, before + [whole] + after, checksum)
+  spec cut = before + [front, back] + after
+
+  claim is_same_row(cut, before + [whole] + after, checksum)
+
+  // Its callers hold the row in two halves, which meet at the cut.
+  claim identical(cut, (before + [front]) + ([back] + after))
 
   row_of_one(whole)
   row_of_one(front)
-  prove is_equivalent_row([front, back], [whole], whole.checksum)
+  prove is_same_row([front, back], [whole], whole.checksum)
   three_rows_join(before, [whole], after, checksum.algorithm)
   three_rows_join(before, [front, back], after, checksum.algorithm)
 }
