@@ -1,4 +1,4 @@
-// Tells whether two runs of bytes are one flipped bit apart.
+// Defines a flipped bit, and tells whether two runs of bytes are one flip apart.
 
 pub fn differ_in_one_bit(changed: [u8], bytes: [u8]) -> Bool {
   claim never panics
@@ -10,11 +10,16 @@ pub fn differ_in_one_bit(changed: [u8], bytes: [u8]) -> Bool {
   (changed[at] ^ bytes[at]).count_ones() == 1 and changed[at + 1..] == bytes[at + 1..]
 }
 
+// The bytes, with one bit of the byte at `at` flipped. Every claim about a flip means this.
+pub spec fn with_flip(bytes: [u8], at: Int, bit: Int) -> [u8] {
+  require 0 <= at < bytes.size, 0 <= bit < 8
+
+  bytes.with_item_at(at, bytes[at] ^ (u8(1) << bit))
+}
+
 pub spec fn is_one_flip_from(changed: [u8], bytes: [u8]) -> Bool {
   any at in 0..bytes.size {
-    any bit in 0..8 {
-      changed == bytes.with_item_at(at, bytes[at] ^ (u8(1) << bit))
-    }
+    any bit in 0..8 { changed == with_flip(bytes, at, bit) }
   }
 }
 
@@ -36,11 +41,11 @@ proof fn first_difference_decides(changed: [u8], bytes: [u8], at: Int) {
 
 pub proof fn a_flip_is_one_flip(changed: [u8], bytes: [u8], at: Int, bit: Int) {
   require 0 <= at < bytes.size, 0 <= bit < 8
-  require changed == bytes.with_item_at(at, bytes[at] ^ (u8(1) << bit))
+  require changed == with_flip(bytes, at, bit)
 
   claim is_one_flip_from(changed, bytes) and is_one_flip_from(bytes, changed)
 
-  prove bytes == changed.with_item_at(at, changed[at] ^ (u8(1) << bit))
+  prove bytes == with_flip(changed, at, bit)
 }
 
 pub proof fn a_flip_among_others(front: [u8], changed: [u8], bytes: [u8], back: [u8]) {

@@ -6,7 +6,7 @@
 part proofs/checksum, proofs/period
 
 import crc { Crc }
-import ./bits { is_one_flip_from }
+import ./bits { is_one_flip_from, with_flip }
 import ./polynomial { Modulus, Shifter, after_zeros, one, small_power }
 
 // CRC-32C is the checksum of iSCSI and Kafka, and CRC-32 is that of gzip and zip.

@@ -10,7 +10,7 @@ pub module
 part handoff/joining, handoff/cutting, handoff/dropping, handoff/checking, handoff/viewing
 part handoff/packer, handoff/repairing, handoff/switching, handoff/flip, proofs/repairing
 
-import ./bits { is_one_flip_from }
+import ./bits { is_one_flip_from, with_flip }
 import ./checksum as checksums
 import ./segment {
   Segment, a_change_is_one_fault, a_fitting_repair_passes, a_flip_can_be_undone, checksums_fit,

@@ -3,7 +3,7 @@
 
 part proved_packer, proved_repair
 
-import ./bits { a_flip_among_others, a_flip_is_one_flip, is_one_flip_from }
+import ./bits { a_flip_among_others, a_flip_is_one_flip, is_one_flip_from, with_flip }
 import ./checksum { only_one_flip_matches }
 import ./handoff {
   Address, Algorithm, Damage, Guarded, OutOfRange, Packer, Trust, all_addresses, all_contents,

@@ -52,7 +52,7 @@ pub fn a_waiting_flip_fails_only_its_block(
 
   claim never panics
   claim terminates
-  claim all_contents(result) == guarded.with_item_at(offset, guarded[offset] ^ (u8(1) << bit))
+  claim all_contents(result) == with_flip(guarded, offset, bit)
   claim result.size > 0 and offset < result[0].size()
   claim result[0].faults() == [(old packer).addresses()[offset].input_id]
   claim every index in 1..result.size { result[index].faults() == [] }

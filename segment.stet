@@ -4,7 +4,9 @@
 part segment_repair, proofs/segment, proofs/segment_repair
 
 import crc
-import ./bits { a_flip_among_others, a_flip_is_one_flip, differ_in_one_bit, is_one_flip_from }
+import ./bits {
+  a_flip_among_others, a_flip_is_one_flip, differ_in_one_bit, is_one_flip_from, with_flip,
+}
 import ./checksum {
   Algorithm, Checksum, a_change_shows, are_joined, two_imply_the_third, values_cancel,
 }
@@ -156,7 +158,7 @@ pub fn Segment.evidence(self) -> Segment? {
 pub fn Segment.with_bit_flipped(self, at: Size, bit: Int) -> Segment {
   require at < @size(), 0 <= bit < 8
 
-  claim result.bytes() == @bytes().with_item_at(at, @bytes()[at] ^ (u8(1) << bit))
+  claim result.bytes() == with_flip(@bytes(), at, bit)
   claim result.bytes()[at] != @bytes()[at]
   claim result.input_id == @input_id and result.start == @start and result.checksum == @checksum
 

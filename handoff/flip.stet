@@ -8,11 +8,9 @@ part of handoff
 internal fn Guarded.flip_bit(edit self, offset: Size, bit: Int) {
   require offset < @size(), 0 <= bit < 8
 
-  spec before = (old self).contents()
-
   claim never panics
   claim terminates
-  claim @contents() == before.with_item_at(offset, before[offset] ^ (u8(1) << bit))
+  claim @contents() == with_flip((old self).contents(), offset, bit)
   claim @checksum == old @checksum and @addresses() == (old self).addresses()
   claim if (old self).faults() == [] { @faults() == [(old self).addresses()[offset].input_id] }
   claim if (old self).has_no_empty_segment() { @has_no_empty_segment() }
@@ -52,11 +50,9 @@ internal fn Guarded.flip_bit(edit self, offset: Size, bit: Int) {
 internal fn Packer.flip_bit(edit self, offset: Size, bit: Int) {
   require offset < @waiting_size(), 0 <= bit < 8
 
-  spec before = (old self).contents()
-
   claim never panics
   claim terminates
-  claim @contents() == before.with_item_at(offset, before[offset] ^ (u8(1) << bit))
+  claim @contents() == with_flip((old self).contents(), offset, bit)
   claim @block_size == old @block_size and @algorithm() == (old self).algorithm()
   claim if (old self).faults() == [] { @faults() == [(old self).addresses()[offset].input_id] }
 

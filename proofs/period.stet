@@ -109,7 +109,7 @@ proof fn a_flip_adds_a_power(bytes: [u8], at: Int, bit: Int, modulus: u32, size:
   require 0 <= at < bytes.size, 0 <= bit < 8, 0 <= size <= bytes.size
   decreases size
 
-  spec changed = bytes.with_item_at(at, bytes[at] ^ (u8(1) << bit))
+  spec changed = with_flip(bytes, at, bit)
 
   claim Crc.register_after(0xffff_ffff, modulus, changed, size)
     == Crc.register_after(0xffff_ffff, modulus, bytes, size)
@@ -141,8 +141,8 @@ proof fn the_same_bit_flipped(
 ) {
   require checksum.size < 1 << 28
   require 0 <= at < bytes.size, 0 <= bit < 8, 0 <= other_at < bytes.size, 0 <= other_bit < 8
-  require checksum.describes(bytes.with_item_at(at, bytes[at] ^ (u8(1) << bit)))
-  require checksum.describes(bytes.with_item_at(other_at, bytes[other_at] ^ (u8(1) << other_bit)))
+  require checksum.describes(with_flip(bytes, at, bit))
+  require checksum.describes(with_flip(bytes, other_at, other_bit))
 
   claim at == other_at and bit == other_bit
 
@@ -168,8 +168,7 @@ pub proof fn only_one_flip_matches(checksum: Checksum, bytes: [u8], first: [u8],
   claim first == second
 
   prove every at in 0..bytes.size, bit in 0..8, other_at in 0..bytes.size, other_bit in 0..8 {
-    if first == bytes.with_item_at(at, bytes[at] ^ (u8(1) << bit))
-        and second == bytes.with_item_at(other_at, bytes[other_at] ^ (u8(1) << other_bit)) {
+    if first == with_flip(bytes, at, bit) and second == with_flip(bytes, other_at, other_bit) {
       first == second
     }
   } by {

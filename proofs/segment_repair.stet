@@ -180,8 +180,7 @@ pub proof fn a_flip_can_be_undone(
   require wrong_count(bytes_of(before), addresses_of(before), original.input_id, right) == 0
   require changed.start == original.start, changed.checksum == original.checksum
   require 0 <= at < original.size(), 0 <= bit < 8
-  require changed.bytes()
-    == original.bytes().with_item_at(at, original.bytes()[at] ^ (u8(1) << bit))
+  require changed.bytes() == with_flip(original.bytes(), at, bit)
 
   claim are_within_one_flip(front + [changed] + back, right)
 
