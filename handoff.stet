@@ -10,14 +10,14 @@ pub module
 part handoff/joining, handoff/cutting, handoff/dropping, handoff/checking, handoff/viewing
 part handoff/packer, handoff/repairing, handoff/switching, handoff/flip, proofs/repairing
 
-import ./bits { is_one_flip_from, with_flip }
+import ./bits { a_flip_is_one_flip, is_one_flip_from, with_flip }
 import ./checksum as checksums
 import ./segment {
-  Segment, a_change_is_one_fault, a_fitting_repair_passes, a_flip_can_be_undone, checksums_fit,
-  repairs_only_mend, right_bytes_fit, equal_segments_make_equal_rows, wrong_count, add_up_to,
-  addresses_of, are_repairs, are_repairs_from_all, are_within_one_flip, bytes_of, a_cut_keeps_row,
-  one_more_in_front, faults_decide, faults_of, is_same_row, plain_repairs_flip_one_bit,
-  repairs_keep_the_row, row_of_one, rows_join, sums_join,
+  Segment, a_change_is_one_fault, a_fitting_repair_passes, flips_can_be_undone, are_flips,
+  checksums_fit, repairs_only_mend, right_bytes_fit, equal_segments_make_equal_rows, wrong_count,
+  add_up_to, addresses_of, are_repairs, are_repairs_from_all, are_within_one_flip, bytes_of,
+  a_cut_keeps_row, one_more_in_front, faults_decide, faults_of, is_same_row,
+  plain_repairs_flip_one_bit, repairs_keep_the_row, row_of_one, rows_join, sums_join,
 }
 
 pub type Address = segment.Address

@@ -114,8 +114,11 @@ pub fn a_flipped_bit_can_be_repaired(
 
   proof no_wrong_byte(block.contents(), block.addresses(), input_id, right)
   proof handoff.a_right_buffer_fits(block, input_id, right)
-  flip_one(edit block, offset, bit, input_id, right)
+  spec sound = block
+  block.flip_bit(offset, bit)
   spec flipped = block
+  proof handoff.a_flip_can_be_undone(flipped, sound, input_id, right)
+  proof a_flip_spoils_one_byte(flipped, sound, offset, bit, input_id, right)
   block.repair(input_id, right)
   proof handoff.a_repair_only_mends(block, flipped, input_id, right, :plain, input_id, right)
 }
@@ -156,7 +159,9 @@ pub fn a_repair_hides_nothing(
   proof wrong_bytes_of_all(pieces, input_id, right)
   proof no_wrong_byte(all_contents(pieces), all_addresses(pieces), input_id, right)
   var damaged = pieces.remove(index)
-  flip_one(edit damaged, offset, bit, input_id, right)
+  spec sound = damaged
+  damaged.flip_bit(offset, bit)
+  proof a_flip_spoils_one_byte(damaged, sound, offset, bit, input_id, right)
   pieces.push(damaged)
 
   for action in actions {
@@ -193,32 +198,6 @@ fn repair_last(
   pieces.push(last)
 }
 
-fn flip_one(edit piece: Guarded, offset: Size, bit: Int, input_id: Int, right: [u8]) {
-  require offset < piece.size(), 0 <= bit < 8
-  proved require piece.faults() == []
-
-  claim piece.wrong_bytes(input_id, right)
-    <= (old piece).wrong_bytes(input_id, right) + if piece.faults().has(input_id) { 1 } else { 0 }
-  claim piece.addresses() == (old piece).addresses()
-  claim piece.faults() == [(old piece).addresses()[offset].input_id]
-  claim if (old piece).fits(input_id, right) { piece.fits(input_id, right) }
-  claim if (old piece).addresses()[offset].input_id == input_id
-      and (old piece).wrong_bytes(input_id, right) == 0 {
-    piece.is_within_one_flip(right)
-  }
-
-  spec before = piece
-  piece.flip_bit(offset, bit)
-  proof one_change_counts_once(
-    before.contents(),
-    before.addresses(),
-    offset,
-    piece.contents()[offset],
-    input_id,
-    right,
-  )
-}
-
 // Whether at most one of the input's bytes is wrong, and then only if the input has a fault.
 spec fn is_accounted_for(pieces: [Guarded], input_id: Int, right: [u8]) -> Bool {
   wrong_bytes(pieces, input_id, right) <= if all_faults(pieces).has(input_id) { 1 } else { 0 }
@@ -234,6 +213,27 @@ spec fn has_no_new_wrong_byte(pieces: [Guarded], earlier: [Guarded]) -> Bool {
   every input_id: Int, right: [u8] {
     wrong_bytes(pieces, input_id, right) <= wrong_bytes(earlier, input_id, right)
   }
+}
+
+// A flip makes at most one more of an input's bytes wrong, and none if it's in another input.
+proof fn a_flip_spoils_one_byte(
+  flipped: Guarded,
+  original: Guarded,
+  offset: Int,
+  bit: Int,
+  input_id: Int,
+  right: [u8],
+) {
+  spec (bytes, addresses) = (original.contents(), original.addresses())
+
+  require 0 <= offset < original.size(), 0 <= bit < 8
+  require flipped.contents() == with_flip(bytes, offset, bit), flipped.addresses() == addresses
+
+  claim flipped.wrong_bytes(input_id, right)
+    <= original.wrong_bytes(input_id, right)
+      + if addresses[offset].input_id == input_id { 1 } else { 0 }
+
+  one_change_counts_once(bytes, addresses, offset, flipped.contents()[offset], input_id, right)
 }
 
 proof fn wrong_bytes_of_all(pieces: [Guarded], input_id: Int, right: [u8]) {

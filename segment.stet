@@ -4,9 +4,7 @@
 part segment_repair, proofs/segment, proofs/segment_repair
 
 import crc
-import ./bits {
-  a_flip_among_others, a_flip_is_one_flip, differ_in_one_bit, is_one_flip_from, with_flip,
-}
+import ./bits { a_flip_among_others, differ_in_one_bit, is_one_flip_from, with_flip }
 import ./checksum {
   Algorithm, Checksum, a_change_shows, are_joined, two_imply_the_third, values_cancel,
 }
@@ -180,6 +178,11 @@ pub spec fn Segment.faults(self) -> [Int] {
   if @checksum.describes(@bytes()) { [] } else { [@input_id] }
 }
 
+// Whether it has the other's input, offset and checksum, and so its size too.
+pub spec fn Segment.differs_only_in_bytes(self, other: Segment) -> Bool {
+  @input_id == other.input_id and @start == other.start and @checksum == other.checksum
+}
+
 // The address of each of the segment's bytes.
 pub spec fn Segment.addresses(self) -> [Address] {
   claim result.size == @size()
@@ -203,6 +206,17 @@ pub spec fn addresses_of(segments: [Segment]) -> [Address] {
 pub spec fn faults_of(segments: [Segment]) -> [Int] {
   last = segments.last() else return []
   faults_of(segments[..segments.size - 1]) + last.faults()
+}
+
+// Whether each segment of a row is the original's, or belongs to this input and has one bit
+// flipped.
+pub spec fn are_flips(row: [Segment], original: [Segment], input_id: Int) -> Bool {
+  row.size == original.size and every index in 0..row.size {
+    (now, before) = (row[index], original[index])
+    now.differs_only_in_bytes(before)
+      and (now.bytes() == before.bytes()
+        or (now.input_id == input_id and is_one_flip_from(before.bytes(), now.bytes())))
+  }
 }
 
 // Whether joining the segments' checksums gives this one.

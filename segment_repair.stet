@@ -73,10 +73,6 @@ pub spec fn are_repairs_from_all(
   }
 }
 
-pub spec fn Segment.differs_only_in_bytes(self, other: Segment) -> Bool {
-  @input_id == other.input_id and @start == other.start and @checksum == other.checksum
-}
-
 // A damaged segment takes its bytes from the first copy of its input that it accepts.
 spec fn Segment.bytes_after(self, inputs: [(Int, List<u8>)], trust: Trust) -> [u8] {
   claim result == @bytes() or (@faults() != [] and @checksum.describes(result))

@@ -8,22 +8,17 @@ part of handoff
 internal fn Guarded.flip_bit(edit self, offset: Size, bit: Int) {
   require offset < @size(), 0 <= bit < 8
 
+  spec input_id = (old self).addresses()[offset].input_id
+
   claim never panics
   claim terminates
   claim @contents() == with_flip((old self).contents(), offset, bit)
   claim @checksum == old @checksum and @addresses() == (old self).addresses()
-  claim if (old self).faults() == [] { @faults() == [(old self).addresses()[offset].input_id] }
-  claim if (old self).has_no_empty_segment() { @has_no_empty_segment() }
-  claim every input_id: Int, right: [u8] {
-    if (old self).fits(input_id, right) { @fits(input_id, right) }
-  }
+  claim if (old self).faults() == [] { @faults() == [input_id] }
 
-  claim every right: [u8] {
-    if (old self).faults() == []
-        and (old self).wrong_bytes((old self).addresses()[offset].input_id, right) == 0 {
-      @is_within_one_flip(right)
-    }
-  }
+  // The segments keep their sizes, which a packer's own claim needs, and their checksums, which is
+  // why a repair can undo the flip.
+  claim @is_flip_of(old self, input_id)
 
   (index, at) = @locate(offset)
   spec front = @segments.items()[..index]
@@ -32,16 +27,9 @@ internal fn Guarded.flip_bit(edit self, offset: Size, bit: Int) {
   changed = original.with_bit_flipped(at, bit)
   prove identical(@segments.items(), front + [original] + back)
   proof a_change_is_one_fault(front, original, changed, back, at, changed.bytes()[at], @checksum)
+  proof a_flip_is_one_flip(changed.bytes(), original.bytes(), at, bit)
+  prove original.input_id == input_id
   spec after = front + [changed] + back
-  prove original.input_id == @addresses()[offset].input_id
-  prove every right: [u8] {
-    if @faults() == [] and @wrong_bytes(original.input_id, right) == 0 {
-      are_within_one_flip(after, right)
-    }
-  } by {
-    a_flip_can_be_undone(front, original, changed, back, at, bit, right)
-  }
-
   @segments[index] = changed
   prove identical(@segments.items(), after)
 }
@@ -76,4 +64,10 @@ fn Guarded.locate(self, offset: Size) -> (Size, Size) {
   }
 
   panic("a buffer's segments add up to its size")
+}
+
+// Whether each segment is as it was in the original, or belongs to this input and has one bit
+// flipped.
+internal spec fn Guarded.is_flip_of(self, original: Guarded, input_id: Int) -> Bool {
+  are_flips(@segments.items(), original.segments.items(), input_id)
 }

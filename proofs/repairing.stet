@@ -83,3 +83,24 @@ pub proof fn a_right_buffer_fits(buffer: Guarded, input_id: Int, right: [u8]) {
 
   right_bytes_fit(buffer.segments.items(), input_id, right)
 }
+
+// A flip in a sound buffer that has an input's right bytes leaves just what a plain repair can
+// mend.
+internal proof fn a_flip_can_be_undone(
+  buffer: Guarded,
+  original: Guarded,
+  input_id: Int,
+  right: [u8],
+) {
+  require buffer.is_flip_of(original, input_id)
+
+  claim every id: Int, bytes: [u8] {
+    if original.fits(id, bytes) { buffer.fits(id, bytes) }
+  }
+
+  claim if original.faults() == [] and original.wrong_bytes(input_id, right) == 0 {
+    buffer.is_within_one_flip(right)
+  } by {
+    flips_can_be_undone(buffer.segments.items(), original.segments.items(), input_id, right)
+  }
+}

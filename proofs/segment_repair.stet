@@ -165,28 +165,18 @@ pub proof fn right_bytes_fit(row: [Segment], input_id: Int, right: [u8]) {
 }
 
 // Flipping a bit in such a row leaves the damaged segment one flip from the right bytes.
-pub proof fn a_flip_can_be_undone(
-  front: [Segment],
-  original: Segment,
-  changed: Segment,
-  back: [Segment],
-  at: Int,
-  bit: Int,
-  right: [u8],
-) {
-  spec before = front + [original] + back
+pub proof fn flips_can_be_undone(row: [Segment], original: [Segment], input_id: Int, right: [u8]) {
+  require are_flips(row, original, input_id), faults_of(original) == []
+  require wrong_count_of(original, input_id, right) == 0
 
-  require faults_of(before) == []
-  require wrong_count(bytes_of(before), addresses_of(before), original.input_id, right) == 0
-  require changed.start == original.start, changed.checksum == original.checksum
-  require 0 <= at < original.size(), 0 <= bit < 8
-  require changed.bytes() == with_flip(original.bytes(), at, bit)
+  claim are_within_one_flip(row, right)
 
-  claim are_within_one_flip(front + [changed] + back, right)
-
-  right_bytes_fit(before, original.input_id, right)
-  a_right_segment(original, original.input_id, right)
-  a_flip_is_one_flip(changed.bytes(), original.bytes(), at, bit)
+  right_bytes_fit(original, input_id, right)
+  prove every index in 0..row.size {
+    row[index].faults() == [] or row[index].accepts(right, :plain)
+  } by {
+    a_right_segment(original[index], input_id, right)
+  }
 }
 
 // If the checksums fit an input, and no other is damaged, a repair from it leaves no fault. A plain
