@@ -13,11 +13,11 @@ part handoff/packer, handoff/repairing, handoff/switching, handoff/flip, proofs/
 import ./bits { a_flip_is_one_flip, is_one_flip_from, with_flip }
 import ./checksum as checksums
 import ./segment {
-  Segment, a_change_is_one_fault, a_fitting_repair_passes, flips_can_be_undone, are_flips,
-  checksums_fit, repairs_only_mend, right_bytes_fit, equal_segments_make_equal_rows, wrong_count,
-  add_up_to, addresses_of, are_repairs, are_repairs_from_all, are_within_one_flip, bytes_of,
-  a_cut_keeps_row, one_more_in_front, faults_decide, faults_of, is_same_row,
-  plain_repairs_flip_one_bit, repairs_keep_the_row, row_of_one, rows_join, sums_join,
+  Segment, a_change_is_one_fault, a_cut_keeps_row, a_fitting_repair_passes, add_up_to, addresses_of,
+  are_flips, are_repairs, are_repairs_from_all, are_within_one_flip, bytes_of, checksums_fit,
+  equal_segments_make_equal_rows, faults_decide, faults_of, flips_can_be_undone, is_same_row,
+  one_more_in_front, plain_repairs_flip_one_bit, repairs_keep_the_row, repairs_only_mend,
+  right_bytes_fit, row_of_one, rows_join, sums_join, wrong_count,
 }
 
 pub type Address = segment.Address

@@ -9,7 +9,9 @@ import ./handoff {
   Address, Algorithm, Damage, Guarded, OutOfRange, Packer, Trust, all_addresses, all_contents,
   all_faults,
 }
-import ./segment { are_right, no_wrong_byte, one_change_counts_once, wrong_count, wrong_counts_add }
+import ./segment {
+  has_right_bytes, none_wrong_means_right, one_change_counts_once, wrong_count, wrong_counts_add,
+}
 
 pub type BlockSize = Size where it >= 1
 

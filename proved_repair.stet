@@ -105,14 +105,14 @@ pub fn a_flipped_bit_can_be_repaired(
 ) fails Damage {
   require offset < block.size(), 0 <= bit < 8
   proved require block.faults() == [] and block.addresses()[offset].input_id == input_id
-  proved require are_right(block.contents(), block.addresses(), input_id, right)
+  proved require has_right_bytes(block.contents(), block.addresses(), input_id, right)
 
   claim never panics
   claim terminates
   claim succeeds and block.addresses() == (old block).addresses()
-  claim are_right(block.contents(), block.addresses(), input_id, right)
+  claim has_right_bytes(block.contents(), block.addresses(), input_id, right)
 
-  proof no_wrong_byte(block.contents(), block.addresses(), input_id, right)
+  proof none_wrong_means_right(block.contents(), block.addresses(), input_id, right)
   proof handoff.a_right_buffer_fits(block, input_id, right)
   spec sound = block
   block.flip_bit(offset, bit)
@@ -147,17 +147,17 @@ pub fn a_repair_hides_nothing(
 ) fails Damage {
   require index < pieces.size, offset < pieces[index].size(), 0 <= bit < 8
   proved require all_faults(pieces) == []
-  proved require are_right(all_contents(pieces), all_addresses(pieces), input_id, right)
+  proved require has_right_bytes(all_contents(pieces), all_addresses(pieces), input_id, right)
   proved require every action in actions { action.is_true_to(input_id, right) }
 
   claim never panics
   claim terminates
   claim if succeeds {
-    are_right(all_contents(pieces), all_addresses(pieces), input_id, right)
+    has_right_bytes(all_contents(pieces), all_addresses(pieces), input_id, right)
   }
 
   proof wrong_bytes_of_all(pieces, input_id, right)
-  proof no_wrong_byte(all_contents(pieces), all_addresses(pieces), input_id, right)
+  proof none_wrong_means_right(all_contents(pieces), all_addresses(pieces), input_id, right)
   var damaged = pieces.remove(index)
   spec sound = damaged
   damaged.flip_bit(offset, bit)

@@ -32,7 +32,7 @@ pub spec fn Segment.is_repair_of(
 ) -> Bool {
   @differs_only_in_bytes(original)
     and @bytes()
-      == if original.faults() == [input_id] and original.accepts(input, trust) {
+      == if original.faults() == [input_id] and original.may_take_bytes_from(input, trust) {
         input[@start..@start + @size()]
       } else {
         original.bytes()
@@ -73,13 +73,15 @@ pub spec fn are_repairs_from_all(
   }
 }
 
-// A damaged segment takes its bytes from the first copy of its input that it accepts.
+// A damaged segment takes its bytes from the first copy of its input that it may.
 spec fn Segment.bytes_after(self, inputs: [(Int, List<u8>)], trust: Trust) -> [u8] {
   claim result == @bytes() or (@faults() != [] and @checksum.describes(result))
 
   (input_id, input) = inputs.last() else return @bytes()
   earlier = @bytes_after(inputs[..inputs.size - 1], trust)
-  if input_id == @input_id and not @checksum.describes(earlier) and @accepts(input, trust) {
+  if input_id == @input_id
+      and not @checksum.describes(earlier)
+      and @may_take_bytes_from(input, trust) {
     input[@start..@start + @size()]
   } else {
     earlier
@@ -87,34 +89,39 @@ spec fn Segment.bytes_after(self, inputs: [(Int, List<u8>)], trust: Trust) -> [u
 }
 
 // Whether a repair may give it the input's bytes at its offsets.
-spec fn Segment.accepts(self, input: [u8], trust: Trust) -> Bool {
-  @is_matched_in(input)
+spec fn Segment.may_take_bytes_from(self, input: [u8], trust: Trust) -> Bool {
+  @has_checksum_of(input)
     and (trust is :vouched or is_one_flip_from(input[@start..@start + @size()], @bytes()))
 }
 
 // Whether the input has bytes at the segment's offsets, and they match its checksum.
-pub spec fn Segment.is_matched_in(self, input: [u8]) -> Bool {
+spec fn Segment.has_checksum_of(self, input: [u8]) -> Bool {
   @start + @size() <= input.size and @checksum.describes(input[@start..@start + @size()])
 }
 
-// These compare a row with `right`, which is the bytes that an input should have.
+// These compare a row with `right`, which is the bytes that an input should have. The first is only
+// about the row's checksums, the second is about both, and the rest are only about its bytes.
 
-// Whether each segment of this input has the checksum of the right bytes at its offsets.
+// This is `Guarded.fits` for a row: each segment of this input has the checksum of the right bytes
+// at its offsets.
 pub spec fn checksums_fit(row: [Segment], input_id: Int, right: [u8]) -> Bool {
   every segment in row {
     if segment.input_id == input_id {
-      segment.is_matched_in(right) or (segment.size() == 0 and segment.checksum.describes([]))
+      segment.has_checksum_of(right) or (segment.size() == 0 and segment.checksum.describes([]))
     }
   }
 }
 
-// Whether each damaged segment is one flipped bit from the right bytes at its offsets.
+// This is `Guarded.is_within_one_flip` for a row: a plain repair from the right bytes would mend
+// each damaged segment.
 pub spec fn are_within_one_flip(row: [Segment], right: [u8]) -> Bool {
-  every segment in row { segment.faults() == [] or segment.accepts(right, :plain) }
+  every segment in row {
+    segment.faults() == [] or segment.may_take_bytes_from(right, :plain)
+  }
 }
 
 // Whether each byte that's at an address of this input is the right byte for it.
-pub spec fn are_right(bytes: [u8], addresses: [Address], input_id: Int, right: [u8]) -> Bool {
+pub spec fn has_right_bytes(bytes: [u8], addresses: [Address], input_id: Int, right: [u8]) -> Bool {
   bytes.size == addresses.size and every at in 0..bytes.size {
     if addresses[at].input_id == input_id {
       0 <= addresses[at].offset < right.size and right[addresses[at].offset] == bytes[at]
@@ -132,4 +139,9 @@ pub spec fn wrong_count(bytes: [u8], addresses: [Address], input_id: Int, right:
     and not (0 <= address.offset < right.size and right[address.offset] == byte)
   wrong_count(bytes[..bytes.size - 1], addresses[..addresses.size - 1], input_id, right)
     + if is_wrong { 1 } else { 0 }
+}
+
+// The same count, for the bytes of a row.
+spec fn wrong_count_of(row: [Segment], input_id: Int, right: [u8]) -> Int {
+  wrong_count(bytes_of(row), addresses_of(row), input_id, right)
 }

@@ -145,17 +145,23 @@ pub spec fn Guarded.is_repair_from_all(
   are_repairs_from_all(@segments.items(), original.segments.items(), inputs, trust)
 }
 
-// How many of its bytes came from this input, but aren't the input's right bytes.
+// The next three compare a buffer with `right`, which is the bytes that an input should have. A
+// flipped bit makes one byte wrong, but the buffer still fits, and is within one flip. An input
+// that was adopted with a wrong CRC has no wrong bytes, but doesn't fit.
+
+// How many of its bytes came from this input, but aren't the right ones. It ignores the checksums.
 pub spec fn Guarded.wrong_bytes(self, input_id: Int, right: [u8]) -> Int {
   wrong_count(@contents(), @addresses(), input_id, right)
 }
 
-// Whether the checksums that it keeps for this input are those of the right bytes.
+// Whether the checksums that it keeps for this input are those of the right bytes. It ignores the
+// bytes that it holds.
 pub spec fn Guarded.fits(self, input_id: Int, right: [u8]) -> Bool {
   checksums_fit(@segments.items(), input_id, right)
 }
 
-// Whether each damaged segment is one flipped bit from the right bytes, and has their checksum.
+// Whether each damaged segment is one flipped bit from the right bytes, and has their checksum, so
+// that a plain repair would mend it.
 pub spec fn Guarded.is_within_one_flip(self, right: [u8]) -> Bool {
   are_within_one_flip(@segments.items(), right)
 }

@@ -49,15 +49,15 @@ pub proof fn wrong_counts_add(
 }
 
 // A count of 0 means what it should.
-pub proof fn no_wrong_byte(bytes: [u8], addresses: [Address], input_id: Int, right: [u8]) {
+pub proof fn none_wrong_means_right(bytes: [u8], addresses: [Address], input_id: Int, right: [u8]) {
   require bytes.size == addresses.size
   decreases bytes.size
 
   claim (wrong_count(bytes, addresses, input_id, right) == 0)
-    == are_right(bytes, addresses, input_id, right)
+    == has_right_bytes(bytes, addresses, input_id, right)
 
   if bytes.size == 0 { return }
-  no_wrong_byte(bytes[..bytes.size - 1], addresses[..bytes.size - 1], input_id, right)
+  none_wrong_means_right(bytes[..bytes.size - 1], addresses[..bytes.size - 1], input_id, right)
 }
 
 // Changing one byte makes at most that one wrong.
@@ -91,11 +91,7 @@ proof fn a_right_segment(segment: Segment, input_id: Int, right: [u8]) {
       or segment.size() == 0
       or (end <= right.size and segment.bytes() == right[segment.start..end]))
 
-  no_wrong_byte(segment.bytes(), segment.addresses(), input_id, right)
-}
-
-spec fn wrong_count_of(row: [Segment], input_id: Int, right: [u8]) -> Int {
-  wrong_count(bytes_of(row), addresses_of(row), input_id, right)
+  none_wrong_means_right(segment.bytes(), segment.addresses(), input_id, right)
 }
 
 proof fn last_segment_apart(row: [Segment], input_id: Int, right: [u8]) {
@@ -132,8 +128,8 @@ pub proof fn repairs_only_mend(
   require are_repairs(row, original, input_id, input, trust), input_id != watched or input == right
   decreases row.size
 
-  spec before = wrong_count(bytes_of(original), addresses_of(original), watched, right)
-  spec after = wrong_count(bytes_of(row), addresses_of(row), watched, right)
+  spec before = wrong_count_of(original, watched, right)
+  spec after = wrong_count_of(row, watched, right)
 
   claim after <= before
   claim if after == before and faults_of(original).has(watched) { faults_of(row).has(watched) }
@@ -149,7 +145,7 @@ pub proof fn repairs_only_mend(
 
 // A sound row that has an input's right bytes has their checksums too.
 pub proof fn right_bytes_fit(row: [Segment], input_id: Int, right: [u8]) {
-  require faults_of(row) == [], wrong_count(bytes_of(row), addresses_of(row), input_id, right) == 0
+  require faults_of(row) == [], wrong_count_of(row, input_id, right) == 0
   decreases row.size
 
   claim checksums_fit(row, input_id, right)
@@ -173,7 +169,7 @@ pub proof fn flips_can_be_undone(row: [Segment], original: [Segment], input_id: 
 
   right_bytes_fit(original, input_id, right)
   prove every index in 0..row.size {
-    row[index].faults() == [] or row[index].accepts(right, :plain)
+    row[index].faults() == [] or row[index].may_take_bytes_from(right, :plain)
   } by {
     a_right_segment(original[index], input_id, right)
   }
