@@ -2,6 +2,22 @@ import sim
 import tasks
 import ./plain { from_scratch }
 
+// Flips a bit of the checksum that a buffer keeps for all of its bytes.
+pub fn flip_own_checksum(edit buffer: Guarded, bit: Int) { buffer.checksum.value ^= u32(1) << bit }
+
+// Flips a bit of the checksum that's kept for the segment at `index`, which is a whole input.
+pub fn flip_kept_checksum(edit buffer: Guarded, index: Size, bit: Int) {
+  require buffer.segments[index].start == 0
+
+  input = buffer.segments[index]
+  checksum = Checksum { ..input.checksum, value: input.checksum.value ^ (u32(1) << bit) }
+  buffer.segments[index] = Segment.new(input.input_id, input.bytes(), checksum)
+}
+
+pub fn flip_waiting_checksum(edit packer: Packer, bit: Int) {
+  flip_own_checksum(edit packer.waiting, bit)
+}
+
 fn sealed(input_id: Int, text: Str) -> Guarded { Guarded.seal(input_id, copy text.bytes) }
 
 fn expect_holds(buffer: Guarded, bytes: [u8], algorithm: Algorithm = :crc32c) {
@@ -71,16 +87,15 @@ test "a flip in one record's CRC doesn't hide the same flip in the next record's
 }
 
 test "a bit that flips in the checksum that's kept for one input fails a check" {
-  var buffer = join([sealed(1, "one"), sealed(2, "two")]), kept = Checksum.of("two")
-  kept.value ^= u32(1) << each(0..32)
-  buffer.segments[1] = Segment.new(2, "two".bytes, kept)
+  var buffer = join([sealed(1, "one"), sealed(2, "two")])
+  flip_kept_checksum(edit buffer, 1, each(0..32))
   expect buffer.verify() fails Damage { suspects: [2] }
   expect buffer.to_bytes() fails Damage { suspects: [2] }
 }
 
 test "a bit that flips in the buffer's own checksum puts all its inputs under suspicion" {
   var buffer = join([sealed(2, "two"), sealed(1, "one")])
-  buffer.checksum.value ^= u32(1) << each(0..32)
+  flip_own_checksum(edit buffer, each(0..32))
   expect buffer.verify() fails Damage { suspects: [1, 2] }
   expect buffer.to_bytes() fails Damage { suspects: [1, 2] }
   expect verify_all([buffer]) fails Damage { suspects: [1, 2] }
@@ -189,7 +204,7 @@ test "a flip in an input's memory reaches just the piece that holds that byte, i
 
 test "a flip in the buffer's own checksum still fails a check after splits and joins" {
   var buffer = three_inputs()
-  buffer.checksum.value ^= u32(1) << each(0, 13, 31)
+  flip_own_checksum(edit buffer, each(0, 13, 31))
   front = buffer.split_front(each(0..=sentence.size))
   blocks = reblock([buffer, front], each(1, 5, 16))
   expect blocks.count(block => not block.is_intact()) == 1
@@ -216,7 +231,7 @@ fn drop_and_verify(edit buffer: Guarded, size: Int, from_front: Bool) {
 
 test "a drop that fails only for the buffer's own checksum keeps nothing" {
   var buffer = three_inputs()
-  buffer.checksum.value ^= u32(1) << each(0, 13, 31)
+  flip_own_checksum(edit buffer, each(0, 13, 31))
   expect buffer.drop_front(10) fails Damage { suspects: [1, 2] }
   expect_holds(buffer, "eleven")
 }
@@ -224,15 +239,14 @@ test "a drop that fails only for the buffer's own checksum keeps nothing" {
 test "a drop keeps just the damaged input, if the buffer's own checksum is wrong too" {
   var buffer = three_inputs()
   flip_bit(edit buffer, 5, 0)
-  buffer.checksum.value ^= u32(1) << each(0, 13, 31)
+  flip_own_checksum(edit buffer, each(0, 13, 31))
   expect buffer.drop_front(10) fails Damage { suspects: [2] }
   expect buffer.verify() fails Damage { suspects: [2] }
 }
 
 test "a drop keeps the evidence of a flip in the checksum that's kept for an input" {
-  var buffer = three_inputs(), kept = Checksum.of("one,")
-  kept.value ^= u32(1) << each(0, 13, 31)
-  buffer.segments[0] = Segment.new(1, "one,".bytes, kept)
+  var buffer = three_inputs()
+  flip_kept_checksum(edit buffer, 0, each(0, 13, 31))
   expect buffer.drop_front(each(4..=sentence.size)) fails Damage { suspects: [1] }
   expect buffer.verify() fails Damage { suspects: [1] }
 }
@@ -280,23 +294,22 @@ test "the chunks are the bytes in order, and none is empty" {
 
 test "a packer refuses a record whose own checksum has flipped, as its check would" {
   var packer = Packer.new(5), record = three_inputs()
-  record.checksum.value ^= u32(1) << each(0, 13, 31)
+  flip_own_checksum(edit record, each(0, 13, 31))
   expect packer.add(edit record) fails Damage { suspects: [1, 2, 3] }
   expect record.verify() fails Damage { suspects: [1, 2, 3] }
   expect packer.waiting_size() == 0
 }
 
 test "a packer refuses a record if the checksum that's kept for an input has flipped" {
-  var packer = Packer.new(5), record = three_inputs(), kept = Checksum.of("three,")
-  kept.value ^= u32(1) << each(0, 13, 31)
-  record.segments[1] = Segment.new(2, "three,".bytes, kept)
+  var packer = Packer.new(5), record = three_inputs()
+  flip_kept_checksum(edit record, 1, each(0, 13, 31))
   expect packer.add(edit record) fails Damage { suspects: [2] }
 }
 
 test "a flip in the waiting bytes' checksum fails only their block" {
   var packer = Packer.new(5), first = sealed(9, "ab"), second = three_inputs()
   _ = packer.add(edit first)
-  packer.waiting.checksum.value ^= u32(1) << each(0, 13, 31)
+  flip_waiting_checksum(edit packer, each(0, 13, 31))
   blocks = packer.add(edit second)
   expect blocks.map(block => block.is_intact()) == [false, true, true]
   expect_holds(packer.waiting, "ven")
@@ -315,22 +328,21 @@ test "a packer keeps only the inputs that have bytes waiting" {
 test "a repair doesn't mend a checksum, and fails as a check would" {
   var buffer = three_inputs()
   flip_bit(edit buffer, 5, 0)
-  buffer.checksum.value ^= u32(1) << each(0, 13, 31)
+  flip_own_checksum(edit buffer, each(0, 13, 31))
   expect buffer.repair(2, "three,") fails Damage { suspects: [1, 2, 3] }
   expect buffer.unverified_front(buffer.size()) == sentence.bytes
 }
 
 test "a switch refuses a buffer whose own checksum has flipped, as its check would" {
   var buffer = three_inputs()
-  buffer.checksum.value ^= u32(1) << each(0, 13, 31)
+  flip_own_checksum(edit buffer, each(0, 13, 31))
   expect buffer.switch_to(:crc32) fails Damage { suspects: [1, 2, 3] }
   expect buffer.verify() fails Damage { suspects: [1, 2, 3] }
 }
 
 test "a switch refuses a buffer if the checksum that's kept for an input has flipped" {
-  var buffer = three_inputs(), kept = Checksum.of("three,")
-  kept.value ^= u32(1) << each(0, 13, 31)
-  buffer.segments[1] = Segment.new(2, "three,".bytes, kept)
+  var buffer = three_inputs()
+  flip_kept_checksum(edit buffer, 1, each(0, 13, 31))
   expect buffer.switch_to(:crc32) fails Damage { suspects: [2] }
   expect buffer.verify() fails Damage { suspects: [2] }
 }

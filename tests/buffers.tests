@@ -1,9 +1,16 @@
 // Helpers for the tests that see the package as a caller does.
-import handoff { Algorithm, Guarded, Packer }
+import handoff { Algorithm, Guarded, Packer, flip_bit, join }
 import ../plain { from_scratch }
 
 pub fn adopted(input_id: Int, text: Str, algorithm: Algorithm = :crc32c) -> Guarded {
   Guarded.adopt(input_id, text.bytes, from_scratch(text, algorithm).value, algorithm)
+}
+
+// The join of `one;`, `two;` and `six;` as inputs 1, 2 and 3, with bit 0 flipped at these offsets.
+pub fn one_two_six(flipped: [Size]) -> Guarded {
+  var buffer = join([adopted(1, "one;"), adopted(2, "two;"), adopted(3, "six;")])
+  for offset in flipped { flip_bit(edit buffer, offset, 0) }
+  buffer
 }
 
 // The bytes and then their CRC, low byte first. All such records have the same checksum.

@@ -1,7 +1,7 @@
 // What a caller sees who catches a failed drop and carries on.
 import handoff { Algorithm, Damage, Guarded, OutOfRange, flip_bit, join, reblock, verify_all }
 import ../plain { from_scratch }
-import ./buffers { adopted, text_of }
+import ./buffers { adopted, one_two_six, text_of }
 
 test "a wrong amount still fails its checks after its trailer's drop has failed" {
   algorithm = each(Algorithm.all)
@@ -59,8 +59,7 @@ test "a loop gets past a damaged record, and the records after it pass" {
 }
 
 test "a buffer keeps the evidence from both of its ends" {
-  var buffer = join([adopted(1, "one;"), adopted(2, "two;"), adopted(3, "six;")])
-  for offset in [0, 8] { flip_bit(edit buffer, offset, 0) }
+  var buffer = one_two_six([0, 8])
   expect buffer.drop_front(4) fails Damage { suspects: [1] }
   expect buffer.drop_back(4) fails Damage { suspects: [3] }
   expect text_of(buffer) == "two;"
@@ -85,16 +84,9 @@ fn split_at(edit buffer: Guarded, end: End, size: Int) -> Guarded {
   if end is :front { buffer.split_front(size) } else { buffer.split_back(size) }
 }
 
-// Inputs 1, 2 and 3, of four bytes each, with a bit flipped at the offset.
-fn damaged_records(offset: Size) -> Guarded {
-  var buffer = join([adopted(1, "one;"), adopted(2, "two;"), adopted(3, "six;")])
-  flip_bit(edit buffer, offset, 0)
-  buffer
-}
-
 test "a drop fails as a check of its bytes would, and leaves the evidence at its own end" {
   (offset, end, size) = (each(0..12), each(End.all), each(0..=12))
-  var buffer = damaged_records(offset), twin = damaged_records(offset)
+  var buffer = one_two_six([offset]), twin = one_two_six([offset])
   split_at(edit twin, end, size).verify() catch Damage(expected) {
     expect drop_at(edit buffer, end, size) fails Damage(damage) and damage == expected
     expect text_of(buffer) == text_of(twin)
@@ -112,7 +104,7 @@ test "a drop fails as a check of its bytes would, and leaves the evidence at its
 
 test "a loop that drops a byte at a time ends, and still has the evidence" {
   (offset, end) = (each(0..12), each(End.all))
-  var buffer = damaged_records(offset)
+  var buffer = one_two_six([offset])
   for left in reverse 0..12 {
     drop_at(edit buffer, end, 1) catch Damage(_) {}
     expect buffer.size() == left

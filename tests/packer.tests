@@ -1,9 +1,9 @@
 // What a caller sees who packs records into blocks.
-import handoff { Algorithm, Damage, Guarded, Packer, flip_bit, flip_waiting_bit, join, verify_all }
+import handoff { Algorithm, Damage, Guarded, Packer, flip_bit, flip_waiting_bit, verify_all }
 import sim
 import tasks
 import ../plain { from_scratch }
-import ./buffers { add_input, adopted, flushed, shown, text_of }
+import ./buffers { add_input, adopted, flushed, one_two_six, shown, text_of }
 
 test "an add gives the blocks that it fills, and a flush gives the rest" {
   algorithm = each(Algorithm.all)
@@ -66,10 +66,8 @@ test "an accepted record is left empty, so adding it again adds nothing" {
 
 test "a refused record stays as it was, and so does the packer" {
   (offset, block_size) = (each(0..12), each(3, 5, 14, 15))
-  var packer = Packer.new(block_size)
-  var record = join([adopted(1, "one;"), adopted(2, "two;"), adopted(3, "six;")])
+  var packer = Packer.new(block_size), record = one_two_six([offset])
   _ = add_input(edit packer, 9, "ab")
-  flip_bit(edit record, offset, 0)
   damaged = text_of(record)
 
   expect packer.add(edit record) fails Damage { suspects: [id] } and id == 1 + offset / 4

@@ -3,7 +3,9 @@ import handoff {
   Algorithm, Damage, Guarded, Packer, Trust, flip_bit, flip_waiting_bit, join, reblock,
 }
 import random
-import ./buffers { add_input, adopted, bytes_of, flushed, shown, text_of, with_own_crc }
+import ./buffers {
+  add_input, adopted, bytes_of, flushed, one_two_six, shown, text_of, with_own_crc,
+}
 
 test "a refused record can be repaired, and then added" {
   var packer = Packer.new(4), record = adopted(7, "1250.00;")
@@ -184,8 +186,7 @@ test "it mends any one bit of a segment, and no two" {
 }
 
 test "a buffer is repaired from many inputs at once, whose ids may repeat or be missing" {
-  var buffer = join([adopted(1, "one;"), adopted(2, "two;"), adopted(3, "six;")])
-  for offset in [0, 4, 8] { flip_bit(edit buffer, offset, 0) }
+  var buffer = one_two_six([0, 4, 8])
   expect buffer.repair_all([(3, "six;".bytes), (1, "one;".bytes)]) fails Damage { suspects: [2] }
   expect text_of(buffer) == "one;uwo;six;" and buffer.checksum.value == 0x4efa_feaa
   expect buffer.repair_all([]) fails Damage { suspects: [2] }
@@ -219,8 +220,7 @@ test "a packer's block with two wrong bits in one segment needs a repair that's 
 }
 
 test "repairing at once mends the other inputs, and leaves a failed drop's evidence" {
-  var buffer = join([adopted(1, "one;"), adopted(2, "two;"), adopted(3, "six;")])
-  for offset in [0, 8] { flip_bit(edit buffer, offset, 0) }
+  var buffer = one_two_six([0, 8])
   expect buffer.drop_front(4) fails Damage { suspects: [1] }
   expect buffer.repair_all([(1, "one;".bytes), (3, "six;".bytes)], each(Trust.all)) fails Damage {
     suspects: [1],
@@ -249,7 +249,7 @@ fn any_record(edit rng: random.Rng, algorithm: Algorithm) -> (Int, List<u8>) {
 }
 
 // One seed always gives the same buffer, whose segments have any number of flipped bits.
-fn damaged_records(seed: u32, algorithm: Algorithm) -> Guarded {
+fn random_damaged_buffer(seed: u32, algorithm: Algorithm) -> Guarded {
   var rng = random.new(seed)
   records = List.filled_by(1 + rng.below(6), _ => {
     (input_id, bytes) = any_record(edit rng, algorithm)
@@ -269,7 +269,8 @@ test "repairing at once leaves what repairing in turn does" (
   trust: Trust,
   algorithm: Algorithm,
 ) {
-  var at_once = damaged_records(seed, algorithm), in_turn = damaged_records(seed, algorithm)
+  var at_once = random_damaged_buffer(seed, algorithm)
+  var in_turn = random_damaged_buffer(seed, algorithm)
   var rng = random.new(~seed)
   inputs = List.filled_by(rng.below(12), _ => any_record(edit rng, algorithm))
   for (input_id, input) in inputs {
