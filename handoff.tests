@@ -1,6 +1,7 @@
 import sim
 import tasks
 import ./plain { from_scratch }
+import ./tests/buffers { adopted, expect_holds, joined_sentence, passes, sentence }
 
 // Flips a bit of the checksum that a buffer keeps for all of its bytes.
 pub fn flip_own_checksum(edit buffer: Guarded, bit: Int) { buffer.checksum.value ^= u32(1) << bit }
@@ -18,12 +19,9 @@ pub fn flip_waiting_checksum(edit packer: Packer, bit: Int) {
   flip_own_checksum(edit packer.waiting, bit)
 }
 
-fn sealed(input_id: Int, text: Str) -> Guarded { Guarded.seal(input_id, copy text.bytes) }
-
-fn expect_holds(buffer: Guarded, bytes: [u8], algorithm: Algorithm = :crc32c) {
-  expect buffer.checksum == from_scratch(bytes, algorithm)
-  expect buffer.verify() succeeds
-  expect buffer.to_bytes() == bytes
+// The input of each segment that a packer keeps.
+pub fn waiting_inputs(packer: Packer) -> List<Int> {
+  packer.waiting.segments.map(segment => segment.input_id)
 }
 
 test "sealed and adopted bytes come back out" (bytes: List<u8>, algorithm: Algorithm) {
@@ -38,7 +36,7 @@ test "bytes that were damaged before they were adopted fail their check" {
 }
 
 test "a flipped bit fails both kinds of check" {
-  var buffer = sealed(7, "claim")
+  var buffer = adopted(7, "claim")
   flip_bit(edit buffer, each(0..5), each(0..8))
   expect buffer.verify() fails Damage { suspects: [7] }
   expect buffer.to_bytes() fails Damage { suspects: [7] }
@@ -52,21 +50,21 @@ test "a join has the checksum of all its bytes" (inputs: List<List<u8>>, algorit
 }
 
 test "a header and a trailer go around the body" {
-  var buffer = join([sealed(1, "one,"), sealed(2, "two")])
-  buffer.prepend(sealed(0, "<"))
-  buffer.append(sealed(0, ">"))
+  var buffer = join([adopted(1, "one,"), adopted(2, "two")])
+  buffer.prepend(adopted(0, "<"))
+  buffer.append(adopted(0, ">"))
   expect_holds(buffer, "<one,two>")
 }
 
 test "only the damaged input of a join is suspected" {
-  var buffer = join([sealed(1, "one"), sealed(2, "two"), sealed(3, "six")])
+  var buffer = join([adopted(1, "one"), adopted(2, "two"), adopted(3, "six")])
   offset = each(0..9)
   flip_bit(edit buffer, offset, 0)
   expect buffer.verify() fails Damage { suspects: [id] } and id == 1 + offset / 3
 }
 
 test "an input that lost all its bytes still fails after a join" {
-  buffer = join([sealed(1, "one"), Guarded.adopt(2, [], 0xe306_9283), sealed(3, "six")])
+  buffer = join([adopted(1, "one"), Guarded.adopt(2, [], 0xe306_9283), adopted(3, "six")])
   expect buffer.verify() fails Damage { suspects: [2] }
 }
 
@@ -87,14 +85,14 @@ test "a flip in one record's CRC doesn't hide the same flip in the next record's
 }
 
 test "a bit that flips in the checksum that's kept for one input fails a check" {
-  var buffer = join([sealed(1, "one"), sealed(2, "two")])
+  var buffer = join([adopted(1, "one"), adopted(2, "two")])
   flip_kept_checksum(edit buffer, 1, each(0..32))
   expect buffer.verify() fails Damage { suspects: [2] }
   expect buffer.to_bytes() fails Damage { suspects: [2] }
 }
 
 test "a bit that flips in the buffer's own checksum puts all its inputs under suspicion" {
-  var buffer = join([sealed(2, "two"), sealed(1, "one")])
+  var buffer = join([adopted(2, "two"), adopted(1, "one")])
   flip_own_checksum(edit buffer, each(0..32))
   expect buffer.verify() fails Damage { suspects: [1, 2] }
   expect buffer.to_bytes() fails Damage { suspects: [1, 2] }
@@ -102,7 +100,7 @@ test "a bit that flips in the buffer's own checksum puts all its inputs under su
 }
 
 test "a bit that flips in the outgoing copy is caught, though the buffer is sound" {
-  buffer = join([sealed(2, "two"), sealed(1, "one")])
+  buffer = join([adopted(2, "two"), adopted(1, "one")])
   var outgoing = buffer.to_bytes()
   outgoing[each(0..6)] ^= u8(1) << each(0..8)
   expect buffer.checked_copy(outgoing) fails Damage { suspects: [1, 2] }
@@ -110,7 +108,7 @@ test "a bit that flips in the outgoing copy is caught, though the buffer is soun
 }
 
 test "verify_all reports every damaged piece" {
-  var pieces: List<Guarded> = [sealed(3, "six"), sealed(2, "two"), sealed(1, "one")]
+  var pieces: List<Guarded> = [adopted(3, "six"), adopted(2, "two"), adopted(1, "one")]
   expect verify_all(pieces) succeeds
   flip_bit(edit pieces[0], 1, 1)
   flip_bit(edit pieces[2], 1, 1)
@@ -118,20 +116,14 @@ test "verify_all reports every damaged piece" {
 }
 
 test "verify_all names each damaged input once, however many faults it has" {
-  var blocks = reblock([sealed(9, "first"), sealed(4, "sound"), sealed(2, "third")], 3)
+  var blocks = reblock([adopted(9, "first"), adopted(4, "sound"), adopted(2, "third")], 3)
   for index in [0, 1, 4] { flip_bit(edit blocks[index], 0, 5) }
   expect verify_all(blocks) fails Damage { suspects: [2, 9] }
 }
 
-const sentence = "one,three,eleven"
-
-fn three_inputs() -> Guarded {
-  join([sealed(1, "one,"), sealed(2, "three,"), sealed(3, "eleven")])
-}
-
 test "a split anywhere, from either end, gives two sound pieces" {
   at = each(0..=sentence.size)
-  var back = three_inputs(), front = three_inputs()
+  var back = joined_sentence(), front = joined_sentence()
   expect_holds(back.split_front(at), sentence[..at])
   expect_holds(back, sentence[at..])
   expect_holds(front.split_back(sentence.size - at), sentence[at..])
@@ -140,7 +132,7 @@ test "a split anywhere, from either end, gives two sound pieces" {
 
 test "a size that's out of range is refused, and changes nothing" {
   wanted = each(Int.min_value(), -1, sentence.size + 1, Int.max_value())
-  var buffer = three_inputs()
+  var buffer = joined_sentence()
   expect buffer.split_front(wanted) fails OutOfRange { available: 16, .. }
   expect buffer.split_back(wanted) fails OutOfRange { available: 16, .. }
   expect buffer.drop_front(wanted) fails OutOfRange { available: 16, .. }
@@ -149,7 +141,7 @@ test "a size that's out of range is refused, and changes nothing" {
 }
 
 test "a size that's out of range is shown with the size that there is" {
-  var buffer = sealed(7, "1250.00;")
+  var buffer = adopted(7, "1250.00;")
   expect buffer.split_back(9) fails OutOfRange(large)
     and "{large}" == "can't take 9 bytes from a buffer of 8"
   expect buffer.split_back(-1) fails OutOfRange(negative)
@@ -157,26 +149,26 @@ test "a size that's out of range is shown with the size that there is" {
 }
 
 test "the smaller side is scanned, so the larger one answers for earlier damage" {
-  var back = sealed(1, "policy 42")
+  var back = adopted(1, "policy 42")
   flip_bit(edit back, each(0..9), 3)
   front = back.split_front(each(0..=9))
-  expect front.is_intact() == (front.size() < back.size())
-  expect back.is_intact() == (back.size() < front.size())
+  expect passes(front) == (front.size() < back.size())
+  expect passes(back) == (back.size() < front.size())
 }
 
 test "a split between inputs scans nothing, so damage stays on its own side" {
-  var back = three_inputs()
+  var back = joined_sentence()
   offset = each(0..sentence.size)
   flip_bit(edit back, offset, 3)
   front = back.split_front(4)
-  expect front.is_intact() == (offset >= 4) and back.is_intact() == (offset < 4)
+  expect passes(front) == (offset >= 4) and passes(back) == (offset < 4)
 }
 
 test "a flip in the memory that pieces share changes one byte, and is caught" {
   (offset, bit) = (each(0..sentence.size), each(0, 7))
-  var blocks = reblock([sealed(1, sentence)], each(1, 5, 15))
+  var blocks = reblock([adopted(1, sentence)], each(1, 5, 15))
   flip_input_bit(edit blocks, 1, offset, bit)
-  expect blocks.count(block => not block.is_intact()) == 1
+  expect blocks.count(block => not passes(block)) == 1
 
   var damaged = copy sentence.bytes
   damaged[offset] ^= u8(1) << bit
@@ -186,7 +178,7 @@ test "a flip in the memory that pieces share changes one byte, and is caught" {
 }
 
 test "a flip in an input's memory reaches just the piece that holds that byte, if any does" {
-  var blocks = reblock([sealed(7, "1250.00;")], 4)
+  var blocks = reblock([adopted(7, "1250.00;")], 4)
   flip_input_bit(edit blocks, 9, 0, 0)
   flip_input_bit(edit blocks, 7, 8, 0)
   expect_holds(blocks[0], "1250")
@@ -203,57 +195,17 @@ test "a flip in an input's memory reaches just the piece that holds that byte, i
 }
 
 test "a flip in the buffer's own checksum still fails a check after splits and joins" {
-  var buffer = three_inputs()
+  var buffer = joined_sentence()
   flip_own_checksum(edit buffer, each(0, 13, 31))
   front = buffer.split_front(each(0..=sentence.size))
   blocks = reblock([buffer, front], each(1, 5, 16))
-  expect blocks.count(block => not block.is_intact()) == 1
+  expect blocks.count(block => not passes(block)) == 1
   expect join(blocks).verify() fails Damage { suspects: [1, 2, 3] }
-}
-
-test "a header and a trailer can be dropped" {
-  var buffer = three_inputs()
-  buffer.drop_front(5)
-  buffer.drop_back(7)
-  expect_holds(buffer, "hree")
-}
-
-test "dropping bytes never hides damage" {
-  var buffer = sealed(1, "policy 42")
-  flip_bit(edit buffer, each(0..9), 3)
-  expect drop_and_verify(edit buffer, each(0..=9), each(true, false)) fails Damage { suspects: [1] }
-}
-
-fn drop_and_verify(edit buffer: Guarded, size: Int, from_front: Bool) {
-  if from_front { buffer.drop_front(size) } else { buffer.drop_back(size) }
-  buffer.verify()
-}
-
-test "a drop that fails only for the buffer's own checksum keeps nothing" {
-  var buffer = three_inputs()
-  flip_own_checksum(edit buffer, each(0, 13, 31))
-  expect buffer.drop_front(10) fails Damage { suspects: [1, 2] }
-  expect_holds(buffer, "eleven")
-}
-
-test "a drop keeps just the damaged input, if the buffer's own checksum is wrong too" {
-  var buffer = three_inputs()
-  flip_bit(edit buffer, 5, 0)
-  flip_own_checksum(edit buffer, each(0, 13, 31))
-  expect buffer.drop_front(10) fails Damage { suspects: [2] }
-  expect buffer.verify() fails Damage { suspects: [2] }
-}
-
-test "a drop keeps the evidence of a flip in the checksum that's kept for an input" {
-  var buffer = three_inputs()
-  flip_kept_checksum(edit buffer, 0, each(0, 13, 31))
-  expect buffer.drop_front(each(4..=sentence.size)) fails Damage { suspects: [1] }
-  expect buffer.verify() fails Damage { suspects: [1] }
 }
 
 test "reblocking gives full blocks, and then what's left" {
   block_size = each(1..=sentence.size + 1)
-  pieces: List<Guarded> = [sealed(0, ""), three_inputs(), sealed(4, "")]
+  pieces: List<Guarded> = [adopted(0, ""), joined_sentence(), adopted(4, "")]
   blocks = reblock(pieces, block_size)
   expect blocks.size == sentence.size.ceil_div(block_size)
   for index, block in blocks {
@@ -265,86 +217,31 @@ expect reblock([], 8).is_empty()
 
 test "reblocking at a block size of 0 panics" {
   sim.allow_panics(1)
-  expect tasks.isolated(() => reblock([sealed(1, "one;")], 1).size) == 4
-  expect tasks.isolated(() => reblock([sealed(1, "one;")], 0).size) fails tasks.StopReport(_)
+  expect tasks.isolated(() => reblock([adopted(1, "one;")], 1).size) == 4
+  expect tasks.isolated(() => reblock([adopted(1, "one;")], 0).size) fails tasks.StopReport(_)
 }
 
 test "reblocking keeps the evidence against an input that lost all its bytes" {
-  var pieces = List.filled_by(each(0..3), _ => sealed(1, "full"))
+  var pieces = List.filled_by(each(0..3), _ => adopted(1, "full"))
   pieces.push(Guarded.adopt(2, [], 0xe306_9283))
   expect verify_all(reblock(pieces, 4)) fails Damage { suspects: [2] }
 }
 
 test "either end can be read without a check" {
   size = each(0..=sentence.size)
-  buffer = three_inputs()
+  buffer = joined_sentence()
   expect buffer.unverified_front(size) == sentence.bytes.first_items(size)
   expect buffer.unverified_back(size) == sentence.bytes.last_items(size)
 }
 
-expect three_inputs().unverified_front(17) fails OutOfRange { wanted: 17, available: 16 }
-expect three_inputs().unverified_back(-1) fails OutOfRange { wanted: -1, available: 16 }
+expect joined_sentence().unverified_front(17) fails OutOfRange { wanted: 17, available: 16 }
+expect joined_sentence().unverified_back(-1) fails OutOfRange { wanted: -1, available: 16 }
 
 test "the chunks are the bytes in order, and none is empty" {
-  var buffer = join([three_inputs(), sealed(4, ""), sealed(5, "!")]), seen = ""
+  var buffer = join([joined_sentence(), adopted(4, ""), adopted(5, "!")]), seen = ""
   buffer.drop_front(2)
   for chunk in buffer.unverified_chunks() { seen.add("[{chunk.utf8_lossy()}]") }
   expect seen == "[e,][three,][eleven][!]"
-}
-
-test "a packer refuses a record whose own checksum has flipped, as its check would" {
-  var packer = Packer.new(5), record = three_inputs()
-  flip_own_checksum(edit record, each(0, 13, 31))
-  expect packer.add(edit record) fails Damage { suspects: [1, 2, 3] }
-  expect record.verify() fails Damage { suspects: [1, 2, 3] }
-  expect packer.waiting_size() == 0
-}
-
-test "a packer refuses a record if the checksum that's kept for an input has flipped" {
-  var packer = Packer.new(5), record = three_inputs()
-  flip_kept_checksum(edit record, 1, each(0, 13, 31))
-  expect packer.add(edit record) fails Damage { suspects: [2] }
-}
-
-test "a flip in the waiting bytes' checksum fails only their block" {
-  var packer = Packer.new(5), first = sealed(9, "ab"), second = three_inputs()
-  _ = packer.add(edit first)
-  flip_waiting_checksum(edit packer, each(0, 13, 31))
-  blocks = packer.add(edit second)
-  expect blocks.map(block => block.is_intact()) == [false, true, true]
-  expect_holds(packer.waiting, "ven")
-}
-
-test "a packer keeps only the inputs that have bytes waiting" {
-  var packer = Packer.new(10)
-  for input_id, text in ["", "one,", "", "three,", "", "eleven", "", "!"] {
-    var record = join([sealed(input_id, text), sealed(9, "")])
-    _ = packer.add(edit record)
-  }
-
-  expect packer.waiting.segments.map(segment => segment.input_id) == [5, 7]
-}
-
-test "a repair doesn't mend a checksum, and fails as a check would" {
-  var buffer = three_inputs()
-  flip_bit(edit buffer, 5, 0)
-  flip_own_checksum(edit buffer, each(0, 13, 31))
-  expect buffer.repair(2, "three,") fails Damage { suspects: [1, 2, 3] }
-  expect buffer.unverified_front(buffer.size()) == sentence.bytes
-}
-
-test "a switch refuses a buffer whose own checksum has flipped, as its check would" {
-  var buffer = three_inputs()
-  flip_own_checksum(edit buffer, each(0, 13, 31))
-  expect buffer.switch_to(:crc32) fails Damage { suspects: [1, 2, 3] }
-  expect buffer.verify() fails Damage { suspects: [1, 2, 3] }
-}
-
-test "a switch refuses a buffer if the checksum that's kept for an input has flipped" {
-  var buffer = three_inputs()
-  flip_kept_checksum(edit buffer, 1, each(0, 13, 31))
-  expect buffer.switch_to(:crc32) fails Damage { suspects: [2] }
-  expect buffer.verify() fails Damage { suspects: [2] }
 }
 
 test "a bit can be flipped in each block of a large input" {

@@ -13,6 +13,13 @@ pub fn one_two_six(flipped: [Size]) -> Guarded {
   buffer
 }
 
+pub const sentence = "one,three,eleven"
+
+// The sentence, as inputs 1, 2 and 3, which have four, six and six bytes.
+pub fn joined_sentence() -> Guarded {
+  join([adopted(1, "one,"), adopted(2, "three,"), adopted(3, "eleven")])
+}
+
 // The bytes and then their CRC, low byte first. All such records have the same checksum.
 pub fn with_own_crc(bytes: [u8], algorithm: Algorithm = :crc32c) -> List<u8> {
   concat([bytes, from_scratch(bytes, algorithm).value.le_bytes()])
@@ -27,6 +34,17 @@ expect with_own_crc("H2", :crc32) == [0x48, 0x32, 0x72, 0x86, 0xae, 0xb1]
 pub fn bytes_of(buffer: Guarded) -> List<u8> { buffer.unverified_front(buffer.size()) }
 
 pub fn text_of(buffer: Guarded) -> Text { bytes_of(buffer).utf8_lossy() }
+
+pub fn passes(buffer: Guarded) -> Bool {
+  buffer.verify() catch _ { return false }
+  true
+}
+
+pub fn expect_holds(buffer: Guarded, bytes: [u8], algorithm: Algorithm = :crc32c) {
+  expect buffer.checksum == from_scratch(bytes, algorithm)
+  expect buffer.verify() succeeds
+  expect buffer.to_bytes() == bytes
+}
 
 pub fn add_input(edit packer: Packer, input_id: Int, text: Str) -> List<Guarded> {
   var record = adopted(input_id, text, packer.algorithm())

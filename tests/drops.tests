@@ -1,7 +1,37 @@
-// What a caller sees who catches a failed drop and carries on.
-import handoff { Algorithm, Damage, Guarded, OutOfRange, flip_bit, join, reblock, verify_all }
+// What a caller sees who drops bytes, and who catches a failed drop and carries on.
+import handoff {
+  Algorithm, Damage, Guarded, OutOfRange, flip_bit, flip_kept_checksum, flip_own_checksum, join,
+  reblock, verify_all,
+}
 import ../plain { from_scratch }
-import ./buffers { adopted, one_two_six, text_of }
+import ./buffers { adopted, expect_holds, joined_sentence, one_two_six, sentence, text_of }
+
+type End = front | back
+
+fn drop_at(edit buffer: Guarded, end: End, size: Int) {
+  if end is :front { buffer.drop_front(size) } else { buffer.drop_back(size) }
+}
+
+fn split_at(edit buffer: Guarded, end: End, size: Int) -> Guarded {
+  if end is :front { buffer.split_front(size) } else { buffer.split_back(size) }
+}
+
+test "a header and a trailer can be dropped" {
+  var buffer = joined_sentence()
+  buffer.drop_front(5)
+  buffer.drop_back(7)
+  expect_holds(buffer, "hree")
+}
+
+test "dropping bytes never hides damage" {
+  var buffer = adopted(1, "policy 42")
+  flip_bit(edit buffer, each(0..9), 3)
+  drop_at(edit buffer, each(End.all), each(0..=9)) catch Damage(damage) {
+    expect damage.suspects == [1]
+  }
+
+  expect buffer.verify() fails Damage { suspects: [1] }
+}
 
 test "a wrong amount still fails its checks after its trailer's drop has failed" {
   algorithm = each(Algorithm.all)
@@ -74,16 +104,6 @@ test "a drop that passes or is out of range leaves a sound buffer" {
   expect buffer.checksum.value == 0x2c35_3eda
 }
 
-type End = front | back
-
-fn drop_at(edit buffer: Guarded, end: End, size: Int) {
-  if end is :front { buffer.drop_front(size) } else { buffer.drop_back(size) }
-}
-
-fn split_at(edit buffer: Guarded, end: End, size: Int) -> Guarded {
-  if end is :front { buffer.split_front(size) } else { buffer.split_back(size) }
-}
-
 test "a drop fails as a check of its bytes would, and leaves the evidence at its own end" {
   (offset, end, size) = (each(0..12), each(End.all), each(0..=12))
   var buffer = one_two_six([offset]), twin = one_two_six([offset])
@@ -119,4 +139,26 @@ test "two like headers with one id and the same flip don't cancel when they're d
   for offset in [0, 2] { flip_bit(edit buffer, offset, 0) }
   expect drop_at(edit buffer, each(End.all), 4) fails Damage { suspects: [0] }
   expect buffer.verify() fails Damage { suspects: [0] }
+}
+
+test "a drop that fails only for the buffer's own checksum keeps nothing" {
+  var buffer = joined_sentence()
+  flip_own_checksum(edit buffer, each(0, 13, 31))
+  expect buffer.drop_front(10) fails Damage { suspects: [1, 2] }
+  expect_holds(buffer, "eleven")
+}
+
+test "a drop keeps just the damaged input, if the buffer's own checksum is wrong too" {
+  var buffer = joined_sentence()
+  flip_bit(edit buffer, 5, 0)
+  flip_own_checksum(edit buffer, each(0, 13, 31))
+  expect buffer.drop_front(10) fails Damage { suspects: [2] }
+  expect buffer.verify() fails Damage { suspects: [2] }
+}
+
+test "a drop keeps the evidence of a flip in the checksum that's kept for an input" {
+  var buffer = joined_sentence()
+  flip_kept_checksum(edit buffer, 0, each(0, 13, 31))
+  expect buffer.drop_front(each(4..=sentence.size)) fails Damage { suspects: [1] }
+  expect buffer.verify() fails Damage { suspects: [1] }
 }

@@ -1,9 +1,14 @@
 // What a caller sees who packs records into blocks.
-import handoff { Algorithm, Damage, Guarded, Packer, flip_bit, flip_waiting_bit, verify_all }
+import handoff {
+  Algorithm, Damage, Guarded, Packer, flip_bit, flip_kept_checksum, flip_own_checksum,
+  flip_waiting_bit, flip_waiting_checksum, join, verify_all, waiting_inputs,
+}
 import sim
 import tasks
 import ../plain { from_scratch }
-import ./buffers { add_input, adopted, flushed, one_two_six, shown, text_of }
+import ./buffers {
+  add_input, adopted, expect_holds, flushed, joined_sentence, one_two_six, passes, shown, text_of,
+}
 
 test "an add gives the blocks that it fills, and a flush gives the rest" {
   algorithm = each(Algorithm.all)
@@ -64,6 +69,16 @@ test "an accepted record is left empty, so adding it again adds nothing" {
   expect packer.add(edit record).is_empty() and packer.waiting_size() == 3
 }
 
+test "a packer keeps only the inputs that have bytes waiting" {
+  var packer = Packer.new(10)
+  for input_id, text in ["", "one,", "", "three,", "", "eleven", "", "!"] {
+    var record = join([adopted(input_id, text), adopted(9, "")])
+    _ = packer.add(edit record)
+  }
+
+  expect waiting_inputs(packer) == [5, 7]
+}
+
 test "a refused record stays as it was, and so does the packer" {
   (offset, block_size) = (each(0..12), each(3, 5, 14, 15))
   var packer = Packer.new(block_size), record = one_two_six([offset])
@@ -81,6 +96,20 @@ test "a record is refused for every damaged input, even if their errors cancel i
   for input_id in [3, 2] { record.append(Guarded.adopt(input_id, [], 0xe306_9283)) }
   expect record.checksum == from_scratch("one;", :crc32c)
   expect packer.add(edit record) fails Damage { suspects: [2, 3] }
+}
+
+test "a packer refuses a record whose own checksum has flipped, as its check would" {
+  var packer = Packer.new(5), record = joined_sentence()
+  flip_own_checksum(edit record, each(0, 13, 31))
+  expect packer.add(edit record) fails Damage { suspects: [1, 2, 3] }
+  expect record.verify() fails Damage { suspects: [1, 2, 3] }
+  expect packer.waiting_size() == 0
+}
+
+test "a packer refuses a record if the checksum that's kept for an input has flipped" {
+  var packer = Packer.new(5), record = joined_sentence()
+  flip_kept_checksum(edit record, 1, each(0, 13, 31))
+  expect packer.add(edit record) fails Damage { suspects: [2] }
 }
 
 test "a piece of a split is taken on its own check, and the other piece keeps the evidence" {
@@ -102,6 +131,15 @@ test "a flip in a waiting byte fails only the block that holds it" {
   expect blocks[0].verify() fails Damage { suspects: [1] }
   expect blocks[1].to_bytes() == "six;ten;".bytes
   expect earlier.map(block => block.to_bytes().utf8_lossy()) == ["one;1250"]
+}
+
+test "a flip in the waiting bytes' checksum fails only their block" {
+  var packer = Packer.new(5), first = adopted(9, "ab"), second = joined_sentence()
+  _ = packer.add(edit first)
+  flip_waiting_checksum(edit packer, each(0, 13, 31))
+  blocks = packer.add(edit second)
+  expect blocks.map(block => passes(block)) == [false, true, true]
+  expect_holds(flushed(edit packer)[0], "ven")
 }
 
 test "a flush hands a flipped bit on, and later blocks are sound" {

@@ -1,10 +1,12 @@
 // What a caller sees who repairs a buffer from an input that was fetched again.
 import handoff {
-  Algorithm, Damage, Guarded, Packer, Trust, flip_bit, flip_waiting_bit, join, reblock,
+  Algorithm, Damage, Guarded, Packer, Trust, flip_bit, flip_own_checksum, flip_waiting_bit, join,
+  reblock,
 }
 import random
 import ./buffers {
-  add_input, adopted, bytes_of, flushed, one_two_six, shown, text_of, with_own_crc,
+  add_input, adopted, bytes_of, flushed, joined_sentence, one_two_six, sentence, shown, text_of,
+  with_own_crc,
 }
 
 test "a refused record can be repaired, and then added" {
@@ -90,6 +92,14 @@ test "a sound segment stays as it is, even for other bytes with the same checksu
   expect Guarded.seal(1, twin).checksum == buffer.checksum
   expect buffer.repair(1, twin, each(Trust.all)) succeeds
   expect buffer.to_bytes() == [0, 0, 0, 0, 0]
+}
+
+test "a repair doesn't mend a checksum, and fails as a check would" {
+  var buffer = joined_sentence()
+  flip_bit(edit buffer, 5, 0)
+  flip_own_checksum(edit buffer, each(0, 13, 31))
+  expect buffer.repair(2, "three,") fails Damage { suspects: [1, 2, 3] }
+  expect buffer.unverified_front(buffer.size()) == sentence.bytes
 }
 
 test "an input that was adopted with a wrong CRC isn't repaired" {

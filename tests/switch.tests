@@ -1,9 +1,12 @@
 // What a caller sees who switches a buffer to the other CRC.
-import handoff { Algorithm, Damage, Guarded, Packer, flip_bit, join, reblock, verify_all }
+import handoff {
+  Algorithm, Damage, Guarded, Packer, flip_bit, flip_kept_checksum, flip_own_checksum, join,
+  reblock, verify_all,
+}
 import sim
 import tasks
 import ../plain { from_scratch }
-import ./buffers { add_input, adopted, flushed, other_than, shown, text_of }
+import ./buffers { add_input, adopted, flushed, joined_sentence, other_than, shown, text_of }
 
 test "an input can be switched, and switched back" {
   var buffer = Guarded.adopt(1, "123456789".bytes, 0xcbf4_3926, :crc32)
@@ -106,6 +109,20 @@ test "two wrong CRCs that cancel in a join still have it refused" {
   var buffer = join([adopted(1, "one;"), Guarded.adopt(2, [], 5), Guarded.adopt(3, [], 5)])
   expect buffer.checksum == from_scratch("one;", :crc32c)
   expect buffer.switch_to(:crc32) fails Damage { suspects: [2, 3] }
+}
+
+test "a switch refuses a buffer whose own checksum has flipped, as its check would" {
+  var buffer = joined_sentence()
+  flip_own_checksum(edit buffer, each(0, 13, 31))
+  expect buffer.switch_to(:crc32) fails Damage { suspects: [1, 2, 3] }
+  expect buffer.verify() fails Damage { suspects: [1, 2, 3] }
+}
+
+test "a switch refuses a buffer if the checksum that's kept for an input has flipped" {
+  var buffer = joined_sentence()
+  flip_kept_checksum(edit buffer, 1, each(0, 13, 31))
+  expect buffer.switch_to(:crc32) fails Damage { suspects: [2] }
+  expect buffer.verify() fails Damage { suspects: [2] }
 }
 
 test "naming the CRC that a damaged buffer has neither finds the damage nor hides it" {
