@@ -23,7 +23,7 @@ test "a derived checksum equals one from scratch" (
   expect_derivations(front, back, algorithm)
 }
 
-test "so does one of data whose size needs several digits" {
+test "a derived checksum is right for data whose size needs several digits" {
   var rng = random.new(1)
   back = List.filled_by(each(0, 63, 64, 4095, 4096, 270_001), _ => u8(rng.below(256)))
   expect_derivations("header", back, each(Algorithm.all))

@@ -13,7 +13,7 @@ test "the job replaces a damaged claim, and writes every block" {
     """
 }
 
-test "it recovers from a refused record, however badly it's damaged" (damaged: List<u8>) {
+test "the job recovers from a refused record, however badly it's damaged" (damaged: List<u8>) {
   var stdout = FakeStdout.new(), packer = Packer.new(claims[1].size)
   with Console = edit stdout {
     expect handoff.join(add(edit packer, 1, damaged)).to_bytes() == fetch(1)

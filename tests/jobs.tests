@@ -211,33 +211,37 @@ fn Job.flip(edit self, bit: u16, memory: Memory) -> TracedByte {
   culprit
 }
 
-// Flips one bit between the two lists of steps. Exactly one piece has to fail its check, and name
-// just the input that the bit came from. Exactly one has to show a checksum that doesn't match.
-// Then it tries to repair them.
-fn expect_flip_is_caught(
+// Runs a job that has one bit flipped between the two lists of steps. Returns it, and the id of the
+// input that the bit came from.
+fn run_with_one_flip(
   before: [Step],
   bit: u16,
   memory: Memory,
   after: [Step],
   algorithm: Algorithm,
-) {
+) -> (Job, Int) {
   var job = Job("policy 1047, claim 88, paid 1250.00", algorithm)
   for step in before { job.run(step) }
   job.add("so that there's a byte to damage")
 
   culprit = job.flip(bit, memory)
   for step in after { job.run(step) }
-  job.expect_damage([culprit.input_id])
+  (job, culprit.input_id)
+}
+
+// Exactly one piece has to fail its check, and name just the damaged input. Exactly one has to show
+// a checksum that doesn't match.
+fn Job.expect_flip_is_caught(self, damaged: Int) {
+  @expect_damage([damaged])
 
   var mismatches = 0
-  for at, piece in job.pieces {
-    bytes = job.model[at].map(byte => byte.value)
+  for at, piece in @pieces {
+    bytes = @model[at].map(byte => byte.value)
     expect piece.unverified_front(piece.size()) == bytes
-    if piece.checksum != from_scratch(bytes, job.algorithm) { mismatches += 1 }
+    if piece.checksum != from_scratch(bytes, @algorithm) { mismatches += 1 }
   }
 
   expect mismatches == 1
-  job.expect_repairs_hide_nothing(culprit.input_id, each(Trust.all))
 }
 
 // Repairs each piece from each input's right bytes. Then either all the pieces pass and hold the
@@ -287,7 +291,22 @@ test "one flipped bit is caught and traced" (
   after: List<Step>,
   algorithm: Algorithm,
 ) {
-  for memory in Memory.all { expect_flip_is_caught(before, bit, memory, after, algorithm) }
+  for memory in Memory.all {
+    (job, damaged) = run_with_one_flip(before, bit, memory, after, algorithm)
+    job.expect_flip_is_caught(damaged)
+  }
+}
+
+test "after one flipped bit, repairs from the right bytes hide nothing" (
+  before: List<Step>,
+  bit: u16,
+  after: List<Step>,
+  algorithm: Algorithm,
+) {
+  for memory in Memory.all {
+    var (job, damaged) = run_with_one_flip(before, bit, memory, after, algorithm)
+    job.expect_repairs_hide_nothing(damaged, each(Trust.all))
+  }
 }
 
 // Inputs 1 and 3 have wrong CRCs, which are chosen so that the join of all three has the right one.
@@ -336,14 +355,29 @@ test "each damaged input is named, however many drops fail" (
   job.expect_damage(damaged)
 }
 
-// Generated lists are short, and their numbers lean toward 0, so these jobs are drawn evenly.
-test "both rules hold in long jobs" (seed: u32, algorithm: Algorithm) {
+test "every derived checksum equals one from scratch, in long jobs" (
+  seed: u32,
+  algorithm: Algorithm,
+) {
   var rng = random.new(seed)
-  steps = List.filled_by(60, _ => random_step(edit rng))
-  expect_exact_checksums("first", steps, algorithm)
-  bit = u16(rng.below(1 << 16))
+  expect_exact_checksums("first", long_job(edit rng), algorithm)
+}
+
+test "one flipped bit is caught and traced, in long jobs" (seed: u32, algorithm: Algorithm) {
+  var rng = random.new(seed)
+  (steps, bit) = (long_job(edit rng), u16(rng.below(1 << 16)))
   for memory in Memory.all {
-    expect_flip_is_caught(steps[..20], bit, memory, steps[20..], algorithm)
+    (job, damaged) = run_with_one_flip(steps[..20], bit, memory, steps[20..], algorithm)
+    job.expect_flip_is_caught(damaged)
+  }
+}
+
+test "repairs from the right bytes hide nothing, in long jobs" (seed: u32, algorithm: Algorithm) {
+  var rng = random.new(seed)
+  (steps, bit) = (long_job(edit rng), u16(rng.below(1 << 16)))
+  for memory in Memory.all {
+    var (job, damaged) = run_with_one_flip(steps[..20], bit, memory, steps[20..], algorithm)
+    job.expect_repairs_hide_nothing(damaged, each(Trust.all))
   }
 }
 
@@ -372,6 +406,9 @@ test "after one flipped bit, no plain repair lets wrong bytes pass" (
     }
   }
 }
+
+// Generated lists are short, and their numbers lean toward 0, so these steps are drawn evenly.
+fn long_job(edit rng: random.Rng) -> List<Step> { List.filled_by(60, _ => random_step(edit rng)) }
 
 fn random_step(edit rng: random.Rng) -> Step {
   (first, second) = (u8(rng.below(256)), u8(rng.below(256)))

@@ -104,7 +104,10 @@ fn random_bytes(edit rng: random.Rng, size: Size) -> List<u8> {
 }
 
 // Generated lists are short, and their numbers lean toward 0, so these jobs are drawn evenly.
-test "that holds in long jobs" (seed: u32, algorithm: Algorithm) {
+test "one flip spoils just one of a packer's blocks, in long jobs" (
+  seed: u32,
+  algorithm: Algorithm,
+) {
   var rng = random.new(seed)
   steps = List.filled_by(40, _ => match rng.below(6) {
     0 => Step.flush
@@ -116,7 +119,7 @@ test "that holds in long jobs" (seed: u32, algorithm: Algorithm) {
   expect_one_bad_block(packer, steps[..at], rng.below(1 << 20), steps[at..])
 }
 
-test "it holds for records of 6,000 bytes in blocks of 4,096" {
+test "one flip spoils just one block, with records of 6,000 bytes in blocks of 4,096" {
   var rng = random.new(1)
   steps = List.filled_by(3, _ => Step.add([random_bytes(edit rng, 6000)]))
   offset = each(0, 4095, 4096, 5999, 6000, 8191, 8192, 11_999)

@@ -185,7 +185,7 @@ test "a plain repair mends one bit in each segment" {
   expect text_of(buffer) == "1250.00;"
 }
 
-test "it mends any one bit of a segment, and no two" {
+test "a plain repair mends any one bit of a segment, and no two" {
   var buffer = adopted(7, "paid")
   (first, second) = (each(0..32), each(0..32))
   flip_bit(edit buffer, first / 8, first % 8)

@@ -156,7 +156,7 @@ fn combine_after_switch(combining: Combining, algorithm: Algorithm) -> Size {
   if combining is :join { join(pieces).size() } else { reblock(pieces, 8)[0].size() }
 }
 
-test "mixing the two CRCs still panics" {
+test "joining or reblocking buffers with different CRCs panics" {
   combining = each(Combining.all)
   sim.allow_panics(1)
   expect tasks.isolated(() => combine_after_switch(combining, :crc32c)) == 8
