@@ -1,11 +1,7 @@
 #!/bin/sh
 # A copy of a guarded buffer would share its memory, and the laws rely on each byte having one
 # holder. This checks that a user's program can't make one.
-set -e
-
-mkdir -p tmp
-folder=$(mktemp -d tmp/unique.XXXXXX)
-trap 'rm -rf "$folder"' EXIT
+. test/common.sh
 
 # Checks a program that joins a buffer with whatever the argument gives.
 check_join_with() {
