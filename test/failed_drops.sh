@@ -3,5 +3,5 @@
 # evidence grew with each drop that fails for it again, or if a split left it behind.
 . test/common.sh
 
-build test/programs/failed_drops.stet
+build large_jobs/failed_drops.stet
 run_within 60

@@ -1,7 +1,7 @@
 #!/bin/sh
-# Switches large buffers through an optimized build. It takes a few seconds, and would take hours if
-# a switch did work on the whole buffer for each segment, or read it when its CRC is already right.
+# Switches large buffers. It takes a few seconds, and would take hours if a switch did work on the
+# whole buffer for each segment, or read it when its CRC is already right.
 . test/common.sh
 
-build test/programs/switching.stet
+build large_jobs/switching.stet
 run_within 60

@@ -1,14 +1,12 @@
 // test/switching.sh runs this, and says how long it may take.
-import handoff { Checksum, Guarded }
+import handoff
+import ./records
 
 // Joins records that have CRC-32, and switches them to CRC-32C and back.
 fn switch_join(record_count: Size, record_size: Size) {
-  var buffer = Guarded.empty(:crc32), expected = Checksum.empty(:crc32c)
-  for id in 0..record_count {
-    bytes = List.filled_by(record_size, at => u8.wrap(id + at / 251))
-    expected = expected.extended(bytes)
-    buffer.append(Guarded.seal(id, bytes, :crc32))
-  }
+  expected = records.checksum_of_records(record_count, record_size)
+  inputs = List.filled_by(record_count, id => records.record(id, record_size, :crc32))
+  var buffer = handoff.join(inputs, :crc32)
 
   (original, started) = (buffer.checksum, Clock.monotonic())
   buffer.switch_to(:crc32c)
