@@ -21,7 +21,6 @@
 - If a check fails though no input is damaged, the fault was in the buffer's own checksum or in the outgoing copy, and all of that buffer's inputs are suspects. A drop that fails that way keeps nothing.
 - An empty input with a wrong CRC is damage too. So reblocking pieces that are all empty gives one empty block to verify, and only an empty list gives none.
 - A failed drop's evidence acts like such an empty input. If a join puts it between two buffers' bytes, a cut just there may hand it to either side, and a drop of all of a buffer's bytes may fail for the evidence at its other end.
-- A split between two inputs scans nothing, since each already has a checksum.
 - A packer that accepts an empty input forgets it, so no block ever names it.
 - Adding a record with the other CRC to a packer panics, even if the record is empty or damaged.
 - A copy that's too short, too long or wrong elsewhere still repairs each damaged segment that it has right, if it's vouched for or that segment has one wrong bit. An id that the buffer doesn't have makes the repair just a check.
