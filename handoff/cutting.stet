@@ -82,22 +82,30 @@ pub fn reblock(take pieces: List<Guarded>, block_size: Size) -> List<Guarded> {
   for index, piece in take pieces {
     invariant all_contents(blocks) + pending.contents() == all_contents((old pieces)[..index])
     invariant all_addresses(blocks) + pending.addresses() == all_addresses((old pieces)[..index])
+
+    // The faults are carried along as the bytes are.
     invariant all_faults(blocks) + pending.faults() == all_faults((old pieces)[..index])
-    invariant every block in blocks { block.size() == block_size }
-    invariant blocks.is_empty() or pending.size() > 0
+
+    // Each block so far is full, and some bytes are held back so that the last isn't empty.
+    invariant (every block in blocks { block.size() == block_size })
+      and (blocks.is_empty() or pending.size() > 0)
+
+    // Each block has cost at most one scan.
     invariant Checksum.extended.calls.size <= blocks.size
 
-    prove all_contents((old pieces)[..index + 1]).size <= all_contents(old pieces).size
-    prove all_contents((old pieces)[..index + 1]).size >= pending.size() + piece.size()
+    // The join can't be too large unless the pieces' total is. Saying so keeps the proof quick.
+    proof {
+      prove all_contents((old pieces)[..index + 1]).size <= all_contents(old pieces).size
+      prove all_contents((old pieces)[..index + 1]).size >= pending.size() + piece.size()
+    }
+
     pending.append(piece)
     while pending.size() > block_size {
       decreases pending.size()
-      invariant blocks.is_empty() or pending.size() > 0
       invariant all_contents(blocks) + pending.contents() == all_contents((old pieces)[..index + 1])
       invariant all_addresses(blocks) + pending.addresses()
         == all_addresses((old pieces)[..index + 1])
       invariant all_faults(blocks) + pending.faults() == all_faults((old pieces)[..index + 1])
-      invariant Checksum.extended.calls.size <= blocks.size
 
       blocks.push(pending.split_before(block_size))
     }

@@ -153,7 +153,6 @@ proof fn the_same_bit_flipped(
   a_flip_adds_a_power(bytes, other_at, other_bit, modulus, bytes.size)
   register = Crc.register_after(0xffff_ffff, modulus, bytes, bytes.size)
   (left, right) = (Crc.shift_bits(one, modulus, first), Crc.shift_bits(one, modulus, second))
-  prove ~(register ^ left) == checksum.value and ~(register ^ right) == checksum.value
   prove ~(register ^ left) != ~(register ^ right) or left == right by bits
   if first != second {
     powers_differ(checksum.algorithm, min(first, second), max(first, second))
