@@ -142,7 +142,7 @@ To join or pack a buffer that has the other CRC, switch it first, as in `record.
 ## Limits
 - A CRC doesn't stop forgery, and several random faults in one input cancel out about once in 2^32 times. Damage to the package's pointers, sizes, tables or code isn't covered.
 - A flip in a stored checksum, or in the copy that `to_bytes` makes, may put sound inputs among the suspects.
-- Splits, joins, adds and switches copy no data, and a repair copies just the segments that it mends. Pieces share their input's memory, which is freed when the last of them goes. On one core, examples/benchmark.stet reblocks 1 GiB in about 0.2 s.
+- Splits, joins, adds and switches copy no data, and a repair copies just the segments that it mends. Pieces share their input's memory, which is freed when the last of them goes. Reblocking 1 GiB takes a fraction of a second on one core, and examples/benchmark.stet times each stage.
 - A split or a join takes time for each segment on its smaller side. So add many headers as the first example does, and not by splitting and rejoining one large buffer for each.
 - A drop takes time for all the evidence at its end, so dropping 20,000 damaged records in a row took 18 s. To skip that many, split each one off and append it to a buffer of rejects, which you verify with the other pieces.
 - `repair_all` tries each copy of a repeated id on each of that id's damaged segments.
